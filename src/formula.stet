@@ -1,0 +1,38 @@
+// A formula as the teacher wrote it, and what it means. The claims of the other modules are all
+// stated in terms of `Formula.at`.
+import big { Integer }
+
+pub type Formula =
+  | number(Integer)
+  | n
+  | k  // the unknown constant
+  | negation(Formula)
+  | sum(Formula, Formula)
+  | difference(Formula, Formula)
+  | product(Formula, Formula)
+  | power(base: Formula, exponent: Formula)
+
+// The formula's exact value. Anything to the power 0 is 1, including 0.
+pub spec fn Formula.at(self, n: Int, k: Int) -> Int {
+  match self {
+    :number(number) => number.value()
+    :n => n
+    :k => k
+    :negation(inner) => -inner.at(n, k)
+    :sum(left, right) => left.at(n, k) + right.at(n, k)
+    :difference(left, right) => left.at(n, k) - right.at(n, k)
+    :product(left, right) => left.at(n, k) * right.at(n, k)
+    :power(base, exponent) => big.power(base.at(n, k), exponent.at(n, k))
+  }
+}
+
+// Returns true if `letter`, which is `:n` or `:k`, is written anywhere in the formula.
+pub fn Formula.mentions(self, letter: Formula) -> Bool {
+  match self {
+    :number(_) => false
+    :n | :k => self == letter
+    :negation(inner) => inner.mentions(letter)
+    :sum(left, right) | :difference(left, right) | :product(left, right) | :power(left, right) =>
+      left.mentions(letter) or right.mentions(letter)
+  }
+}

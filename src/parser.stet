@@ -1,0 +1,109 @@
+// Reads a formula as it's written in a textbook, such as `(2n + 7)3^n + 9`.
+import big { Integer }
+import scan { Scanner }
+import system
+import ./formula { Formula }
+
+const digits = ascii_set("0123456789")
+
+// Fails with a `scan.ParseError`, or with TooDeep if the nesting would overflow the stack.
+pub fn parse(text: Str) -> Formula {
+  var input = scan.new(text)
+  formula = parse_sum(edit input)
+  if input.skip_to_token() is not none { fail unexpected(input, "an operator") }
+  formula
+}
+
+fn parse_sum(edit input: Scanner) -> Formula {
+  var sum = parse_product(edit input)
+  loop {
+    if input.eat_token("+") {
+      sum = :sum(sum, parse_product(edit input))
+    } else if eat_minus(edit input) {
+      sum = :difference(sum, parse_product(edit input))
+    } else {
+      return sum
+    }
+  }
+}
+
+fn parse_product(edit input: Scanner) -> Formula {
+  var product = parse_factor(edit input)
+  loop {
+    if input.eat_token("*") or input.eat_token("·") or input.eat_token("×") {
+      product = :product(product, parse_factor(edit input))
+    } else if is_at_operand(edit input) {
+      product = :product(product, parse_adjacent_factor(edit input))
+    } else {
+      return product
+    }
+  }
+}
+
+// Reads a factor that has no sign of multiplication before it. If it starts with a digit, it has to
+// be a power, as in `n2^n`, since `n2` may be a pasted n² and `1 000` may be a thousand.
+fn parse_adjacent_factor(edit input: Scanner) -> Formula {
+  start = input.offset()
+  starts_with_digit = input.rest[0].is_digit()
+  follows_digit = input.text[..start].trim_end().bytes.last() is some('0'..='9')
+  factor = parse_factor(edit input)
+  if starts_with_digit and (follows_digit or factor is not :power(_, _)) {
+    fail input.error_at(start, "expected an operator before this number")
+  }
+
+  factor
+}
+
+// Reads a power with any minus signs before it. `-2^n` is `-(2^n)`, and `2^3^2` is `2^(3^2)`.
+fn parse_factor(edit input: Scanner) -> Formula {
+  max_depth 1000
+
+  if eat_minus(edit input) { return :negation(parse_factor(edit input)) }
+  base = parse_operand(edit input)
+  if not input.eat_token("^") { return base }
+
+  is_bare_number = input.skip_to_token() is some('0'..='9')
+  exponent = parse_factor(edit input)
+
+  // Whoever writes `3^2n` probably means `3^(2n)`, though the usual rules make it `9n`. But
+  // `n^2(n+1)` is common, and is always a product.
+  may_go_on = is_at_operand(edit input) and (input.peek() == 'n' or not base.mentions(:n))
+  if is_bare_number and may_go_on {
+    fail input.error("it's unclear where the exponent ends, so write it as 3^(2n) or as 3^2*n")
+  }
+
+  :power(base, exponent)
+}
+
+fn parse_operand(edit input: Scanner) -> Formula {
+  if input.eat_token("n") { return :n }
+  if input.eat_token("k") { return :k }
+  if input.eat_token("(") { return parse_until(edit input, ")") }
+  if input.eat_token("\{") { return parse_until(edit input, "}") }
+
+  number = Integer.parse_decimal(input.eat_word(digits), system.no_limit)
+    else fail unexpected(input, "a number, n, k or an opening bracket")
+  :number(number)
+}
+
+fn parse_until(edit input: Scanner, closing_bracket: Str) -> Formula {
+  inner = parse_sum(edit input)
+  if not input.eat_token(closing_bracket) { fail unexpected(input, "'{closing_bracket}'") }
+  inner
+}
+
+fn eat_minus(edit input: Scanner) -> Bool { input.eat_token("-") or input.eat_token("−") }
+
+fn is_at_operand(edit input: Scanner) -> Bool {
+  input.skip_to_token() is some('0'..='9' | 'n' | 'k' | '(' | '{')
+}
+
+fn unexpected(input: Scanner, wanted: Str) -> scan.ParseError {
+  input.error(match input.peek() {
+    some('/') => "a formula can't divide, so multiply it and the divisor by the denominator"
+    some('!') => "a formula can't have a factorial"
+    some('.') => "a formula can only have whole numbers"
+    some('a'..='z' | 'A'..='Z') => "the only letters are n, and k for an unknown constant"
+    else => "expected {wanted}"
+  })
+}
