@@ -56,7 +56,7 @@ fn parse_adjacent_factor(edit input: Scanner) -> Formula {
 
 // Reads a power with any minus signs before it. `-2^n` is `-(2^n)`, and `2^3^2` is `2^(3^2)`.
 fn parse_factor(edit input: Scanner) -> Formula {
-  max_depth 1000
+  max_depth 500
 
   if eat_minus(edit input) { return :negation(parse_factor(edit input)) }
   base = parse_operand(edit input)
