@@ -26,6 +26,18 @@ pub spec fn Formula.at(self, n: Int, k: Int) -> Int {
   }
 }
 
+// Whether no exponent is negative. Where one is, the value is a fraction, and `at` doesn't give it.
+pub spec fn Formula.is_whole_at(self, n: Int, k: Int) -> Bool {
+  match self {
+    :number(_) | :n | :k => true
+    :negation(inner) => inner.is_whole_at(n, k)
+    :sum(left, right) | :difference(left, right) | :product(left, right) =>
+      left.is_whole_at(n, k) and right.is_whole_at(n, k)
+    :power(base, exponent) =>
+      base.is_whole_at(n, k) and exponent.is_whole_at(n, k) and exponent.at(n, k) >= 0
+  }
+}
+
 // Returns true if `letter`, which is `:n` or `:k`, is written anywhere in the formula.
 pub fn Formula.mentions(self, letter: Formula) -> Bool {
   match self {

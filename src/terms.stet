@@ -7,10 +7,13 @@ import big { Integer, power }
 pub data Term { coefficient: Integer, degree: Size, base: Integer }
 
 // An exponent or a degree that's beyond what any machine could hold.
-pub type TooLarge {}
+pub data TooLarge {}
 
 // The value of `n^degree * base^(n - start)`.
 pub spec fn unit_at(degree: Int, base: Int, start: Int, n: Int) -> Int {
+  claim if base == 1 and degree == 0 { result == 1 } by { power_of_one(n - start) }
+  claim if base == 1 and degree == 1 { result == n } by { power_of_one(n - start) }
+
   power(n, degree) * power(base, n - start)
 }
 
@@ -119,7 +122,6 @@ pub fn raise(terms: [Term], exponent: Size) -> List<Term> {
     }
   } by {
     big.exponents_add(total(terms, p.start, p.n), exponent / 2, exponent / 2)
-    unit_of_one(p)
   }
 
   if exponent == 0 { return single(Integer.from_int(1), 0, Integer.from_int(1)) }
@@ -128,9 +130,7 @@ pub fn raise(terms: [Term], exponent: Size) -> List<Term> {
   if exponent % 2 == 0 { square } else { multiply(square, terms) }
 }
 
-pub proof fn unit_of_one(p: Point) {
-  claim unit_at(0, 1, p.start, p.n) == 1, unit_at(1, 1, p.start, p.n) == p.n
-}
+proof fn power_of_one(exponent: Int) { claim power(1, exponent) == 1 }
 
 proof fn bases_multiply(a: Int, b: Int, exponent: Int) {
   claim power(a * b, exponent) == power(a, exponent) * power(b, exponent)

@@ -1,0 +1,37 @@
+import ./model { Sample, Start }
+import ./parser
+
+// Returns each term's coefficient, degree and base.
+fn expanded(text: Str, start: Int = 0) -> Text {
+  expand(parser.parse(text), Integer.from_int(start), Integer.from_int(7))
+    .map(term => "{term.coefficient} {term.degree} {term.base}")
+    .join(", ")
+}
+
+test "a formula is multiplied out" {
+  expect expanded("4^n + 15n - k") == "1 0 4, 15 1 1, -7 0 1"
+  expect expanded("3^(2n+2)") == "9 0 9"
+  expect expanded("(2^n + n)^2") == "1 0 4, 2 1 2, 1 2 1"
+  expect expanded("2^n * 3^n - 6^n") == ""
+  expect expanded("(n - n)^n + 0^0") == "1 0 0, 1 0 1"
+}
+
+test "exponents count from the first n" {
+  expect expanded("10^(2n-1)", start: 1) == "10 0 100"
+  expect expanded("2^(n+3)", start: -3) == "1 0 2"
+}
+
+test "what isn't made of polynomials and powers of whole numbers is refused" {
+  expect expanded("n^n") fails Unsupported.n_in_base_and_exponent
+  expect expanded("(2^n)^n") fails Unsupported.n_in_base_and_exponent
+  expect expanded("2^n^2") fails Unsupported.nonlinear_exponent
+  expect expanded("2^2^n") fails Unsupported.nonlinear_exponent
+  expect expanded("2^(5-n)") fails Unsupported.shrinking_exponent
+  expect expanded("2^(n-1)") fails Unsupported.negative_exponent
+  expect expanded("n^-1") fails Unsupported.negative_exponent
+  expect expanded("9^9^99") fails TooLarge {}
+}
+
+test "any sum of polynomials times powers is accepted" (sample: Sample, start: Start) {
+  _ = expanded(model.text_of(sample, start), start)
+}
