@@ -1,0 +1,85 @@
+// Constructs an integer recurrence that a sum of terms obeys.
+part proofs/recurrence
+
+import big { Integer, power }
+import ./expansion { is_expansion }
+import ./formula { Formula }
+import ./terms { Point, Term, total, unit_at }
+
+// Stands for `f(n + order) = weights[0] f(n) + weights[1] f(n + 1) + …`. Its characteristic
+// polynomial, `x^order - weights[0] - weights[1] x - …`, is the product of `x - root` over `roots`.
+pub type Recurrence { pub readonly roots: List<Integer>, pub readonly weights: List<Integer> }
+  claim @weights.size == @roots.size
+  claim every i, weight in @weights { weight.value() == -coefficient(@roots, i) }
+
+// The coefficient of `x^i` in the product of `x - root` over `roots`.
+spec fn coefficient(roots: [Integer], i: Int) -> Int {
+  claim if i < 0 or i > roots.size { result == 0 }
+  claim if i == roots.size { result == 1 }
+
+  last = roots.last() else return if i == 0 { 1 } else { 0 }
+  others = roots[..roots.size - 1]
+  coefficient(others, i - 1) - last.value() * coefficient(others, i)
+}
+
+// Whether the formula's values from `n` to `n + order` satisfy the recurrence.
+pub spec fn Recurrence.holds_at(self, formula: Formula, n: Int, k: Int) -> Bool {
+  formula.at(n + @weights.size, k)
+    == range_list(0, @weights.size).sum(i => @weights[i].value() * formula.at(n + i, k))
+}
+
+// Whether each term's base is a root more times than the term's degree.
+pub spec fn covers(roots: [Integer], sum: [Term]) -> Bool {
+  every term in sum { roots.count_of(term.base) > term.degree }
+}
+
+// Returns a recurrence that these terms obey, whatever their coefficients are.
+pub fn Recurrence.for_terms(sum: [Term]) -> Recurrence {
+  claim covers(result.roots, sum)
+
+  var roots = List<Integer>()
+  for i, term in sum {
+    invariant covers(roots, sum[..i])
+
+    missing = term.degree + 1 - roots.count(root => root == term.base)
+    if missing > 0 { roots.grow_by(missing, term.base) }
+  }
+
+  with_roots(roots)
+}
+
+fn with_roots(take roots: List<Integer>) -> Recurrence {
+  claim result.roots == roots
+
+  var characteristic: List<Integer> = [Integer.from_int(1)]
+  for done, root in roots {
+    invariant characteristic.size == done + 1
+    invariant every i, c in characteristic { c.value() == coefficient(roots[..done], i) }
+
+    // Multiplies by `x - root`.
+    var next: List<Integer> = [Integer.from_int(0)]
+    next.extend(characteristic)
+    for i, c in characteristic { next[i] = next[i].sub(root.mul(c)) }
+    characteristic = next
+  }
+
+  weights = characteristic[..roots.size].map(c => c.neg())
+  Recurrence { roots, weights }
+}
+
+// A formula obeys any recurrence that covers its terms.
+pub proof fn Recurrence.is_obeyed(self, formula: Formula, k: Int, sum: [Term], p: Point) {
+  require is_expansion(sum, formula, p.start, k), covers(@roots, sum)
+  claim @holds_at(formula, p.n, k)
+
+  residue_of_sum(@roots, formula, k, sum, p)
+  prove every term in sum {
+    unit_residue(@roots, term.degree, term.base.value(), p.start, p.n) == 0
+  } by {
+    unit_vanishes(@roots, term.degree, term.base, p)
+  }
+
+  prove residue(@roots, formula, k, p.n) == 0
+  residue_by_coefficients(@roots, formula, k, p.n)
+  weights_are_coefficients(self, formula, k, p.n, @roots.size)
+}

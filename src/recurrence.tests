@@ -1,0 +1,38 @@
+import ./expansion
+import ./model { Sample, Start }
+import ./parser
+
+fn recurrence_of(text: Str, start: Int = 1) -> Recurrence {
+  Recurrence.for_terms(
+    expansion.expand(parser.parse(text), Integer.from_int(start), Integer.from_int(0))
+  )
+}
+
+fn weights_of(text: Str) -> Text {
+  recurrence_of(text).weights.map(weight => "{weight}").join(" ")
+}
+
+test "well-known recurrences are found" {
+  expect weights_of("5^n") == "5"
+  expect weights_of("2^n + 3^n") == "-6 5"
+  expect weights_of("n^3 - n") == "-1 4 -6 4"
+  expect weights_of("4^n + 15n - 1") == "4 -9 6"
+  expect weights_of("n(-1)^n") == "-1 -2"
+}
+
+test "terms that cancel don't lengthen the recurrence" {
+  expect weights_of("(n+1)^2 - n^2") == "-1 2"
+  expect weights_of("4^n - 2^(2n)") == ""
+}
+
+test "the model's values obey the recurrence" (sample: Sample, start: Start) {
+  weights = recurrence_of(model.text_of(sample, start), start).weights
+  for n in start..start + 5 {
+    var sum = Integer.from_int(0)
+    for i, weight in weights {
+      sum = sum.add(weight.mul(model.value_of(sample, start, n + i)))
+    }
+
+    expect sum == model.value_of(sample, start, n + weights.size)
+  }
+}
