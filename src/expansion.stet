@@ -105,6 +105,11 @@ fn as_number(sum: [Term]) -> Integer? {
   if line.slope.is_zero() { line.intercept } else { none }
 }
 
+pub proof fn value_at(sum: [Term], formula: Formula, k: Int, p: Point) {
+  require is_expansion(sum, formula, p.start, k)
+  claim total(sum, p.start, p.n) == formula.at(p.n, k)
+}
+
 proof fn linear_exponent(base: Int, first: Int, step: Int, count: Int) {
   require first >= 0, step >= 0, count >= 0
   decreases count

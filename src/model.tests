@@ -4,6 +4,7 @@ import big { Integer }
 
 pub type Start = Int where -3 <= it <= 3
 pub type Small = Int where -6 <= it <= 9
+pub type SmallDivisor = Int where 1 <= it <= 12
 type Tiny = Int where 0 <= it <= 2
 
 // Stands for `coefficient * (n + shift)^degree * base^(slope * (n - start) + offset)`.
@@ -39,4 +40,20 @@ pub fn value_of(sample: [Piece], start: Int, n: Int) -> Integer {
   }
 
   sum
+}
+
+// How many values the model looks at. A sample's recurrence has an order of 12 at most.
+pub const horizon = 30
+
+pub fn is_multiple(value: Integer, divisor: Int) -> Bool {
+  value.div_rem_truncated(Integer.from_int(divisor)) is some(division)
+    and division.remainder.is_zero()
+}
+
+pub fn first_failure(sample: [Piece], start: Int, divisor: Int) -> Int? {
+  for n in start..start + horizon {
+    if not is_multiple(value_of(sample, start, n), divisor) { return n }
+  }
+
+  none
 }

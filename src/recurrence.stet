@@ -28,6 +28,12 @@ pub spec fn Recurrence.holds_at(self, formula: Formula, n: Int, k: Int) -> Bool 
     == range_list(0, @weights.size).sum(i => @weights[i].value() * formula.at(n + i, k))
 }
 
+pub spec fn Recurrence.holds_from(self, formula: Formula, start: Int, k: Int) -> Bool {
+  every p: Point {
+    if p.start == start { @holds_at(formula, p.n, k) }
+  }
+}
+
 // Whether each term's base is a root more times than the term's degree.
 pub spec fn covers(roots: [Integer], sum: [Term]) -> Bool {
   every term in sum { roots.count_of(term.base) > term.degree }
@@ -68,7 +74,23 @@ fn with_roots(take roots: List<Integer>) -> Recurrence {
 }
 
 // A formula obeys any recurrence that covers its terms.
-pub proof fn Recurrence.is_obeyed(self, formula: Formula, k: Int, sum: [Term], p: Point) {
+pub proof fn Recurrence.is_obeyed_from(self, formula: Formula, start: Int, k: Int, sum: [Term]) {
+  require is_expansion(sum, formula, start, k), covers(@roots, sum)
+  claim @holds_from(formula, start, k)
+
+  prove every p: Point {
+    if p.start == start { @holds_at(formula, p.n, k) }
+  } by {
+    @is_obeyed_at(formula, k, sum, p)
+  }
+}
+
+pub proof fn Recurrence.holds_at_point(self, formula: Formula, k: Int, p: Point) {
+  require @holds_from(formula, p.start, k)
+  claim @holds_at(formula, p.n, k)
+}
+
+proof fn Recurrence.is_obeyed_at(self, formula: Formula, k: Int, sum: [Term], p: Point) {
   require is_expansion(sum, formula, p.start, k), covers(@roots, sum)
   claim @holds_at(formula, p.n, k)
 

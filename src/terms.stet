@@ -130,6 +130,30 @@ pub fn raise(terms: [Term], exponent: Size) -> List<Term> {
   if exponent % 2 == 0 { square } else { multiply(square, terms) }
 }
 
+// Returns the sum's values at `start`, `start + 1` and so on.
+pub fn first_values(terms: [Term], start: Integer, count: Size) -> List<Integer> {
+  claim result.size == count
+  claim every i, value in result {
+    value.value() == total(terms, start.value(), start.value() + i)
+  }
+
+  List.filled_by(count, steps => value_after(terms, start, steps))
+}
+
+fn value_after(terms: [Term], start: Integer, steps: Size) -> Integer {
+  claim result.value() == total(terms, start.value(), start.value() + steps)
+
+  n = start.add_int(steps)
+  var sum = Integer.from_int(0)
+  for i, term in terms {
+    invariant sum.value() == total(terms[..i], start.value(), n.value())
+
+    sum = sum.add(term.coefficient.mul(n.pow(term.degree).mul(term.base.pow(steps))))
+  }
+
+  sum
+}
+
 proof fn power_of_one(exponent: Int) { claim power(1, exponent) == 1 }
 
 proof fn bases_multiply(a: Int, b: Int, exponent: Int) {
