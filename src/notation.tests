@@ -1,0 +1,46 @@
+import ./expansion as expanding
+import ./model { Sample, Start }
+import ./parser
+
+fn expand(text: Str, start: Int) -> List<Term> {
+  expanding.expand(parser.parse(text), Integer.from_int(start), Integer.from_int(0))
+}
+
+fn written(text: Str, start: Int = 1) -> Text {
+  expansion(expand(text, start), Integer.from_int(start))
+}
+
+test "a sum is written as a textbook would" {
+  expect written("-1 + 15n + 4^n") == "4^n + 15n - 1"
+  expect written("(2n+7)3^n + 9") == "2n * 3^n + 7 * 3^n + 9"
+  expect written("1 - n^2 - (-2)^n + n(-1)^n") == "n * (-1)^n - (-2)^n - n^2 + 1"
+  expect written("n - n") == "0"
+}
+
+test "an exponent is shifted only where a coefficient would be a fraction" {
+  expect written("11^(n+1) + 12^(2n-1)") == "12 * 144^(n - 1) + 11 * 11^n"
+  expect written("2^(n+3)", start: -3) == "2^(n + 3)"
+  expect written("2^n", start: 500) == "2^n"
+  expect written("2^(n - 10^15)", start: 1_000_000_000_000_000) == "2^(n - 1000000000000000)"
+  expect written("0^n", start: 0) == "0^n"
+}
+
+test "a written sum reads back as the same terms" (sample: Sample, start: Start) {
+  text = model.text_of(sample, start)
+  original = expand(text, start)
+  read_back = expand(written(text, start), start)
+  expect read_back.size == original.size and original.all(term => read_back.has(term))
+}
+
+test "a recurrence and its polynomial are written out" {
+  recurrence = Recurrence.for_terms(expand("15n + 4^n - 1", 1))
+  expect equation(recurrence) == "f(n+3) = 6f(n+2) - 9f(n+1) + 4f(n)"
+  expect characteristic_factors(recurrence) == "(x - 4)(x - 1)^2"
+  expect characteristic_sum(recurrence) == "x^3 - 6x^2 + 9x - 4"
+
+  sparse = Recurrence.for_terms(expand("1 + (-1)^n + 0^n", 0))
+  expect equation(sparse) == "f(n+3) = f(n+1)"
+  expect characteristic_factors(sparse) == "x(x + 1)(x - 1)"
+  expect characteristic_sum(sparse) == "x^3 - x"
+  expect equation(Recurrence.for_terms(expand("0^n", 0))) == "f(n+1) = 0"
+}
