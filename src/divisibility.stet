@@ -3,6 +3,9 @@ import big { Division, Integer }
 
 pub type Divisor = Integer where it.sign() > 0, "has to be 1 or more"
 
+// Any whole number. In a claim, `every d: Int` would cover only those that fit in 64 bits.
+pub spec data Whole { value: Int }
+
 // Whether `number` is a whole multiple of `divisor`. The only multiple of 0 is 0.
 pub spec fn divides(divisor: Int, number: Int) -> Bool {
   opaque
@@ -41,6 +44,85 @@ pub fn is_multiple(number: Integer, divisor: Divisor) -> Bool {
   divide(number, divisor).remainder.is_zero()
 }
 
+// The greatest common divisor of `a` and `b`, which equals `a * x + b * y`.
+pub data Bezout { gcd: Integer, x: Integer, y: Integer }
+
+// Euclid's algorithm. The library has one too, but its result isn't proved.
+pub fn extended_gcd(a: Integer, b: Divisor) -> Bezout {
+  claim result.gcd.value() > 0
+  claim result.gcd.value() == a.value() * result.x.value() + b.value() * result.y.value()
+  claim every d: Whole {
+    divides(d.value, result.gcd.value())
+      == (divides(d.value, a.value()) and divides(d.value, b.value()))
+  }
+
+  zero = Integer.from_int(0)
+  one = Integer.from_int(1)
+  var earlier = Bezout { gcd: a, x: one, y: zero }, later = Bezout { gcd: b, x: zero, y: one }
+  loop {
+    invariant later.gcd.value() > 0
+    invariant earlier.gcd.value() == a.value() * earlier.x.value() + b.value() * earlier.y.value()
+    invariant later.gcd.value() == a.value() * later.x.value() + b.value() * later.y.value()
+    invariant every d: Whole {
+      (divides(d.value, earlier.gcd.value()) and divides(d.value, later.gcd.value()))
+        == (divides(d.value, a.value()) and divides(d.value, b.value()))
+    }
+
+    Division { quotient, remainder } = divide(earlier.gcd, copy later.gcd)
+    prove every d: Whole {
+      if divides(d.value, later.gcd.value()) {
+        divides(d.value, earlier.gcd.value()) == divides(d.value, remainder.value())
+      }
+    } by {
+      adding_a_multiple(d.value, remainder.value(), quotient.value(), later.gcd.value())
+    }
+
+    if remainder.is_zero() { return later }
+
+    next = Bezout {
+      gcd: remainder,
+      x: earlier.x.sub(quotient.mul(later.x)),
+      y: earlier.y.sub(quotient.mul(later.y)),
+    }
+
+    earlier = replace(edit later, next)
+  }
+}
+
+// Returns the greatest common divisor of the numbers, or none if they're all 0.
+pub fn gcd_of(numbers: [Integer]) -> Divisor? {
+  claim (result is none) == every number in numbers { number.value() == 0 }
+  claim every d: Whole {
+    if result is some(gcd) {
+      divides(d.value, gcd.value()) == every number in numbers { divides(d.value, number.value()) }
+    }
+  }
+
+  var gcd = Integer.from_int(0)
+  for i, number in numbers {
+    invariant gcd.value() >= 0
+    invariant (gcd.value() == 0) == every earlier in numbers[..i] { earlier.value() == 0 }
+    invariant every d: Whole {
+      divides(d.value, gcd.value())
+        == every earlier in numbers[..i] { divides(d.value, earlier.value()) }
+    }
+
+    prove every d: Whole {
+      divides(d.value, -number.value()) == divides(d.value, number.value())
+    } by {
+      sign_is_ignored(d.value, number.value())
+    }
+
+    if not number.is_zero() { gcd = extended_gcd(gcd, number.abs()).gcd }
+  }
+
+  Divisor.of(gcd)
+}
+
+pub proof fn divisor_is_no_larger(divisor: Int, number: Int) {
+  claim if number > 0 and divides(divisor, number) { divisor <= number }
+}
+
 pub proof fn multiple(divisor: Int, factor: Int) { claim divides(divisor, divisor * factor) }
 
 proof fn remainder_is_zero(divisor: Int, factor: Int) {
@@ -54,4 +136,11 @@ pub proof fn adding_a_multiple(divisor: Int, number: Int, factor: Int, added: In
 
   multiple(divisor, cofactor(divisor, number) + factor * cofactor(divisor, added))
   multiple(divisor, cofactor(divisor, number + factor * added) - factor * cofactor(divisor, added))
+}
+
+proof fn sign_is_ignored(divisor: Int, number: Int) {
+  claim divides(divisor, -number) == divides(divisor, number)
+
+  multiple(divisor, -cofactor(divisor, number))
+  multiple(divisor, -cofactor(divisor, -number))
 }

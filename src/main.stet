@@ -8,6 +8,7 @@ import ./divisibility { Divisor }
 import ./expansion { Unsupported }
 import ./formula { Formula }
 import ./induction
+import ./largest
 import ./parser
 import ./report { Subject }
 import ./terms { TooLarge }
@@ -16,16 +17,23 @@ import ./terms { TooLarge }
 type Command =
   // prove the claim, or find its smallest counterexample
   | check(formula: cli.AnyText, ClaimOptions)
+  // find the largest number that divides every value
+  | largest(formula: cli.AnyText, RangeOptions)
 
 data ClaimOptions {
   divisor: Divisor,                      // the number that should divide every value
   start: Integer = Integer.from_int(1),  // the first n in the range
 }
 
+data RangeOptions {
+  start: Integer = Integer.from_int(1),  // the first n in the range
+}
+
 Command is cli.Cli
+RangeOptions is cli.Cli { start as "--from N" }
 ClaimOptions is cli.Cli { divisor as "--by DIVISOR", start as "--from N" }
 
-// `is_found` is false if the claim is refuted.
+// `is_found` is false if the claim is refuted, or if what was asked for doesn't exist.
 data Answer { text: Text, is_found: Bool }
 
 type Misuse = unexpected_constant
@@ -45,6 +53,14 @@ fn check(text: Str, options: ClaimOptions) -> Answer {
   }
 }
 
+fn find_largest(text: Str, start: Integer) -> Answer {
+  found = largest.find(parse_without_constant(text), start)
+  Answer {
+    text: report.largest_divisor(subject_of(text, start), found),
+    is_found: found.divisor is not none,
+  }
+}
+
 fn parse_without_constant(text: Str) -> Formula {
   formula = parser.parse(text)
   if formula.mentions(:k) { fail Misuse.unexpected_constant }
@@ -58,6 +74,7 @@ fn subject_of(text: Str, start: Integer) -> Subject {
 fn answer(command: Command) -> Answer {
   match command {
     :check(formula, options) => check(formula.text(), options)
+    :largest(formula, options) => find_largest(formula.text(), options.start)
   }
 }
 

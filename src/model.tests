@@ -57,3 +57,10 @@ pub fn first_failure(sample: [Piece], start: Int, divisor: Int) -> Int? {
 
   none
 }
+
+// This is 0 if every value is.
+pub fn largest_divisor(sample: [Piece], start: Int) -> Integer {
+  var gcd = big.Nat.zero()
+  for n in start..start + horizon { gcd = gcd.gcd(value_of(sample, start, n).magnitude) }
+  gcd.to_integer()
+}

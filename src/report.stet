@@ -2,6 +2,7 @@
 import big { Integer }
 import ./divisibility { Divisor }
 import ./induction { Counterexample, Induction }
+import ./largest { Largest }
 import ./notation
 import ./recurrence { Recurrence }
 
@@ -29,6 +30,22 @@ pub fn false_claim(subject: Subject, divisor: Divisor, example: Counterexample) 
     "False: {subject.text} is not always divisible by {divisor} for n >= {subject.start}.",
     "The smallest counterexample is n = {example.n}. With f(n) = {subject.text},\n{last_case}",
     earlier,
+  ])
+}
+
+pub fn largest_divisor(subject: Subject, largest: Largest) -> Text {
+  divisor = largest.divisor else return paragraphs([
+    "No largest: {subject.text} is 0 for {subject.range()}, so every number divides it.",
+    proof_text(subject, Integer.from_int(1), largest.induction),
+  ])
+
+  paragraphs([
+    "The largest number that divides {subject.text} for {subject.range()} is {divisor}.",
+    proof_text(subject, divisor, largest.induction),
+    """
+      No larger number does. It would have to divide all the starting values, and
+      their greatest common divisor is {divisor}.
+      """,
   ])
 }
 

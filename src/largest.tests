@@ -1,0 +1,28 @@
+import ./parser
+
+fn largest_of(text: Str, start: Int = 1) -> Text {
+  if find(parser.parse(text), Integer.from_int(start)).divisor is some(divisor) {
+    "{divisor}"
+  } else {
+    "none"
+  }
+}
+
+test "well-known largest divisors are found" {
+  expect largest_of("n^5 - n") == "30"
+  expect largest_of("n^13 - n") == "2730"
+  expect largest_of("n(n+1)(n+2)(n+3)(n+4)") == "120"
+  expect largest_of("(2n+7)3^n + 9") == "36"
+  expect largest_of("1 - 25^n") == "24"
+  expect largest_of("n^2 + 1") == "1"
+}
+
+test "the range matters, and so do numbers beyond 64 bits" {
+  expect largest_of("6^n + 4^n", start: 0) == "2"
+  expect largest_of("6^n + 4^n", start: 70) == "1180591620717411303424"
+}
+
+test "there's no largest divisor of 0" {
+  expect largest_of("0") == "none"
+  expect largest_of("(n-1) * 0^(n-1)") == "none"
+}
