@@ -38,13 +38,49 @@ pub spec fn Formula.is_whole_at(self, n: Int, k: Int) -> Bool {
   }
 }
 
+// Any values of n and k, however large.
+pub spec data Letters { n: Int, k: Int }
+
 // Returns true if `letter`, which is `:n` or `:k`, is written anywhere in the formula.
 pub fn Formula.mentions(self, letter: Formula) -> Bool {
+  claim every x: Letters {
+    if letter is :k and not result {
+      @at(x.n, x.k) == @at(x.n, 0) and @is_whole_at(x.n, x.k) == @is_whole_at(x.n, 0)
+    }
+  }
+
   match self {
     :number(_) => false
     :n | :k => self == letter
     :negation(inner) => inner.mentions(letter)
     :sum(left, right) | :difference(left, right) | :product(left, right) | :power(left, right) =>
       left.mentions(letter) or right.mentions(letter)
+  }
+}
+
+// Whether the values for k = 0 and k = 1 settle the value for this k, as points on a line do.
+pub spec fn Formula.is_linear_at(self, n: Int, k: Int) -> Bool {
+  @at(n, k) == @at(n, 0) + (@at(n, 1) - @at(n, 0)) * k and @is_whole_at(n, k) == @is_whole_at(n, 0)
+}
+
+// Returns true if k is never multiplied by itself, and is in no power.
+pub fn Formula.is_linear_in_k(self) -> Bool {
+  claim every x: Letters {
+    if result { @is_linear_at(x.n, x.k) }
+  } by {
+    at_one = Letters { n: x.n, k: 1 }
+    prove at_one.k == 1
+  }
+
+  match self {
+    :number(_) | :n | :k => true
+    :negation(inner) => inner.is_linear_in_k()
+    :sum(left, right) | :difference(left, right) => left.is_linear_in_k() and right.is_linear_in_k()
+    :product(left, right) => if right.mentions(:k) {
+      right.is_linear_in_k() and not left.mentions(:k)
+    } else {
+      left.is_linear_in_k()
+    }
+    :power(_, _) => not @mentions(:k)
   }
 }

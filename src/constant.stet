@@ -1,0 +1,123 @@
+// Finds every value of the constant k that makes a claim true.
+part proofs/constant
+
+import big { Integer }
+import ./congruence { Linear, Progression }
+import ./divisibility { Divisor, Whole, divides }
+import ./expansion { is_expansion }
+import ./formula { Formula, Letters }
+import ./induction { always_divides }
+import ./recurrence { Recurrence }
+import ./terms { Point, Term, total }
+
+pub data NotLinear {}
+
+// An induction that serves for every k at once. The formula is `fixed + per_k * k`.
+pub data Family {
+  fixed: List<Term>,
+  per_k: List<Term>,
+  recurrence: Recurrence,
+  values: List<Linear>,
+}
+
+// Whether, for this k, the recurrence is exact and has all the starting values that it needs.
+pub spec fn Family.is_for(self, formula: Formula, start: Int, k: Int) -> Bool {
+  @recurrence.holds_from(formula, start, k)
+    and @values.size == @recurrence.weights.size
+    and (every i, value in @values { value.at(k) == formula.at(start + i, k) })
+    and every p: Point {
+      if p.start == start { @expands_at(formula, k, p) }
+    }
+}
+
+pub spec fn Family.expands_at(self, formula: Formula, k: Int, p: Point) -> Bool {
+  formula.is_whole_at(p.n, k)
+    and formula.at(p.n, k) == total(@fixed, p.start, p.n) + total(@per_k, p.start, p.n) * k
+}
+
+// `candidates[i]` has the constants that the first i starting values allow. The list stops early at
+// a value that allows none of them. `constants` is then none, and is otherwise the last candidate.
+pub data Solution { family: Family, candidates: List<Progression>, constants: Progression? }
+
+pub spec fn allows(values: [Linear], divisor: Int, k: Int) -> Bool {
+  every value in values { divides(divisor, value.at(k)) }
+}
+
+pub fn solve(formula: Formula, start: Integer, divisor: Divisor) -> Solution {
+  claim every k: Whole {
+    if succeeds {
+      (result.constants is some(constants) and constants.has(k.value))
+        == always_divides(divisor.value(), formula, start.value(), k.value)
+    }
+  }
+
+  claim if succeeds and result.constants is some(constants) { constants.is_reduced() }
+  claim every k: Whole {
+    if succeeds { result.family.is_for(formula, start.value(), k.value) }
+  }
+
+  claim every k: Whole {
+    if succeeds {
+      every i, candidate in result.candidates {
+        i <= result.family.values.size
+          and candidate.has(k.value) == allows(result.family.values[..i], divisor.value(), k.value)
+      }
+    }
+  }
+
+  family = set_up(formula, start)
+  prove every k: Whole {
+    always_divides(divisor.value(), formula, start.value(), k.value)
+      == allows(family.values, divisor.value(), k.value)
+  } by {
+    family.settles(formula, start.value(), k.value, divisor.value())
+  }
+
+  var allowed = Progression.everything(), candidates: List<Progression> = [allowed]
+  for i, value in family.values {
+    invariant allowed.is_reduced() and candidates.size == i + 1
+    invariant every k: Whole {
+      every j, candidate in candidates {
+        candidate.has(k.value) == allows(family.values[..j], divisor.value(), k.value)
+      }
+    }
+
+    invariant every k: Whole {
+      allowed.has(k.value) == allows(family.values[..i], divisor.value(), k.value)
+    }
+
+    allowed = allowed.narrowed(value, divisor)
+      else return Solution { family, candidates, constants: none }
+    candidates.push(copy allowed)
+  }
+
+  Solution { family, candidates, constants: allowed }
+}
+
+fn set_up(formula: Formula, start: Integer) -> Family {
+  claim every k: Whole {
+    if succeeds { result.is_for(formula, start.value(), k.value) }
+  }
+
+  if not formula.is_linear_in_k() { fail NotLinear {} }
+  fixed = expansion.expand(formula, start, Integer.from_int(0))
+  per_k = terms.add(expansion.expand(formula, start, Integer.from_int(1)), terms.negate(fixed))
+
+  // The two parts aren't collected, since terms that cancel for one k don't for another.
+  both = fixed + per_k
+  prove is_expansion(both, formula, start.value(), 1)
+  recurrence = Recurrence.for_terms(both)
+  proof recurrence.is_obeyed_from(formula, start.value(), 0, fixed)
+  proof recurrence.is_obeyed_from(formula, start.value(), 1, both)
+
+  order = recurrence.weights.size
+  fixed_values = terms.first_values(fixed, start, order)
+  values_per_k = terms.first_values(per_k, start, order)
+  values = List.filled_by(order, i => Linear { fixed: fixed_values[i], per_k: values_per_k[i] })
+  family = Family { fixed, per_k, recurrence, values }
+  prove every k: Whole { family.is_for(formula, start.value(), k.value) } by {
+    family.serves(formula, start.value(), k.value)
+  }
+
+  family
+}

@@ -1,0 +1,89 @@
+// Why the inductions for k = 0 and k = 1 give one for every k.
+part of constant
+
+spec fn is_linear(formula: Formula) -> Bool {
+  every x: Letters { formula.is_linear_at(x.n, x.k) }
+}
+
+proof fn linear_at(formula: Formula, x: Letters) {
+  require is_linear(formula)
+  claim formula.is_linear_at(x.n, x.k)
+}
+
+spec fn weighted(weights: [Integer], formula: Formula, n: Int, k: Int, count: Int) -> Int {
+  require 0 <= count <= weights.size
+
+  range_list(0, count).sum(i => weights[i].value() * formula.at(n + i, k))
+}
+
+proof fn weighted_is_linear(weights: [Integer], formula: Formula, n: Int, k: Int, count: Int) {
+  require is_linear(formula), 0 <= count <= weights.size
+  decreases count
+  claim weighted(weights, formula, n, k, count)
+    == weighted(weights, formula, n, 0, count)
+      + (weighted(weights, formula, n, 1, count) - weighted(weights, formula, n, 0, count)) * k
+
+  if count > 0 {
+    weighted_is_linear(weights, formula, n, k, count - 1)
+    linear_at(formula, Letters { n: n + count - 1, k })
+  }
+}
+
+proof fn holds_for_every_k(recurrence: Recurrence, formula: Formula, k: Int, p: Point) {
+  require is_linear(formula)
+  require recurrence.holds_from(formula, p.start, 0), recurrence.holds_from(formula, p.start, 1)
+  claim recurrence.holds_at(formula, p.n, k)
+
+  recurrence.holds_at_point(formula, 0, p)
+  recurrence.holds_at_point(formula, 1, p)
+  weighted_is_linear(recurrence.weights, formula, p.n, k, recurrence.weights.size)
+  linear_at(formula, Letters { n: p.n + recurrence.weights.size, k })
+}
+
+proof fn Family.expands(self, formula: Formula, k: Int, p: Point) {
+  require is_linear(formula)
+  require is_expansion(@fixed, formula, p.start, 0),
+    is_expansion(@fixed + @per_k, formula, p.start, 1)
+  claim @expands_at(formula, k, p)
+
+  linear_at(formula, Letters { n: p.n, k })
+  expansion.value_at(@fixed, formula, 0, p)
+  expansion.value_at(@fixed + @per_k, formula, 1, p)
+}
+
+proof fn Family.serves(self, formula: Formula, start: Int, k: Int) {
+  require is_linear(formula)
+  require is_expansion(@fixed, formula, start, 0), is_expansion(@fixed + @per_k, formula, start, 1)
+  require @recurrence.holds_from(formula, start, 0), @recurrence.holds_from(formula, start, 1)
+  require @values.size == @recurrence.weights.size
+  require every i, value in @values {
+    value.fixed.value() == total(@fixed, start, start + i)
+      and value.per_k.value() == total(@per_k, start, start + i)
+  }
+
+  claim @is_for(formula, start, k)
+
+  prove every p: Point {
+    if p.start == start { @recurrence.holds_at(formula, p.n, k) }
+  } by {
+    holds_for_every_k(@recurrence, formula, k, p)
+  }
+
+  prove every p: Point {
+    if p.start == start { @expands_at(formula, k, p) }
+  } by {
+    @expands(formula, k, p)
+  }
+
+  prove every i, value in @values { value.at(k) == formula.at(start + i, k) } by {
+    @expands(formula, k, Point { start, n: start + i })
+  }
+}
+
+proof fn Family.settles(self, formula: Formula, start: Int, k: Int, divisor: Int) {
+  require @is_for(formula, start, k)
+  claim always_divides(divisor, formula, start, k) == allows(@values, divisor, k)
+
+  induction.first_cases_settle(@recurrence, formula, start, k, divisor)
+  prove every i in 0..@values.size { @values[i].at(k) == formula.at(start + i, k) }
+}
