@@ -4,6 +4,7 @@ import cli
 import io
 import scan
 import system
+import ./constant { NotLinear }
 import ./divisibility { Divisor }
 import ./expansion { Unsupported }
 import ./formula { Formula }
@@ -19,6 +20,8 @@ type Command =
   | check(formula: cli.AnyText, ClaimOptions)
   // find the largest number that divides every value
   | largest(formula: cli.AnyText, RangeOptions)
+  // find each constant k that makes the claim true
+  | solve(formula: cli.AnyText, ClaimOptions)
 
 data ClaimOptions {
   divisor: Divisor,                      // the number that should divide every value
@@ -36,7 +39,7 @@ ClaimOptions is cli.Cli { divisor as "--by DIVISOR", start as "--from N" }
 // `is_found` is false if the claim is refuted, or if what was asked for doesn't exist.
 data Answer { text: Text, is_found: Bool }
 
-type Misuse = unexpected_constant
+type Misuse = unexpected_constant | missing_constant
 
 fn check(text: Str, options: ClaimOptions) -> Answer {
   formula = parse_without_constant(text)
@@ -61,6 +64,16 @@ fn find_largest(text: Str, start: Integer) -> Answer {
   }
 }
 
+fn solve(text: Str, options: ClaimOptions) -> Answer {
+  formula = parser.parse(text)
+  if not formula.mentions(:k) { fail Misuse.missing_constant }
+  solution = constant.solve(formula, options.start, options.divisor)
+  Answer {
+    text: report.constants(subject_of(text, options.start), options.divisor, solution),
+    is_found: solution.constants is not none,
+  }
+}
+
 fn parse_without_constant(text: Str) -> Formula {
   formula = parser.parse(text)
   if formula.mentions(:k) { fail Misuse.unexpected_constant }
@@ -75,6 +88,7 @@ fn answer(command: Command) -> Answer {
   match command {
     :check(formula, options) => check(formula.text(), options)
     :largest(formula, options) => find_largest(formula.text(), options.start)
+    :solve(formula, options) => solve(formula.text(), options)
   }
 }
 
@@ -86,7 +100,8 @@ table unsupported_message(reason: Unsupported) -> Str {
 }
 
 table misuse_message(misuse: Misuse) -> Str {
-  :unexpected_constant => "the formula has the unknown k, so put a number in its place"
+  :unexpected_constant => "the formula has the unknown k, so use solve, or put a number in its place"
+  :missing_constant    => "the formula has no k to solve for"
 }
 
 fn refuse(message: Str) -> u8 { io.report(2, "divisible: {system.unquoted_line(message)}") }
@@ -99,6 +114,7 @@ fn main() -> u8 {
       TooDeep(_) => refuse("the formula is nested too deeply")
       TooLarge(_) => refuse("an exponent is too large for its power to be worked out")
       Unsupported(reason) => refuse(unsupported_message(reason))
+      NotLinear(_) => refuse("k can't be multiplied by itself, or be part of a power")
       Misuse(misuse) => refuse(misuse_message(misuse))
     }
   }

@@ -136,6 +136,83 @@ test "what largest prints is right for the model" (sample: Sample, start: Start)
   })
 }
 
+test "the constants come with one proof for them all" with scenarios {
+  with_tool(() => expect_output("solve '5^n - kn - 1' --by 16 --from 0", 0, """
+    k = 4 makes 5^n - kn - 1 divisible by 16 for every n >= 0.
+    The constants that do are exactly k = 16j + 4, for any whole number j.
+
+    Proof, by induction on n. Let f(n) = 5^n - kn - 1. Multiplied out,
+        f(n) = 5^n - 1 + k(-n)
+
+    Recurrence. A term n^d * b^n obeys any recurrence whose characteristic
+    polynomial has the factor (x - b)^(d+1), and a term with no power has b = 1.
+    So every term of f obeys the one whose polynomial is
+        (x - 5)(x - 1)^2 = x^3 - 7x^2 + 11x - 5
+    That is, for every n >= 0,
+        f(n+3) = 7f(n+2) - 11f(n+1) + 5f(n)
+
+    Starting cases, with k = 16j + 4.
+        f(0) = 0 = 16 * 0
+        f(1) = -k + 4 = -16j = 16 * (-j)
+        f(2) = -2k + 24 = -32j + 16 = 16 * (-2j + 1)
+
+    Step. Suppose that f(n), f(n+1) and f(n+2) are multiples of 16.
+    By the recurrence, f(n+3) is a sum of whole multiples of them, so it is
+    a multiple of 16 too. Hence 16 divides f(n) for every n >= 0.
+
+    No other k works, since these values have to be multiples of 16:
+        f(1) = -k + 4, which leaves k = 16j + 4
+    """))
+}
+
+test "there may be no constant, or every one may do" with scenarios {
+  with_tool(() => {
+    expect_output("solve '2^n + k' --by 3", 1, """
+      No k makes 2^n + k divisible by 3 for every n >= 1.
+
+      With f(n) = 2^n + k, these values have to be multiples of 3:
+          f(1) = k + 2, which leaves k = 3j + 1
+          f(2) = k + 4, which leaves no k
+      """)
+
+    every_k = run_command("solve 'k(n^2 + n)' --by 2").stdout
+    expect every_k.starts_with("Every whole number k makes k(n^2 + n) divisible by 2")
+    expect every_k.contains("Starting cases.\n    f(1) = 2k = 2 * k\n    f(2) = 6k = 2 * 3k\n")
+    expect run_command("solve 'k - k' --by 2").stdout.contains("needs no starting cases")
+  })
+}
+
+test "what solve prints is right for the model" (
+  fixed: Sample,
+  per_k: Sample,
+  start: Start,
+  divisor: SmallDivisor,
+) with scenarios {
+  with_tool(() => {
+    text = "{model.text_of(fixed, start)} + k({model.text_of(per_k, start)})"
+    run = run_command("solve '{text}' --by {divisor} --from {start}")
+    constants = model.constants(fixed, per_k, start, divisor)
+    least = constants.first() else {
+      expect run.exit_code == 1 and run.stdout.starts_with("No k makes")
+      return
+    }
+
+    step = divisor / constants.size
+    members = if least == 0 { "{step}j" } else { "{step}j + {least}" }
+    expect run.exit_code == 0
+    expect run.stdout.contains(
+      if step == 1 { "Every whole number k" } else { "exactly k = {members}, " }
+    )
+
+    order = proof_reader.expect_recurrence(
+      run.stdout,
+      model.with_constant(fixed, per_k, least + step),
+      start,
+    )
+    for n in start..start + order { expect run.stdout.contains("\n    f({n}) = ") }
+  })
+}
+
 test "a question that can't be answered is refused, with the reason" with scenarios {
   with_tool(() => {
     for (formula, message) in [
@@ -145,12 +222,14 @@ test "a question that can't be answered is refused, with the reason" with scenar
       ("2^(9-n)", "an exponent that falls as n grows would become negative"),
       ("2^(n-2)", "an exponent is negative at the first n, which --from sets"),
       ("9^9^99", "an exponent is too large for its power to be worked out"),
-      ("n + k", "the formula has the unknown k, so put a number in its place"),
+      ("n + k", "the formula has the unknown k, so use solve, or put a number in its place"),
     ] {
       expect_refusal("check '{formula}' --by 3", message)
     }
 
     expect_refusal("check '{"(".repeat(600)}' --by 3", "the formula is nested too deeply")
+    expect_refusal("solve n --by 3", "the formula has no k to solve for")
+    expect_refusal("solve k^n --by 3", "k can't be multiplied by itself, or be part of a power")
     expect_refusal("check n --by 0", "--by: has to be 1 or more (see --help)")
     expect_refusal("check n --by -3", "--by: has to be 1 or more (see --help)")
     expect_refusal("check n", "--by is needed (see --help)")

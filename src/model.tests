@@ -42,7 +42,7 @@ pub fn value_of(sample: [Piece], start: Int, n: Int) -> Integer {
   sum
 }
 
-// How many values the model looks at. A sample's recurrence has an order of 12 at most.
+// How many values the model looks at. The recurrence for two samples has an order of 24 at most.
 pub const horizon = 30
 
 pub fn is_multiple(value: Integer, divisor: Int) -> Bool {
@@ -63,4 +63,18 @@ pub fn largest_divisor(sample: [Piece], start: Int) -> Integer {
   var gcd = big.Nat.zero()
   for n in start..start + horizon { gcd = gcd.gcd(value_of(sample, start, n).magnitude) }
   gcd.to_integer()
+}
+
+// Returns the pieces of `fixed + k * per_k`.
+pub fn with_constant(fixed: [Piece], per_k: [Piece], k: Int) -> List<Piece> {
+  var pieces = copy fixed
+  for _ in 0..k { pieces.extend(per_k) }
+  pieces
+}
+
+// Returns each k below the divisor that makes the claim true.
+pub fn constants(fixed: [Piece], per_k: [Piece], start: Int, divisor: Int) -> List<Int> {
+  List
+    .filled_by(divisor, k => k)
+    .filter(k => first_failure(with_constant(fixed, per_k, k), start, divisor) is none)
 }

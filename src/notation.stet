@@ -1,14 +1,15 @@
 // Writes sums, polynomials and recurrences as a textbook would.
 import big { Integer }
+import ./congruence { Linear }
 import ./recurrence { Recurrence }
 import ./terms { Term }
 
 // One part of a sum, such as `-3n^2 * 2^n`. The coefficient is -3, the letters are `n^2` and the
 // power is `2^n`. Either of those may be empty.
-pub data Part { coefficient: Integer, letters: Text = "", power: Text = "" }
+data Part { coefficient: Integer, letters: Text = "", power: Text = "" }
 
 // Leaves out parts that are 0, and coefficients that are 1.
-pub fn sum_of(parts: [Part]) -> Text {
+fn sum_of(parts: [Part]) -> Text {
   var text = ""
   for part in parts {
     if part.coefficient.is_zero() { continue }
@@ -65,6 +66,19 @@ pub fn expansion(sum: [Term], start: Integer) -> Text {
   })
 
   sum_of(ordered.map(term => part_for(term, start)))
+}
+
+// Writes `fixed + k(per_k)`, and leaves out a part that's 0.
+pub fn expansion_with_k(fixed: [Term], per_k: [Term], start: Integer) -> Text {
+  if per_k.is_empty() { return expansion(fixed, start) }
+  multiplier = expansion(per_k, start)
+  with_k = if multiplier == "1" { "k" } else { "k({multiplier})" }
+  if fixed.is_empty() { with_k } else { "{expansion(fixed, start)} + {with_k}" }
+}
+
+// Writes a sum such as `4k + 19`.
+pub fn linear(value: Linear, letter: Str) -> Text {
+  sum_of([Part { coefficient: value.per_k, letters: letter }, Part { coefficient: value.fixed }])
 }
 
 fn part_for(term: Term, start: Integer) -> Part {

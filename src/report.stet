@@ -1,5 +1,7 @@
 // Words each answer and its proof. Nothing is decided here.
 import big { Integer }
+import ./congruence { Linear, Progression }
+import ./constant { Family, Solution }
 import ./divisibility { Divisor }
 import ./induction { Counterexample, Induction }
 import ./largest { Largest }
@@ -47,6 +49,95 @@ pub fn largest_divisor(subject: Subject, largest: Largest) -> Text {
       their greatest common divisor is {divisor}.
       """,
   ])
+}
+
+pub fn constants(subject: Subject, divisor: Divisor, solution: Solution) -> Text {
+  statement = "{subject.text} divisible by {divisor} for {subject.range()}"
+  needs = "these values have to be multiples of {divisor}:\n{narrowing(subject, solution)}"
+  found = solution.constants
+    else return paragraphs(["No k makes {statement}.", "With f(n) = {subject.text}, {needs}"])
+
+  proof_for_all = family_proof(subject, divisor, solution.family, found)
+  if is_everything(found) {
+    return paragraphs(["Every whole number k makes {statement}.", proof_for_all])
+  }
+
+  paragraphs([
+    """
+      k = {found.least} makes {statement}.
+      The constants that do are exactly {members(found)}, for any whole number j.
+      """,
+    proof_for_all,
+    "No other k works, since {needs}",
+  ])
+}
+
+fn is_everything(constants: Progression) -> Bool { constants.step.to_int() == 1 }
+
+fn members(constants: Progression) -> Text {
+  "k = {notation.linear(Linear { fixed: constants.least, per_k: constants.step }, "j")}"
+}
+
+// Lists the starting values that rule out some constant, each with the constants that are left.
+fn narrowing(subject: Subject, solution: Solution) -> Text {
+  var lines = List<Text>()
+  for i, value in solution.family.values {
+    equation = "f({subject.start.add_int(i)}) = {notation.linear(value, "k")}"
+    left = solution.candidates.get(i + 1) else {
+      lines.push("{equation}, which leaves no k")
+      break
+    }
+
+    if left != solution.candidates[i] { lines.push("{equation}, which leaves {members(left)}") }
+  }
+
+  indented(lines)
+}
+
+fn family_proof(subject: Subject, divisor: Divisor, family: Family, found: Progression) -> Text {
+  if family.values.is_empty() { return cancellation(subject) }
+  heading = if is_everything(found) {
+    "Starting cases."
+  } else {
+    "Starting cases, with {members(found)}."
+  }
+
+  lines = List.filled_by(family.values.size, i => {
+    "f({subject.start.add_int(i)}) = {factored(family.values[i], found, divisor)}"
+  })
+
+  paragraphs([
+    opening(subject, notation.expansion_with_k(family.fixed, family.per_k, subject.start)),
+    recurrence_section(subject, family.recurrence),
+    "{heading}\n{indented(lines)}",
+    step_section(subject, family.recurrence, divisor),
+  ])
+}
+
+// Shows that a value is a multiple for all these constants, as in `k + 19 = 9j + 27 = 9 * (j + 3)`.
+fn factored(value: Linear, found: Progression, divisor: Divisor) -> Text {
+  letter = if is_everything(found) { "k" } else { "j" }
+  substituted = value.along(found)
+  quotient = Linear {
+    fixed: exact_quotient(substituted.fixed, divisor),
+    per_k: exact_quotient(substituted.per_k, divisor),
+  }
+
+  cofactor = notation.linear(quotient, letter)
+  is_one_factor = not cofactor.contains(" ") and not cofactor.starts_with("-")
+  var forms: List<Text> = [
+    notation.linear(value, "k"),
+    notation.linear(substituted, letter),
+    if is_one_factor { "{divisor} * {cofactor}" } else { "{divisor} * ({cofactor})" },
+  ]
+  forms.dedup()
+  forms.join(" = ")
+}
+
+fn exact_quotient(number: Integer, divisor: Divisor) -> Integer {
+  require divisibility.is_multiple(number, divisor)
+
+  divisibility.divide(number, divisor).quotient
 }
 
 fn proof_text(subject: Subject, divisor: Divisor, induction: Induction) -> Text {

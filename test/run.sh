@@ -24,6 +24,12 @@ expect_text out 'f(n+3) = 6f(n+2) - 9f(n+1) + 4f(n)'
 expect_exit 1 "$PROGRAM" check '4^n + 15n - 1' --by 18
 expect_text out 'The smallest counterexample is n = 2.'
 
+expect_exit 0 "$PROGRAM" largest 'n^5 - n'
+expect_text out 'for every n >= 1 is 30.'
+
+expect_exit 0 "$PROGRAM" solve '4^n + 15n + k' --by 9
+expect_text out 'exactly k = 9j + 8,'
+
 expect_exit 2 "$PROGRAM" check 'n!' --by 2
 expect_text err 'factorial'
 
