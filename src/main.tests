@@ -204,12 +204,9 @@ test "what solve prints is right for the model" (
       if step == 1 { "Every whole number k" } else { "exactly k = {members}, " }
     )
 
-    order = proof_reader.expect_recurrence(
-      run.stdout,
-      model.with_constant(fixed, per_k, least + step),
-      start,
-    )
-    for n in start..start + order { expect run.stdout.contains("\n    f({n}) = ") }
+    k = least + step
+    sample = model.with_constant(fixed, per_k, k)
+    proof_reader.expect_proof_with_k(run.stdout, sample, start, divisor, k)
   })
 }
 
