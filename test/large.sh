@@ -1,0 +1,19 @@
+#!/bin/sh
+# Runs the built program, $PROGRAM, on questions far larger than any exercise.
+set -eu
+
+# 1729 is a Carmichael number, and its proof needs 1,730 starting cases.
+"$PROGRAM" check 'n^1729 - n' --by 1729 > out
+test "$(grep -c '^    f([0-9]*) = .* = 1729 \* ' out)" = 1730
+
+"$PROGRAM" solve 'n^561 + kn' --by 561 > out
+grep -qF 'exactly k = 561j + 560,' out
+
+# The values have about 78,000 digits.
+"$PROGRAM" largest '6^n - 1' --from 100000 > out
+grep -qF 'for every n >= 100000 is 5.' out
+
+# This is about the longest argument that Linux allows, and it parses to a tree 65,000 levels deep.
+long_sum=$(yes n | head -n 65000 | paste -s -d +)
+"$PROGRAM" largest "$long_sum" > out
+grep -qF 'for every n >= 1 is 65000.' out
