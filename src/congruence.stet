@@ -2,7 +2,7 @@
 part proofs/congruence
 
 import big { Integer }
-import ./divisibility { Divisor, Whole, cofactor, divide, divides, multiple }
+import ./divisibility { Divisor, Whole, cofactor, divide, divides }
 
 // Stands for `fixed + per_k * k`.
 pub data Linear { fixed: Integer, per_k: Integer }
@@ -19,7 +19,7 @@ pub spec fn Progression.is_reduced(self) -> Bool { 0 <= @least.value() < @step.v
 
 pub fn Progression.everything() -> Progression {
   claim result.is_reduced()
-  claim every k: Whole { result.has(k.value) } by { multiple(1, k.value) }
+  claim every k: Whole { result.has(k.value) }
 
   Progression { least: Integer.from_int(0), step: Integer.from_int(1) }
 }
@@ -49,7 +49,6 @@ pub fn Progression.narrowed(self, value: Linear, divisor: Divisor) -> Progressio
     }
   } by {
     j = Whole { value: @position(k.value) }
-    prove k.value == @least.value() + @step.value() * j.value
     prove value.at(k.value) == in_j.at(j.value)
   }
 
@@ -75,7 +74,6 @@ fn solve(value: Linear, divisor: Divisor) -> Progression? {
   gcd: Divisor = copy bezout.gcd
   proof {
     itself = Whole { value: gcd.value() }
-    multiple(itself.value, 1)
     prove divides(itself.value, value.per_k.value()) and divides(itself.value, divisor.value())
   }
 
@@ -107,7 +105,6 @@ fn solve(value: Linear, divisor: Divisor) -> Progression? {
       bezout.y.value(),
       k.value,
     )
-    multiple(step.value(), 1)
     divisibility.adding_a_multiple(
       step.value(),
       k.value + fixed_share.value() * bezout.x.value(),

@@ -76,11 +76,6 @@ pub fn solve(formula: Formula, start: Integer, divisor: Divisor) -> Solution {
   var allowed = Progression.everything(), candidates: List<Progression> = [allowed]
   for i, value in family.values {
     invariant allowed.is_reduced() and candidates.size == i + 1
-    invariant every k: Whole {
-      every j, candidate in candidates {
-        candidate.has(k.value) == allows(family.values[..j], divisor.value(), k.value)
-      }
-    }
 
     invariant every k: Whole {
       allowed.has(k.value) == allows(family.values[..i], divisor.value(), k.value)
@@ -107,8 +102,12 @@ fn set_up(formula: Formula, start: Integer) -> Family {
   both = fixed + per_k
   prove is_expansion(both, formula, start.value(), 1)
   recurrence = Recurrence.for_terms(both)
-  proof recurrence.is_obeyed_from(formula, start.value(), 0, fixed)
-  proof recurrence.is_obeyed_from(formula, start.value(), 1, both)
+
+  // The recurrence holds for k = 0 and for k = 1, and so for every k.
+  proof {
+    recurrence.is_obeyed_from(formula, start.value(), 0, fixed)
+    recurrence.is_obeyed_from(formula, start.value(), 1, both)
+  }
 
   order = recurrence.weights.size
   fixed_values = terms.first_values(fixed, start, order)

@@ -25,15 +25,7 @@ pub spec fn cofactor(divisor: Int, number: Int) -> Int {
 pub fn divide(number: Integer, divisor: Divisor) -> Division {
   claim number.value() == divisor.value() * result.quotient.value() + result.remainder.value()
   claim 0 <= result.remainder.value() < divisor.value()
-  claim (result.remainder.value() == 0) == divides(divisor.value(), number.value()) by {
-    multiple(divisor.value(), result.quotient.value())
-    if divides(divisor.value(), number.value()) {
-      remainder_is_zero(
-        divisor.value(),
-        cofactor(divisor.value(), number.value()) - result.quotient.value(),
-      )
-    }
-  }
+  claim (result.remainder.value() == 0) == divides(divisor.value(), number.value())
 
   number.div_rem_floor(divisor) else panic("a Divisor isn't 0")
 }
@@ -60,7 +52,6 @@ pub fn extended_gcd(a: Integer, b: Divisor) -> Bezout {
   one = Integer.from_int(1)
   var earlier = Bezout { gcd: a, x: one, y: zero }, later = Bezout { gcd: b, x: zero, y: one }
   loop {
-    invariant later.gcd.value() > 0
     invariant earlier.gcd.value() == a.value() * earlier.x.value() + b.value() * earlier.y.value()
     invariant later.gcd.value() == a.value() * later.x.value() + b.value() * later.y.value()
     invariant every d: Whole {
@@ -100,8 +91,6 @@ pub fn gcd_of(numbers: [Integer]) -> Divisor? {
 
   var gcd = Integer.from_int(0)
   for i, number in numbers {
-    invariant gcd.value() >= 0
-    invariant (gcd.value() == 0) == every earlier in numbers[..i] { earlier.value() == 0 }
     invariant every d: Whole {
       divides(d.value, gcd.value())
         == every earlier in numbers[..i] { divides(d.value, earlier.value()) }
@@ -109,8 +98,6 @@ pub fn gcd_of(numbers: [Integer]) -> Divisor? {
 
     prove every d: Whole {
       divides(d.value, -number.value()) == divides(d.value, number.value())
-    } by {
-      sign_is_ignored(d.value, number.value())
     }
 
     if not number.is_zero() { gcd = extended_gcd(gcd, number.abs()).gcd }
@@ -119,28 +106,8 @@ pub fn gcd_of(numbers: [Integer]) -> Divisor? {
   Divisor.of(gcd)
 }
 
-pub proof fn divisor_is_no_larger(divisor: Int, number: Int) {
-  claim if number > 0 and divides(divisor, number) { divisor <= number }
-}
-
-pub proof fn multiple(divisor: Int, factor: Int) { claim divides(divisor, divisor * factor) }
-
-proof fn remainder_is_zero(divisor: Int, factor: Int) {
-  claim if 0 <= divisor * factor < divisor { factor == 0 }
-}
-
 // Adding any multiple of a multiple doesn't change whether a number is one.
 pub proof fn adding_a_multiple(divisor: Int, number: Int, factor: Int, added: Int) {
   require divides(divisor, added)
   claim divides(divisor, number + factor * added) == divides(divisor, number)
-
-  multiple(divisor, cofactor(divisor, number) + factor * cofactor(divisor, added))
-  multiple(divisor, cofactor(divisor, number + factor * added) - factor * cofactor(divisor, added))
-}
-
-proof fn sign_is_ignored(divisor: Int, number: Int) {
-  claim divides(divisor, -number) == divides(divisor, number)
-
-  multiple(divisor, -cofactor(divisor, number))
-  multiple(divisor, -cofactor(divisor, -number))
 }

@@ -67,9 +67,6 @@ pub spec fn Formula.is_linear_at(self, n: Int, k: Int) -> Bool {
 pub fn Formula.is_linear_in_k(self) -> Bool {
   claim every x: Letters {
     if result { @is_linear_at(x.n, x.k) }
-  } by {
-    at_one = Letters { n: x.n, k: 1 }
-    prove at_one.k == 1
   }
 
   match self {

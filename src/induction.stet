@@ -57,8 +57,6 @@ pub fn decide(formula: Formula, start: Integer, divisor: Divisor) -> Verdict {
   induction = set_up(formula, start)
   proof induction.settles(formula, start.value(), 0, divisor.value())
   for i, value in induction.values {
-    invariant every earlier in induction.values[..i] { divides(divisor.value(), earlier.value()) }
-
     if not divisibility.is_multiple(value, divisor) {
       return :refuted(Counterexample {
         n: start.add_int(i),
@@ -93,7 +91,6 @@ pub proof fn Induction.settles(self, formula: Formula, start: Int, k: Int, divis
     == every value in @values { divides(divisor, value.value()) }
 
   first_cases_settle(@recurrence, formula, start, k, divisor)
-  prove every i in 0..@values.size { @values[i].value() == formula.at(start + i, k) }
 }
 
 pub proof fn first_cases_settle(
@@ -164,9 +161,7 @@ proof fn sum_of_multiples(
   decreases count
   claim divides(divisor, range_list(0, count).sum(i => weights[i].value() * formula.at(n + i, k)))
 
-  if count == 0 {
-    divisibility.multiple(divisor, 0)
-  } else {
+  if count > 0 {
     last = count - 1
     sum_of_multiples(weights, formula, n, k, divisor, last)
     divisibility.adding_a_multiple(

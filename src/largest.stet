@@ -33,18 +33,5 @@ pub fn find(formula: Formula, start: Integer) -> Largest {
     found.settles(formula, start.value(), 0, d.value)
   }
 
-  proof {
-    if divisor is some(largest) {
-      itself = Whole { value: largest.value() }
-      divisibility.multiple(itself.value, 1)
-      prove always_divides(itself.value, formula, start.value(), 0)
-      prove every d: Whole {
-        if divides(d.value, largest.value()) { d.value <= largest.value() }
-      } by {
-        divisibility.divisor_is_no_larger(d.value, largest.value())
-      }
-    }
-  }
-
   Largest { divisor, induction: found }
 }

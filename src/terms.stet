@@ -55,13 +55,7 @@ pub fn add(take left: List<Term>, right: [Term]) -> List<Term> {
   }
 
   var sum = left
-  for i, term in right {
-    invariant every p: Point {
-      total(sum, p.start, p.n) == total(old left, p.start, p.n) + total(right[..i], p.start, p.n)
-    }
-
-    add_term(edit sum, term)
-  }
+  for term in right { add_term(edit sum, term) }
 
   sum
 }
@@ -97,10 +91,6 @@ pub fn multiply(left: [Term], right: [Term]) -> List<Term> {
 
   var product = List<Term>()
   for i, a in left {
-    invariant every p: Point {
-      total(product, p.start, p.n) == total(left[..i], p.start, p.n) * total(right, p.start, p.n)
-    }
-
     for j, b in right {
       invariant every p: Point {
         total(product, p.start, p.n)

@@ -34,21 +34,7 @@ proof fn holds_for_every_k(recurrence: Recurrence, formula: Formula, k: Int, p: 
   require recurrence.holds_from(formula, p.start, 0), recurrence.holds_from(formula, p.start, 1)
   claim recurrence.holds_at(formula, p.n, k)
 
-  recurrence.holds_at_point(formula, 0, p)
-  recurrence.holds_at_point(formula, 1, p)
   weighted_is_linear(recurrence.weights, formula, p.n, k, recurrence.weights.size)
-  linear_at(formula, Letters { n: p.n + recurrence.weights.size, k })
-}
-
-proof fn Family.expands(self, formula: Formula, k: Int, p: Point) {
-  require is_linear(formula)
-  require is_expansion(@fixed, formula, p.start, 0),
-    is_expansion(@fixed + @per_k, formula, p.start, 1)
-  claim @expands_at(formula, k, p)
-
-  linear_at(formula, Letters { n: p.n, k })
-  expansion.value_at(@fixed, formula, 0, p)
-  expansion.value_at(@fixed + @per_k, formula, 1, p)
 }
 
 proof fn Family.serves(self, formula: Formula, start: Int, k: Int) {
@@ -71,12 +57,6 @@ proof fn Family.serves(self, formula: Formula, start: Int, k: Int) {
 
   prove every p: Point {
     if p.start == start { @expands_at(formula, k, p) }
-  } by {
-    @expands(formula, k, p)
-  }
-
-  prove every i, value in @values { value.at(k) == formula.at(start + i, k) } by {
-    @expands(formula, k, Point { start, n: start + i })
   }
 }
 
@@ -85,5 +65,4 @@ proof fn Family.settles(self, formula: Formula, start: Int, k: Int, divisor: Int
   claim always_divides(divisor, formula, start, k) == allows(@values, divisor, k)
 
   induction.first_cases_settle(@recurrence, formula, start, k, divisor)
-  prove every i in 0..@values.size { @values[i].at(k) == formula.at(start + i, k) }
 }

@@ -168,20 +168,7 @@ proof fn product_rule(roots: [Integer], degree: Int, base: Int, start: Int, n: I
     product_rule(others, degree, base, start, n)
     product_rule(others, degree, base, start, n + 1)
     leaving_one_out_of_one_more_root(roots, degree, base, start, n + 1, others.size)
-    prove roots.without(others.size) == others
   }
-}
-
-proof fn leaving_one_out_vanishes(
-  roots: [Integer],
-  degree: Int,
-  base: Int,
-  start: Int,
-  n: Int,
-  count: Int,
-) {
-  require every i in 0..roots.size { unit_residue(roots.without(i), degree, base, start, n) == 0 }
-  claim leaving_one_out(roots, degree, base, start, n, count) == 0
 }
 
 proof fn unit_vanishes(roots: [Integer], degree: Int, base: Integer, p: Point) {
@@ -198,7 +185,6 @@ proof fn unit_vanishes(roots: [Integer], degree: Int, base: Integer, p: Point) {
       unit_vanishes(roots.without(i), degree - 1, base, next(p))
     }
 
-    leaving_one_out_vanishes(roots, degree - 1, base.value(), p.start, p.n + 1, roots.size)
     product_rule(roots, degree - 1, base.value(), p.start, p.n)
   } else if roots[others.size] == base {
     power_stays_geometric(others, base.value(), p)
