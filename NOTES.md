@@ -15,3 +15,18 @@
 4. The largest divisor divides every value, and no larger number does.
 5. The constants that I'm given are all those that make my claim true, and no others.
 6. The answer is about the formula that I typed. One that can't be handled is refused, with the reason.
+
+## Other rules
+- `0^0` is 1, so `0^n` is 1 at n = 0.
+- `-2^n` is `-(2^n)`, `2^3^2` is `2^(3^2)`, and `2^n+1` is `(2^n) + 1`.
+- `−`, `×`, `·` and braces are read as `-`, `*` and brackets, so that pasted formulas work.
+- A number with no operator before it has to be the base of a power, and can't follow a digit. So
+  `n2^n` is accepted, and `n2` and `1 000` are refused.
+- A remainder is never negative.
+- `solve` leads with the smallest constant that isn't negative. `check` and `largest` refuse a
+  formula that has k, and `solve` refuses one that doesn't.
+- Each part of a formula has to be acceptable by itself, so `n^n - n^n` is refused.
+- Brackets, signs and powers can nest 500 deep, which keeps the parser within its stack.
+- An exponent at the first n, or a degree, is refused above 2^56, even if the base is 0, 1 or -1.
+  Below that, a question that needs more memory than there is ends with exit code 102.
+- `--by` and `--from` take up to 5,000 digits, as the library's reader of big numbers does.
