@@ -1,7 +1,13 @@
 fn number(value: Int) -> Formula { :number(Integer.from_int(value)) }
 
 fn refusal(text: Str) -> Text {
-  _ = parse(text) catch scan.ParseError(e) { return "{e.column}: {e.message}" }
+  _ = parse(text) catch e {
+    return match e {
+      scan.ParseError(error) => "{error.column}: {error.message}"
+      TooDeep(_) => "too deep"
+    }
+  }
+
   "accepted"
 }
 
@@ -52,7 +58,12 @@ test "a mistake is reported with its column" {
   expect refusal("1.5n") == "2: a formula can only have whole numbers"
   expect refusal("(n/2)")
     == "3: a formula can't divide, so multiply it and the divisor by the denominator"
-  expect parse("(".repeat(5000)) fails TooDeep {}
+}
+
+test "nesting is refused from 500 levels on" {
+  expect refusal("{"-(".repeat(249)}-n{")".repeat(249)}") == "accepted"
+  expect refusal("{"-(".repeat(250)}n{")".repeat(250)}") == "too deep"
+  expect refusal("(".repeat(5000)) == "too deep"
 }
 
 // Writes a formula with every bracket, so that it can be read in only one way.
