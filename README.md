@@ -52,7 +52,7 @@ Put the formula in quotes. It can have whole numbers, `n`, brackets, `+`, `-`, `
 - There's no division. To ask whether `n(n+1)/2` is divisible by 3, ask about `n(n+1)` and 6.
 
 Arithmetic is exact, at any size that fits in memory. `n^1729 - n` takes under a second, but a
-formula such as `9^9^9` will run until you stop it.
+formula such as `9^9^9` or `n^100000000` will run until you stop it or memory runs out.
 
 ## What's proved
 These are proved of the code, for every formula that it answers and every n in the range, however
