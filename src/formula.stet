@@ -41,6 +41,13 @@ pub spec fn Formula.is_whole_at(self, n: Int, k: Int) -> Bool {
 // Any values of n and k, however large.
 pub spec data Letters { n: Int, k: Int }
 
+// Whether k makes no difference, so that what holds for k = 0 holds for the formula as it stands.
+pub spec fn Formula.ignores_k(self) -> Bool {
+  every x: Letters {
+    @at(x.n, x.k) == @at(x.n, 0) and @is_whole_at(x.n, x.k) == @is_whole_at(x.n, 0)
+  }
+}
+
 // Returns true if `letter`, which is `:n` or `:k`, is written anywhere in the formula.
 pub fn Formula.mentions(self, letter: Formula) -> Bool {
   claim every x: Letters {

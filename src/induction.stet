@@ -1,8 +1,8 @@
 // Sets up an induction for a formula, and uses it to prove or refute a claim.
 import big { Integer }
-import ./divisibility { Divisor, divides }
+import ./divisibility { Divisor, Whole, divides }
 import ./expansion { is_expansion }
-import ./formula { Formula }
+import ./formula { Formula, Letters }
 import ./recurrence { Recurrence, covers }
 import ./terms { Point, Term, total }
 
@@ -29,6 +29,13 @@ pub spec fn always_divides(divisor: Int, formula: Formula, start: Int, k: Int) -
   }
 }
 
+// Whether the formula's value is a whole number for every n from `start` on.
+pub spec fn is_always_whole(formula: Formula, start: Int, k: Int) -> Bool {
+  every p: Point {
+    if p.start == start { formula.is_whole_at(p.n, k) }
+  }
+}
+
 pub data Counterexample { n: Integer, value: Integer, earlier_values: List<Integer> }
 
 pub spec fn Counterexample.is_smallest(self, formula: Formula, start: Int, divisor: Int) -> Bool {
@@ -43,8 +50,14 @@ pub type Verdict = always(Induction) | refuted(Counterexample)
 
 // Decides whether `divisor` divides every value of a formula that has no k.
 pub fn decide(formula: Formula, start: Integer, divisor: Divisor) -> Verdict {
-  claim if succeeds {
-    (result is :always(_)) == always_divides(divisor.value(), formula, start.value(), 0)
+  proved require formula.ignores_k()
+  claim if succeeds { is_always_whole(formula, start.value(), 0) }
+  claim every k: Whole {
+    if succeeds {
+      (result is :always(_)) == always_divides(divisor.value(), formula, start.value(), k.value)
+    }
+  } by {
+    k_is_ignored(divisor.value(), formula, start.value(), k.value)
   }
 
   claim if succeeds {
@@ -71,6 +84,7 @@ pub fn decide(formula: Formula, start: Integer, divisor: Divisor) -> Verdict {
 
 // Sets up the induction for a formula that has no k.
 pub fn set_up(formula: Formula, start: Integer) -> Induction {
+  proved require formula.ignores_k()
   claim if succeeds { result.is_for(formula, start.value(), 0) }
 
   sum = expansion.expand(formula, start, Integer.from_int(0))
@@ -115,6 +129,20 @@ pub proof fn first_cases_settle(
       by_induction(recurrence, formula, start, k, divisor, p.n - start)
     }
   }
+}
+
+pub proof fn k_is_ignored(divisor: Int, formula: Formula, start: Int, k: Int) {
+  require formula.ignores_k()
+  claim always_divides(divisor, formula, start, k) == always_divides(divisor, formula, start, 0)
+
+  prove every p: Point { formula.at(p.n, k) == formula.at(p.n, 0) } by {
+    same_value_at(formula, Letters { n: p.n, k })
+  }
+}
+
+proof fn same_value_at(formula: Formula, x: Letters) {
+  require formula.ignores_k()
+  claim formula.at(x.n, x.k) == formula.at(x.n, 0)
 }
 
 proof fn divides_at(divisor: Int, formula: Formula, k: Int, p: Point) {

@@ -7,21 +7,22 @@ import ./induction { Induction, always_divides }
 // `divisor` is none if every value is 0, since every number then divides them all.
 pub data Largest { divisor: Divisor?, induction: Induction }
 
-// For a formula that has no k.
-pub fn find(formula: Formula, start: Integer) -> Largest {
-  claim if succeeds { result.induction.is_for(formula, start.value(), 0) }
-  claim if succeeds and result.divisor is some(largest) {
-    always_divides(largest.value(), formula, start.value(), 0)
-  }
-
-  claim every d: Whole {
-    if succeeds {
-      match result.divisor {
-        some(largest) =>
-          d.value <= largest.value() or not always_divides(d.value, formula, start.value(), 0)
-        none => always_divides(d.value, formula, start.value(), 0)
-      }
+// Whether `divisor` divides every value and no larger number does, or is none and every number
+// does.
+pub spec fn is_largest(divisor: Divisor?, formula: Formula, start: Int, k: Int) -> Bool {
+  match divisor {
+    some(largest) => always_divides(largest.value(), formula, start, k) and every d: Whole {
+      d.value <= largest.value() or not always_divides(d.value, formula, start, k)
     }
+    none => every d: Whole { always_divides(d.value, formula, start, k) }
+  }
+}
+
+pub fn find(formula: Formula, start: Integer) -> Largest {
+  proved require formula.ignores_k()
+  claim if succeeds { result.induction.is_for(formula, start.value(), 0) }
+  claim every k: Whole {
+    if succeeds { is_largest(result.divisor, formula, start.value(), k.value) }
   }
 
   found = induction.set_up(formula, start)
@@ -31,6 +32,20 @@ pub fn find(formula: Formula, start: Integer) -> Largest {
       == every value in found.values { divides(d.value, value.value()) }
   } by {
     found.settles(formula, start.value(), 0, d.value)
+  }
+
+  prove is_largest(divisor, formula, start.value(), 0)
+  prove every k: Whole { is_largest(divisor, formula, start.value(), k.value) } by {
+    prove every d: Whole {
+      always_divides(d.value, formula, start.value(), k.value)
+        == always_divides(d.value, formula, start.value(), 0)
+    } by {
+      induction.k_is_ignored(d.value, formula, start.value(), k.value)
+    }
+
+    proof if divisor is some(largest) {
+      induction.k_is_ignored(largest.value(), formula, start.value(), k.value)
+    }
   }
 
   Largest { divisor, induction: found }

@@ -75,6 +75,8 @@ fn solve(text: Str, options: ClaimOptions) -> Answer {
 }
 
 fn parse_without_constant(text: Str) -> Formula {
+  claim if succeeds { result.ignores_k() }
+
   formula = parser.parse(text)
   if formula.mentions(:k) { fail Misuse.unexpected_constant }
   formula
