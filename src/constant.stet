@@ -43,26 +43,44 @@ pub spec fn allows(values: [Linear], divisor: Int, k: Int) -> Bool {
   every value in values { divides(divisor, value.at(k)) }
 }
 
-pub fn solve(formula: Formula, start: Integer, divisor: Divisor) -> Solution {
-  claim every k: Whole {
-    if succeeds {
-      (result.constants is some(constants) and constants.has(k.value))
-        == always_divides(divisor.value(), formula, start.value(), k.value)
-    }
+// Whether the constants are exactly those that make the claim true, starting from the least.
+pub spec fn are_constants(
+  constants: Progression?,
+  divisor: Int,
+  formula: Formula,
+  start: Int,
+) -> Bool {
+  (constants is none or constants is some(found) and found.is_reduced()) and every k: Whole {
+    (constants is some(found) and found.has(k.value))
+      == always_divides(divisor, formula, start, k.value)
+  }
+}
+
+// Whether the candidates are right, and end either with the constants or just before the starting
+// value that leaves no k.
+pub spec fn Solution.is_narrowed(self, divisor: Int) -> Bool {
+  values = @family.values
+  ends_rightly = match @constants {
+    some(found) => @candidates.size == values.size + 1 and @candidates[values.size] == found
+    none => 1 <= @candidates.size <= values.size
+      and every k: Whole { not allows(values[..@candidates.size], divisor, k.value) }
   }
 
-  claim if succeeds and result.constants is some(constants) { constants.is_reduced() }
+  ends_rightly and every k: Whole {
+    every i, candidate in @candidates {
+      candidate.is_reduced() and candidate.has(k.value) == allows(values[..i], divisor, k.value)
+    }
+  }
+}
+
+pub fn solve(formula: Formula, start: Integer, divisor: Divisor) -> Solution {
+  claim if succeeds {
+    are_constants(result.constants, divisor.value(), formula, start.value())
+  }
+
+  claim if succeeds { result.is_narrowed(divisor.value()) }
   claim every k: Whole {
     if succeeds { result.family.is_for(formula, start.value(), k.value) }
-  }
-
-  claim every k: Whole {
-    if succeeds {
-      every i, candidate in result.candidates {
-        i <= result.family.values.size
-          and candidate.has(k.value) == allows(result.family.values[..i], divisor.value(), k.value)
-      }
-    }
   }
 
   family = set_up(formula, start)
