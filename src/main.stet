@@ -7,11 +7,10 @@ import system
 import ./constant { NotLinear }
 import ./divisibility { Divisor }
 import ./expansion { Unsupported }
-import ./formula { Formula }
 import ./induction
 import ./largest
-import ./parser
-import ./report { Subject }
+import ./report
+import ./subject { Subject }
 import ./terms { TooLarge }
 
 // Settles whether a formula in n, such as "4^n + 15n - 1", is always divisible by a number.
@@ -42,9 +41,8 @@ data Answer { text: Text, is_found: Bool }
 type Misuse = unexpected_constant | missing_constant
 
 fn check(text: Str, options: ClaimOptions) -> Answer {
-  formula = parse_without_constant(text)
-  subject = subject_of(text, options.start)
-  match induction.decide(formula, options.start, options.divisor) {
+  subject = read_without_constant(text, options.start)
+  match induction.decide(subject.formula, subject.start, options.divisor) {
     :always(induction) => Answer {
       text: report.true_claim(subject, options.divisor, induction),
       is_found: true,
@@ -57,33 +55,27 @@ fn check(text: Str, options: ClaimOptions) -> Answer {
 }
 
 fn find_largest(text: Str, start: Integer) -> Answer {
-  found = largest.find(parse_without_constant(text), start)
-  Answer {
-    text: report.largest_divisor(subject_of(text, start), found),
-    is_found: found.divisor is not none,
-  }
+  subject = read_without_constant(text, start)
+  found = largest.find(subject.formula, subject.start)
+  Answer { text: report.largest_divisor(subject, found), is_found: found.divisor is not none }
 }
 
 fn solve(text: Str, options: ClaimOptions) -> Answer {
-  formula = parser.parse(text)
-  if not formula.mentions(:k) { fail Misuse.missing_constant }
-  solution = constant.solve(formula, options.start, options.divisor)
+  subject = Subject.read(text, options.start)
+  if not subject.formula.mentions(:k) { fail Misuse.missing_constant }
+  solution = constant.solve(subject.formula, subject.start, options.divisor)
   Answer {
-    text: report.constants(subject_of(text, options.start), options.divisor, solution),
+    text: report.constants(subject, options.divisor, solution),
     is_found: solution.constants is not none,
   }
 }
 
-fn parse_without_constant(text: Str) -> Formula {
-  claim if succeeds { result.ignores_k() }
+fn read_without_constant(text: Str, start: Integer) -> Subject {
+  claim if succeeds { result.formula.ignores_k() }
 
-  formula = parser.parse(text)
-  if formula.mentions(:k) { fail Misuse.unexpected_constant }
-  formula
-}
-
-fn subject_of(text: Str, start: Integer) -> Subject {
-  Subject { text: text.words().list().join(" "), start }
+  subject = Subject.read(text, start)
+  if subject.formula.mentions(:k) { fail Misuse.unexpected_constant }
+  subject
 }
 
 fn answer(command: Command) -> Answer {

@@ -1,26 +1,32 @@
-// Words each answer and its proof. Nothing is decided here.
+// Words each answer and its proof. Nothing is decided here: whoever asks for a text has to prove
+// that what it says is true of the subject that it quotes.
 import big { Integer }
 import ./congruence { Linear, Progression }
-import ./constant { Family, Solution }
-import ./divisibility { Divisor }
-import ./induction { Counterexample, Induction }
-import ./largest { Largest }
+import ./constant { Family, Solution, are_constants }
+import ./divisibility { Divisor, Whole }
+import ./induction { Counterexample, Induction, always_divides }
+import ./largest { Largest, is_largest }
 import ./notation
 import ./recurrence { Recurrence }
+import ./subject { Subject }
 
-// The formula as the teacher typed it, and the first n in the range.
-pub data Subject { text: Text, start: Integer }
-
-fn Subject.range(self) -> Text { "every n >= {@start}" }
+fn range_of(subject: Subject) -> Text { "every n >= {subject.start}" }
 
 pub fn true_claim(subject: Subject, divisor: Divisor, induction: Induction) -> Text {
+  proved require subject.formula.ignores_k()
+  proved require always_divides(divisor.value(), subject.formula, subject.start.value(), 0)
+  proved require induction.is_for(subject.formula, subject.start.value(), 0)
+
   paragraphs([
-    "True: {subject.text} is divisible by {divisor} for {subject.range()}.",
+    "True: {subject.text()} is divisible by {divisor} for {range_of(subject)}.",
     proof_text(subject, divisor, induction),
   ])
 }
 
 pub fn false_claim(subject: Subject, divisor: Divisor, example: Counterexample) -> Text {
+  proved require subject.formula.ignores_k()
+  proved require example.is_smallest(subject.formula, subject.start.value(), divisor.value())
+
   last_case = indented([division_line(example.n, example.value, divisor)])
   earlier = if example.earlier_values.is_empty() {
     "That is the first n in the range."
@@ -29,20 +35,24 @@ pub fn false_claim(subject: Subject, divisor: Divisor, example: Counterexample) 
   }
 
   paragraphs([
-    "False: {subject.text} is not always divisible by {divisor} for n >= {subject.start}.",
-    "The smallest counterexample is n = {example.n}. With f(n) = {subject.text},\n{last_case}",
+    "False: {subject.text()} is not always divisible by {divisor} for n >= {subject.start}.",
+    "The smallest counterexample is n = {example.n}. With f(n) = {subject.text()},\n{last_case}",
     earlier,
   ])
 }
 
 pub fn largest_divisor(subject: Subject, largest: Largest) -> Text {
+  proved require subject.formula.ignores_k()
+  proved require is_largest(largest.divisor, subject.formula, subject.start.value(), 0)
+  proved require largest.induction.is_for(subject.formula, subject.start.value(), 0)
+
   divisor = largest.divisor else return paragraphs([
-    "No largest: {subject.text} is 0 for {subject.range()}, so every number divides it.",
+    "No largest: {subject.text()} is 0 for {range_of(subject)}, so every number divides it.",
     proof_text(subject, Integer.from_int(1), largest.induction),
   ])
 
   paragraphs([
-    "The largest number that divides {subject.text} for {subject.range()} is {divisor}.",
+    "The largest number that divides {subject.text()} for {range_of(subject)} is {divisor}.",
     proof_text(subject, divisor, largest.induction),
     """
       No larger number does. It would have to divide all the starting values, and
@@ -52,10 +62,21 @@ pub fn largest_divisor(subject: Subject, largest: Largest) -> Text {
 }
 
 pub fn constants(subject: Subject, divisor: Divisor, solution: Solution) -> Text {
-  statement = "{subject.text} divisible by {divisor} for {subject.range()}"
+  proved require are_constants(
+    solution.constants,
+    divisor.value(),
+    subject.formula,
+    subject.start.value(),
+  )
+  proved require solution.is_narrowed(divisor.value())
+  proved require every k: Whole {
+    solution.family.is_for(subject.formula, subject.start.value(), k.value)
+  }
+
+  statement = "{subject.text()} divisible by {divisor} for {range_of(subject)}"
   needs = "these values have to be multiples of {divisor}:\n{narrowing(subject, solution)}"
   found = solution.constants
-    else return paragraphs(["No k makes {statement}.", "With f(n) = {subject.text}, {needs}"])
+    else return paragraphs(["No k makes {statement}.", "With f(n) = {subject.text()}, {needs}"])
 
   proof_for_all = family_proof(subject, divisor, solution.family, found)
   if is_everything(found) {
@@ -152,7 +173,7 @@ fn proof_text(subject: Subject, divisor: Divisor, induction: Induction) -> Text 
 
 fn cancellation(subject: Subject) -> Text {
   """
-    Proof. Let f(n) = {subject.text}. Multiplied out, all its terms cancel, so
+    Proof. Let f(n) = {subject.text()}. Multiplied out, all its terms cancel, so
         f(n) = 0
     This recurrence needs no starting cases, and 0 is a multiple of every number.
     """
@@ -160,7 +181,7 @@ fn cancellation(subject: Subject) -> Text {
 
 fn opening(subject: Subject, expansion: Str) -> Text {
   """
-    Proof, by induction on n. Let f(n) = {subject.text}. Multiplied out,
+    Proof, by induction on n. Let f(n) = {subject.text()}. Multiplied out,
         f(n) = {expansion}
     """
 }
@@ -176,7 +197,7 @@ fn recurrence_section(subject: Subject, recurrence: Recurrence) -> Text {
     polynomial has the factor (x - b)^(d+1), and a term with no power has b = 1.
     So every term of f obeys the one whose polynomial is
         {polynomial}
-    That is, for {subject.range()},
+    That is, for {range_of(subject)},
         {notation.equation(recurrence)}
     """
 }
@@ -194,7 +215,7 @@ fn step_section(subject: Subject, recurrence: Recurrence, divisor: Divisor) -> T
   """
     Step. Suppose that {supposed} of {divisor}.
     By the recurrence, {notation.value_name(order)} is {combination} of {them}, so it is
-    a multiple of {divisor} too. Hence {divisor} divides f(n) for {subject.range()}.
+    a multiple of {divisor} too. Hence {divisor} divides f(n) for {range_of(subject)}.
     """
 }
 
