@@ -25,6 +25,15 @@ pub fn find(formula: Formula, start: Integer) -> Largest {
     if succeeds { is_largest(result.divisor, formula, start.value(), k.value) }
   }
 
+  // Only 0 is a multiple of 0.
+  claim every k: Whole {
+    if succeeds {
+      (result.divisor is none) == always_divides(0, formula, start.value(), k.value)
+    }
+  } by {
+    induction.k_is_ignored(0, formula, start.value(), k.value)
+  }
+
   found = induction.set_up(formula, start)
   divisor = divisibility.gcd_of(found.values)
   prove every d: Whole {
@@ -34,6 +43,7 @@ pub fn find(formula: Formula, start: Integer) -> Largest {
     found.settles(formula, start.value(), 0, d.value)
   }
 
+  proof found.settles(formula, start.value(), 0, 0)
   prove is_largest(divisor, formula, start.value(), 0)
   prove every k: Whole { is_largest(divisor, formula, start.value(), k.value) } by {
     prove every d: Whole {

@@ -5,10 +5,12 @@ import io
 import scan
 import system
 import ./constant { NotLinear }
-import ./divisibility { Divisor }
+import ./divisibility { Divisor, Whole }
 import ./expansion { Unsupported }
-import ./induction
+import ./formula { Formula }
+import ./induction { always_divides }
 import ./largest
+import ./parser
 import ./report
 import ./subject { Subject }
 import ./terms { TooLarge }
@@ -40,7 +42,31 @@ data Answer { text: Text, is_found: Bool }
 
 type Misuse = unexpected_constant | missing_constant
 
+spec fn ClaimOptions.holds_for(self, formula: Formula, k: Int) -> Bool {
+  always_divides(@divisor.value(), formula, @start.value(), k)
+}
+
+// Here and below, the claims tie the answer to the text, the range and the divisor that were asked
+// for. The report's functions require the rest: that what they say is true of their subject.
 fn check(text: Str, options: ClaimOptions) -> Answer {
+  claim every k: Whole {
+    if succeeds {
+      result.is_found == options.holds_for(parser.parse(text), k.value)
+    }
+  }
+
+  claim if succeeds and result.is_found {
+    any report.true_claim(subject, divisor, _) returned words {
+      words == result.text and subject.is_about(text, options.start) and divisor == options.divisor
+    }
+  }
+
+  claim if succeeds and not result.is_found {
+    any report.false_claim(subject, divisor, _) returned words {
+      words == result.text and subject.is_about(text, options.start) and divisor == options.divisor
+    }
+  }
+
   subject = read_without_constant(text, options.start)
   match induction.decide(subject.formula, subject.start, options.divisor) {
     :always(induction) => Answer {
@@ -55,15 +81,42 @@ fn check(text: Str, options: ClaimOptions) -> Answer {
 }
 
 fn find_largest(text: Str, start: Integer) -> Answer {
+  // Only 0 is a multiple of 0.
+  claim every k: Whole {
+    if succeeds {
+      result.is_found != always_divides(0, parser.parse(text), start.value(), k.value)
+    }
+  }
+
+  claim if succeeds {
+    any report.largest_divisor(subject, _) returned words {
+      words == result.text and subject.is_about(text, start)
+    }
+  }
+
   subject = read_without_constant(text, start)
   found = largest.find(subject.formula, subject.start)
   Answer { text: report.largest_divisor(subject, found), is_found: found.divisor is not none }
 }
 
 fn solve(text: Str, options: ClaimOptions) -> Answer {
+  claim if succeeds {
+    result.is_found == any k: Whole { options.holds_for(parser.parse(text), k.value) }
+  }
+
+  claim if succeeds {
+    any report.constants(subject, divisor, _) returned words {
+      words == result.text and subject.is_about(text, options.start) and divisor == options.divisor
+    }
+  }
+
   subject = Subject.read(text, options.start)
   if not subject.formula.mentions(:k) { fail Misuse.missing_constant }
   solution = constant.solve(subject.formula, subject.start, options.divisor)
+  prove if solution.constants is some(found) {
+    options.holds_for(subject.formula, Whole { value: found.least.value() }.value)
+  }
+
   Answer {
     text: report.constants(subject, options.divisor, solution),
     is_found: solution.constants is not none,
@@ -79,6 +132,14 @@ fn read_without_constant(text: Str, start: Integer) -> Subject {
 }
 
 fn answer(command: Command) -> Answer {
+  claim if succeeds {
+    result == match command {
+      :check(formula, options) => check(formula.text(), options)
+      :largest(formula, options) => find_largest(formula.text(), options.start)
+      :solve(formula, options) => solve(formula.text(), options)
+    }
+  }
+
   match command {
     :check(formula, options) => check(formula.text(), options)
     :largest(formula, options) => find_largest(formula.text(), options.start)
@@ -101,6 +162,16 @@ table misuse_message(misuse: Misuse) -> Str {
 fn refuse(message: Str) -> u8 { io.report(2, "divisible: {system.unquoted_line(message)}") }
 
 fn main() -> u8 {
+  // It prints the answer to the command that it was given, and nothing else.
+  claim cli.read<Command> called
+  claim every cli.read<Command>(_, _, _, _, _) returned command {
+    if answer(command) returns found {
+      result == (if found.is_found { 0 } else { 1 }) and io.printed() == "{found.text}\n".bytes
+    } else {
+      result == 2 and io.printed() == []
+    }
+  }
+
   command = cli.read<Command>("divisible") catch e { return cli.report(e) }
   found = answer(command) catch e {
     return match e {
