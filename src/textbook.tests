@@ -1,0 +1,107 @@
+// A second reader of formulas, for tests to judge the parser and the printed lines by. It shares no
+// code with the parser, and works the other way: it splits a text at the sign that binds least.
+import big { Integer }
+import ./formula { Formula }
+import ./model { Sample, Start }
+
+// Each number or sign, with the pasted signs in their plain forms.
+fn tokens_of(text: Str) -> List<Text> {
+  var tokens = List<Text>(), is_in_number = false
+  for character in text.replace("−", "-").replace("×", "*").replace("·", "*").chars {
+    if character.is_digit() and is_in_number {
+      tokens[tokens.size - 1].push_char(character)
+    } else if not character.is_space() {
+      tokens.push("{character}")
+    }
+
+    is_in_number = character.is_digit()
+  }
+
+  tokens
+}
+
+fn is_number(token: Str) -> Bool { token[0].is_digit() }
+
+fn starts_operand(token: Str) -> Bool { is_number(token) or token is "n" | "k" | "(" | "\{" }
+
+fn ends_operand(token: Str) -> Bool { is_number(token) or token is "n" | "k" | ")" | "}" }
+
+// The positions just after each whole operand that's inside no bracket, where a split can be made.
+fn joints(tokens: [Text]) -> List<Int> {
+  var found = List<Int>(), depth = 0
+  for at, token in tokens {
+    if depth == 0 and at > 0 and ends_operand(tokens[at - 1]) { found.push(at) }
+    if token is "(" | "\{" { depth += 1 }
+    if token is ")" | "}" { depth -= 1 }
+  }
+
+  found
+}
+
+fn tree(tokens: [Text]) -> Formula? {
+  places = joints(tokens)
+  if places.last_where(at => tokens[at] is "+" | "-") is some(at) {
+    (left, right) = (try tree(tokens[..at]), try tree(tokens[at + 1..]))
+    return if tokens[at] == "+" { :sum(left, right) } else { :difference(left, right) }
+  }
+
+  if places.last_where(at => tokens[at] == "*" or starts_operand(tokens[at])) is some(at) {
+    right_start = if tokens[at] == "*" { at + 1 } else { at }
+    return :product(try tree(tokens[..at]), try tree(tokens[right_start..]))
+  }
+
+  if tokens is ["-", ..] { return :negation(try tree(tokens[1..])) }
+  if places.first_where(at => tokens[at] == "^") is some(at) {
+    return :power(try tree(tokens[..at]), try tree(tokens[at + 1..]))
+  }
+
+  match tokens {
+    ["n"] => :n
+    ["k"] => :k
+    [digits] => :number(try Integer.parse_decimal(digits))
+    ["(", .., ")"] | ["\{", .., "}"] => tree(tokens[1..tokens.size - 1])
+    else => none
+  }
+}
+
+// Returns what the text means by the usual rules, or none if it isn't a formula.
+pub fn meaning(text: Str) -> Formula? { tree(tokens_of(text)) }
+
+pub fn formula_in(text: Str) -> Formula { meaning(text) else panic("not a formula: {text}") }
+
+pub fn value(formula: Formula, n: Int, k: Int = 0) -> Integer {
+  match formula {
+    :number(number) => number
+    :n => Integer.from_int(n)
+    :k => Integer.from_int(k)
+    :negation(inner) => value(inner, n, k).neg()
+    :sum(left, right) => value(left, n, k).add(value(right, n, k))
+    :difference(left, right) => value(left, n, k).sub(value(right, n, k))
+    :product(left, right) => value(left, n, k).mul(value(right, n, k))
+    :power(base, exponent) =>
+      value(base, n, k).pow(value(exponent, n, k).to_int() else panic("a huge exponent"))
+  }
+}
+
+test "this reader follows the usual rules" {
+  for (text, expected) in [
+    ("10 - n - 2", 5),
+    ("1 + 2n^2", 19),
+    ("-n^2", -9),
+    ("2^n^2", 512),
+    ("2^n+1", 9),
+    ("n -1", 2),
+    ("n * -k", -15),
+    ("(n+1)2^n(k-1)", 128),
+    (`3·2^{2n} − 2×n`, 186),
+  ] {
+    expect value(formula_in(text), 3, 5).to_int() == expected
+  }
+
+  expect meaning(each("", "n +", "+n", "()", "(n", "n)(", `(n}`, "n^*2", "x")) is none
+}
+
+test "this reader agrees with the model" (sample: Sample, start: Start) {
+  formula = formula_in(model.text_of(sample, start))
+  for n in start..start + 5 { expect value(formula, n) == model.value_of(sample, start, n) }
+}
