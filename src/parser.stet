@@ -62,7 +62,7 @@ fn parse_factor(edit input: Scanner) -> Formula {
   base = parse_operand(edit input)
   if not input.eat_token("^") { return base }
 
-  is_bare_number = input.skip_to_token() is some('0'..='9')
+  is_bare_number = is_at_signed_number(input)
   exponent = parse_factor(edit input)
 
   // Whoever writes `3^2n` probably means `3^(2n)`, though the usual rules make it `9n`. But
@@ -93,6 +93,12 @@ fn parse_until(edit input: Scanner, closing_bracket: Str) -> Formula {
 }
 
 fn eat_minus(edit input: Scanner) -> Bool { input.eat_token("-") or input.eat_token("−") }
+
+fn is_at_signed_number(input: Scanner) -> Bool {
+  var ahead = copy input
+  while eat_minus(edit ahead) {}
+  ahead.skip_to_token() is some('0'..='9')
+}
 
 fn is_at_operand(edit input: Scanner) -> Bool {
   input.skip_to_token() is some('0'..='9' | 'n' | 'k' | '(' | '{')

@@ -1,3 +1,5 @@
+import ./textbook
+
 fn number(value: Int) -> Formula { :number(Integer.from_int(value)) }
 
 fn refusal(text: Str) -> Text {
@@ -41,6 +43,8 @@ test "textbook notation means what it does in a textbook" {
 test "notation that could be misread is refused" {
   unclear = "it's unclear where the exponent ends, so write it as 3^(2n) or as 3^2*n"
   expect refusal("3^2n - 1") == "4: {unclear}"
+  expect refusal("3^-2n") == "5: {unclear}"
+  expect refusal("3^--2n") == "6: {unclear}"
   expect refusal("3^2(n+1)") == "4: {unclear}"
   expect refusal("(n+1)^2n") == "8: {unclear}"
   expect refusal("n2 + n") == "2: expected an operator before this number"
@@ -88,4 +92,31 @@ const symbols = ["n", "k", "0", "12", "+", "-", "−", "*", "·", "^", "(", ")",
 
 test "any text is read or refused, without a panic" (choices: List<u8>) {
   _ = refusal(choices.map(choice => symbols[choice % symbols.size]).join(""))
+}
+
+// Expects the text to be read as the second reader reads it, or refused if that finds it unclear or
+// no formula at all.
+fn expect_usual_reading(text: Str) {
+  meaning = textbook.meaning(text)
+  expected = if meaning is some(formula) and not textbook.is_unclear(text) {
+    bracketed(formula)
+  } else {
+    "refused"
+  }
+
+  reading = bracketed(parse(text)) catch _ { "refused" }
+  expect "{text} is {reading}" == "{text} is {expected}"
+}
+
+fn for_each_text(start: Str, room: Int, visit: fn(Str)) {
+  visit(start)
+  if room == 0 { return }
+  for symbol in ["n", "k", "2", "+", "-", "*", "^", "(", ")", " "] {
+    for_each_text("{start}{symbol}", room - 1, visit)
+  }
+}
+
+test "every text of up to six symbols is read by the usual rules, or refused" {
+  set_time_limit(120s)
+  for_each_text("", 6, text => expect_usual_reading(text))
 }

@@ -69,6 +69,43 @@ pub fn meaning(text: Str) -> Formula? { tree(tokens_of(text)) }
 
 pub fn formula_in(text: Str) -> Formula { meaning(text) else panic("not a formula: {text}") }
 
+// Where the operand that ends just before `end` starts.
+fn operand_start(tokens: [Text], end: Int) -> Int {
+  var at = end, depth = 0
+  loop {
+    at -= 1
+    if tokens[at] is ")" | "}" { depth += 1 }
+    if tokens[at] is "(" | "\{" { depth -= 1 }
+    if depth == 0 { return at }
+  }
+}
+
+// Whether the operand at `next` could be taken for more of an exponent that starts with a number.
+fn may_extend_exponent(tokens: [Text], next: Int) -> Bool {
+  var start = operand_start(tokens, next)
+  while tokens[..start].find_last_where(token => token != "-") is some(at) and tokens[at] == "^" {
+    base_start = operand_start(tokens, at)
+    is_common_product = tokens[base_start..at].has("n") and tokens[next] != "n"
+    if is_number(tokens[start]) and not is_common_product { return true }
+    start = base_start
+  }
+
+  false
+}
+
+// Whether a formula leaves out a `*` where NOTES.md says that it may not.
+pub fn is_unclear(text: Str) -> Bool {
+  tokens = tokens_of(text)
+  for at in 1..tokens.size {
+    if not (ends_operand(tokens[at - 1]) and starts_operand(tokens[at])) { continue }
+    is_base = tokens[at + 1..] is ["^", ..]
+    if is_number(tokens[at]) and (is_number(tokens[at - 1]) or not is_base) { return true }
+    if may_extend_exponent(tokens, at) { return true }
+  }
+
+  false
+}
+
 pub fn value(formula: Formula, n: Int, k: Int = 0) -> Integer {
   match formula {
     :number(number) => number
