@@ -1,3 +1,4 @@
+import random { Rng }
 import ./textbook
 
 fn number(value: Int) -> Formula { :number(Integer.from_int(value)) }
@@ -91,7 +92,11 @@ test "any formula reads back as it was written" (formula: Formula) {
 const symbols = ["n", "k", "0", "12", "+", "-", "−", "*", "·", "^", "(", ")", "\{", "}", " ", "é"]
 
 test "any text is read or refused, without a panic" (choices: List<u8>) {
-  _ = refusal(choices.map(choice => symbols[choice % symbols.size]).join(""))
+  text = choices.map(choice => symbols[choice % symbols.size]).join("")
+  _ = refusal(text)
+
+  // The second reader is slow on a long text, and has no limit on nesting.
+  if choices.size <= 100 { expect_usual_reading(text) }
 }
 
 // Expects the text to be read as the second reader reads it, or refused if that finds it unclear or
@@ -119,4 +124,82 @@ fn for_each_text(start: Str, room: Int, visit: fn(Str)) {
 test "every text of up to six symbols is read by the usual rules, or refused" {
   set_time_limit(120s)
   for_each_text("", 6, text => expect_usual_reading(text))
+}
+
+fn pick(edit rng: Rng, choices: [Str]) -> Text { choices[rng.below(choices.size)] }
+
+fn drawn_formula(edit rng: Rng, depth: Int) -> Formula {
+  if depth == 0 or rng.below(6) == 0 {
+    return match rng.below(5) {
+      0 | 1 => :n
+      2 => :k
+      3 => number(rng.below(10))
+      else => number(rng.below(1000))
+    }
+  }
+
+  (left, right) = (drawn_formula(edit rng, depth - 1), drawn_formula(edit rng, depth - 1))
+  match rng.below(7) {
+    0 => :negation(left)
+    1 => :sum(left, right)
+    2 => :difference(left, right)
+    3 | 4 => :product(left, right)
+    else => :power(left, right)
+  }
+}
+
+// From the loosest to the tightest.
+type Binding = sum | product | factor | operand
+
+table binding_of(formula: Formula) -> Binding {
+  :sum(_, _) or :difference(_, _) => :sum
+  :product(_, _)                  => :product
+  :negation(_) or :power(_, _)    => :factor
+  :number(_) or :n or :k          => :operand
+}
+
+// Writes a formula as a teacher might: with few brackets, either kind of them, any of the signs and
+// any spacing. It may leave out a `*` even where that makes the text unclear.
+fn typed(edit rng: Rng, formula: Formula, place: Binding = :sum) -> Text {
+  space = pick(edit rng, ["", "", "", " ", " \t"])
+  minus = pick(edit rng, ["-", "−"])
+  text = match formula {
+    :number(_) | :n | :k => bracketed(formula)
+    :negation(inner) => "{minus}{space}{typed(edit rng, inner, :factor)}"
+    :sum(left, right) => "{typed(edit rng, left)}{space}+{typed(edit rng, right, :product)}"
+    :difference(left, right) =>
+      "{typed(edit rng, left)}{space}{minus}{typed(edit rng, right, :product)}"
+    :product(left, right) =>
+      typed_product(edit rng, typed(edit rng, left, :product), typed(edit rng, right, :factor))
+    :power(base, exponent) =>
+      "{typed(edit rng, base, :operand)}{space}^{typed(edit rng, exponent, :factor)}"
+  }
+
+  opening = pick(edit rng, ["", "", "", " "])
+  if Int(binding_of(formula)) >= Int(place) and rng.below(10) > 0 { return "{opening}{text}" }
+  if rng.below(3) > 0 { "{opening}({text}{space})" } else { "{opening}\{{text}{space}}" }
+}
+
+fn typed_product(edit rng: Rng, left: Str, right: Str) -> Text {
+  first = right.trim_start()
+  if rng.below(2) == 0 or first.starts_with("-") or first.starts_with("−") {
+    return "{left}{pick(edit rng, ["*", " *", "×", " ×", "·", " ·"])}{right}"
+  }
+
+  // Without a space, two numbers would be one.
+  if left[left.size - 1].is_digit() and right[0].is_digit() {
+    "{left} {right}"
+  } else {
+    "{left}{right}"
+  }
+}
+
+test "a formula reads back however it's typed, unless it's unclear" (seed: u64) {
+  var rng = random.new(seed)
+  for _ in 0..30 {
+    formula = drawn_formula(edit rng, 1 + rng.below(4))
+    text = typed(edit rng, formula)
+    expect textbook.meaning(text) == formula
+    expect_usual_reading(text)
+  }
 }
