@@ -76,13 +76,12 @@ test "what check prints is right for the model" (
   divisor: SmallDivisor,
 ) with scenarios {
   with_tool(() => {
-    run = run_command("check '{model.text_of(sample, start)}' --by {divisor} --from {start}")
+    text = model.text_of(sample, start)
+    run = run_command("check '{text}' --by {divisor} --from {start}")
+    expect run.exit_code == proof_reader.read_check(run.stdout, text, start, divisor)
     match model.first_failure(sample, start, divisor) {
       some(n) => expect run.exit_code == 1 and run.stdout.contains("counterexample is n = {n}. ")
-      none => {
-        expect run.exit_code == 0
-        proof_reader.expect_proof(run.stdout, sample, start, Integer.from_int(divisor))
-      }
+      none => expect run.exit_code == 0
     }
   })
 }
@@ -124,14 +123,14 @@ test "the largest divisor comes with its proof" with scenarios {
 
 test "what largest prints is right for the model" (sample: Sample, start: Start) with scenarios {
   with_tool(() => {
-    run = run_command("largest '{model.text_of(sample, start)}' --from {start}")
+    text = model.text_of(sample, start)
+    run = run_command("largest '{text}' --from {start}")
+    expect run.exit_code == proof_reader.read_largest(run.stdout, text, start)
     divisor = model.largest_divisor(sample, start)
     if divisor.is_zero() {
       expect run.exit_code == 1 and run.stdout.starts_with("No largest")
-      proof_reader.expect_proof(run.stdout, sample, start, Integer.from_int(1))
     } else {
       expect run.exit_code == 0 and run.stdout.lines()[0].ends_with(" is {divisor}.")
-      proof_reader.expect_proof(run.stdout, sample, start, divisor)
     }
   })
 }
@@ -191,6 +190,7 @@ test "what solve prints is right for the model" (
   with_tool(() => {
     text = "{model.text_of(fixed, start)} + k({model.text_of(per_k, start)})"
     run = run_command("solve '{text}' --by {divisor} --from {start}")
+    expect run.exit_code == proof_reader.read_solve(run.stdout, text, start, divisor)
     constants = model.constants(fixed, per_k, start, divisor)
     least = constants.first() else {
       expect run.exit_code == 1 and run.stdout.starts_with("No k makes")
@@ -203,10 +203,6 @@ test "what solve prints is right for the model" (
     expect run.stdout.contains(
       if step == 1 { "Every whole number k" } else { "exactly k = {members}, " }
     )
-
-    k = least + step
-    sample = model.with_constant(fixed, per_k, k)
-    proof_reader.expect_proof_with_k(run.stdout, sample, start, divisor, k)
   })
 }
 

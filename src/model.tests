@@ -66,7 +66,7 @@ pub fn largest_divisor(sample: [Piece], start: Int) -> Integer {
 }
 
 // Returns the pieces of `fixed + k * per_k`.
-pub fn with_constant(fixed: [Piece], per_k: [Piece], k: Int) -> List<Piece> {
+fn with_constant(fixed: [Piece], per_k: [Piece], k: Int) -> List<Piece> {
   var pieces = copy fixed
   for _ in 0..k { pieces.extend(per_k) }
   pieces

@@ -1,12 +1,43 @@
-// Checks a printed proof as a careful reader would, against the model's values.
+// Checks a printed answer as a careful reader would. It works out the typed formula by the second
+// reader, and checks each displayed line against those values, in order and with none left over.
 import big { Integer }
-import ./model { Piece }
+import ./formula { Formula }
+import ./model { horizon, is_multiple }
+import ./textbook { formula_in }
 
-fn number(text: Str) -> Integer {
-  Integer.parse_decimal(text.trim_chars(brackets)) else panic("not a number: {text}")
+// `displayed` has the indented lines that haven't been checked yet.
+type Reader { output: Text, displayed: List<Text>, text: Text, formula: Formula, start: Int }
+
+fn Reader.new(output: Str, text: Str, start: Int) -> Reader {
+  displayed = output.lines().filter_map(line => line.strip_prefix("    ")).map(line => "{line}")
+  Reader { output, displayed, text, formula: formula_in(text), start }
 }
 
-const brackets = ascii_set("()")
+fn Reader.f(self, n: Int, k: Int = 0) -> Integer { textbook.value(@formula, n, k) }
+
+fn Reader.range(self) -> Text { "every n >= {@start}" }
+
+fn Reader.expect_sentence(self, sentence: Str) {
+  expect @output.replace("\n", " ").contains(sentence)
+}
+
+// Takes the next displayed line, and returns what follows its `opening`.
+fn Reader.take_line(edit self, opening: Str = "") -> Text {
+  expect not @displayed.is_empty()
+  line = @displayed.remove(0)
+  expect line.first_bytes(opening.size) == opening
+  line.trim_prefix(opening)
+}
+
+// Works out a printed sum in x, or in j and k.
+fn worked_out(text: Str, x_or_j: Int, k: Int = 0) -> Integer {
+  expect not text.contains("n")
+  textbook.value(formula_in(text.replace("x", "n").replace("j", "n")), x_or_j, k)
+}
+
+fn number(text: Str) -> Integer {
+  Integer.parse_decimal(text) else panic("not a number: {text}")
+}
 
 // Reads what stands before a letter, where a 1 is left out.
 fn coefficient(text: Str) -> Integer {
@@ -35,60 +66,183 @@ fn weights_in(sum: Str) -> List<(Integer, Int)> {
   weights
 }
 
-// Expects the printed recurrence to fit the model's values, and returns its order.
-fn expect_recurrence(output: Str, sample: [Piece], start: Int) -> Int {
-  line = output.lines().last_where(line => line.starts_with("    f(n")) else panic("no recurrence")
-  (left, some(right)) = line.trim_prefix("    f(n").cut_text(" = ") else panic("not an equation")
-  order = steps_in(left)
-  for n in start..start + model.horizon {
-    var sum = Integer.from_int(0)
-    for (weight, steps) in weights_in(right) {
-      expect steps < order
-      sum = sum.add(weight.mul(model.value_of(sample, start, n + steps)))
-    }
+// Two values of k settle a formula that's linear in k. The third would show a line that isn't.
+const some_constants = [0, 1, -3]
 
-    expect sum == model.value_of(sample, start, n + order)
+// Expects the multiplied-out form and the recurrence to be exact, and the polynomial to be the
+// recurrence's. Returns the order.
+fn Reader.expect_recurrence(edit self) -> Int {
+  @expect_sentence("Let f(n) = {@text}. ")
+  expansion = formula_in(@take_line("f(n) = "))
+  is_canceled = @output.contains("all its terms cancel")
+  polynomial = if is_canceled { "1" } else { @take_line() }
+  equation = if is_canceled { ") = 0" } else { @take_line("f(n") }
+  (left, some(right)) = equation.cut_text(" = ") else panic("not an equation: {equation}")
+  order = steps_in(left)
+  weights = weights_in(right)
+  expect weights.all(((_, steps)) => 0 <= steps < order)
+  if not is_canceled { @expect_sentence("That is, for {@range()},") }
+
+  for k in some_constants {
+    values = List.filled_by(horizon + order, i => @f(@start + i, k))
+    for i in 0..horizon {
+      expect textbook.value(expansion, @start + i, k) == values[i]
+      var sum = Integer.from_int(0)
+      for (weight, steps) in weights { sum = sum.add(weight.mul(values[i + steps])) }
+      expect sum == values[i + order]
+    }
   }
 
+  expect_polynomial(polynomial, weights, order)
   order
 }
 
-// Expects an exact recurrence, and a true line for each starting case that it needs.
-pub fn expect_proof(output: Str, sample: [Piece], start: Int, divisor: Integer) {
-  for n in start..start + expect_recurrence(output, sample, start) {
-    value = model.value_of(sample, start, n)
-    opening = "    f({n}) = {value} = {divisor} * "
-    line = output.lines().first_where(line => line.starts_with(opening)) else panic("no case {n}")
-    expect number(line.trim_prefix(opening)).mul(divisor) == value
+// Expects the sum, after the product if there are several factors.
+fn expect_polynomial(line: Str, weights: [(Integer, Int)], order: Int) {
+  forms = line.split_text(" = ").list()
+  expect forms.size == if order > 1 { 2 } else { 1 }
+  expect not forms[forms.size - 1].contains("(")
+  for x in -2..=order {
+    var expected = Integer.from_int(x).pow(order)
+    for (weight, steps) in weights {
+      expected = expected.sub(weight.mul(Integer.from_int(x).pow(steps)))
+    }
+
+    for form in forms { expect worked_out(form, x) == expected }
   }
 }
 
-// Works out a sum such as `-2k + 24` or `(3j - 1)`, where j is 1.
-fn linear_value(text: Str, k: Int) -> Integer {
-  var sum = Integer.from_int(0)
-  signed = text.trim_chars(brackets).replace(" - ", " + -")
-  for part in signed.split_text(" + ") {
-    sum = sum.add(
-      if part.ends_with("k") {
-        coefficient(part.trim_suffix("k")).mul_int(k)
-      } else {
-        coefficient(part.trim_suffix("j"))
-      }
-    )
-  }
-
-  sum
+// Expects a step that supposes as many values as the recurrence needs.
+fn Reader.expect_step(self, order: Int, divisor: Integer) {
+  if order == 0 { return }
+  last = if order == 1 { "f(n) is a multiple" } else { "f(n+{order - 1}) are multiples" }
+  @expect_sentence("Step. Suppose that f(n)")
+  @expect_sentence("{last} of {divisor}. By the recurrence, f(n+{order}) is ")
+  @expect_sentence("a multiple of {divisor} too. Hence {divisor} divides f(n) for {@range()}.")
 }
 
-// Checks a proof for many constants on one of them: the `k` that j = 1 gives, and its `sample`.
-pub fn expect_proof_with_k(output: Str, sample: [Piece], start: Int, divisor: Int, k: Int) {
-  for n in start..start + expect_recurrence(output, sample, start) {
-    value = model.value_of(sample, start, n)
-    opening = "    f({n}) = "
-    line = output.lines().first_where(line => line.starts_with(opening)) else panic("no case {n}")
-    (forms, some(cofactor)) =
-      line.trim_prefix(opening).cut_text(" = {divisor} * ") else panic("not a multiple: {line}")
-    expect linear_value(cofactor, k).mul_int(divisor) == value
-    for form in forms.split_text(" = ") { expect linear_value(form, k) == value }
+// Expects a true line such as `f(2) = 47 = 9 * 5 + 2`, and returns the remainder.
+fn Reader.expect_division(edit self, n: Int, divisor: Integer) -> Integer {
+  rest = @take_line("f({n}) = {@f(n)} = {divisor} * ")
+  expect worked_out("{divisor} * {rest}", 0) == @f(n)
+  remainder = number(rest.cut_text(" + ").1 else "0")
+  expect not remainder.negative and remainder.compare(divisor) < 0
+  remainder
+}
+
+fn Reader.expect_proof(edit self, divisor: Integer) {
+  order = @expect_recurrence()
+  for n in @start..@start + order { expect @expect_division(n, divisor).is_zero() }
+  @expect_step(order, divisor)
+}
+
+// Checks what `check` printed, and returns the exit code that should go with it.
+pub fn read_check(output: Str, text: Str, start: Int, divisor: Int) -> Int {
+  var reader = Reader(output, text, start)
+  by = Integer.from_int(divisor)
+  failure =
+    List.filled_by(horizon, i => start + i).first_where(n => not is_multiple(reader.f(n), divisor))
+  if failure is some(n) {
+    expect output.lines()[0] == "False: {text} is not always divisible by {by} for n >= {start}."
+    reader.expect_sentence("The smallest counterexample is n = {n}. With f(n) = {text},")
+    expect not reader.expect_division(n, by).is_zero()
+    expect output.contains("That is the first n in the range.") == (n == start)
+    for earlier in start..n { expect reader.expect_division(earlier, by).is_zero() }
+  } else {
+    expect output.lines()[0] == "True: {text} is divisible by {by} for {reader.range()}."
+    reader.expect_proof(by)
   }
+
+  expect reader.displayed == []
+  if failure is none { 0 } else { 1 }
+}
+
+// Checks what `largest` printed, and returns the exit code that should go with it.
+pub fn read_largest(output: Str, text: Str, start: Int) -> Int {
+  var reader = Reader(output, text, start), gcd = big.Nat.zero()
+  for n in start..start + horizon { gcd = gcd.gcd(reader.f(n).magnitude) }
+  if gcd.is_zero() {
+    expect output.lines()[0]
+      == "No largest: {text} is 0 for {reader.range()}, so every number divides it."
+    reader.expect_proof(Integer.from_int(1))
+  } else {
+    expect output.lines()[0]
+      == "The largest number that divides {text} for {reader.range()} is {gcd}."
+    reader.expect_proof(gcd.to_integer())
+    reader.expect_sentence("their greatest common divisor is {gcd}.")
+  }
+
+  expect reader.displayed == []
+  if gcd.is_zero() { 1 } else { 0 }
+}
+
+// Writes the constants whose remainders by the divisor are these, as in `k = 3j + 1`.
+fn members(remainders: [Int], divisor: Int) -> Text {
+  least = remainders.first() else return "no k"
+  step = divisor / remainders.size
+  if least == 0 { "k = {step}j" } else { "k = {step}j + {least}" }
+}
+
+// Expects each starting case to be a multiple, for all the constants `least + step * j`.
+fn Reader.expect_proof_with_k(edit self, divisor: Int, least: Int, step: Int) {
+  order = @expect_recurrence()
+  for n in @start..@start + order {
+    forms = @take_line("f({n}) = ").split_text(" = ").map(form => "{form}")
+    cofactor =
+      forms[forms.size - 1].strip_prefix("{divisor} * ") else panic("not a multiple: {forms}")
+    for j in some_constants {
+      k = least + step * j
+      expect worked_out(forms[0], 0, j) == @f(n, j)
+      for form in forms { expect worked_out(form, j, k) == @f(n, k) }
+      expect worked_out(cofactor, j, k).mul_int(divisor) == @f(n, k)
+    }
+  }
+
+  @expect_step(order, Integer.from_int(divisor))
+}
+
+// A value that rules out some constant, with the remainders that k may still have after it.
+data Narrowing { n: Int, left: List<Int> }
+
+fn Reader.narrowings(self, divisor: Int) -> List<Narrowing> {
+  var found = List<Narrowing>(), left = List.filled_by(divisor, k => k)
+  for n in @start..@start + horizon {
+    count = left.size
+    left.retain(k => is_multiple(@f(n, k), divisor))
+    if left.size < count { found.push(Narrowing { n, left }) }
+  }
+
+  found
+}
+
+fn Reader.expect_narrowing(edit self, narrowing: Narrowing, divisor: Int) {
+  line = @take_line("f({narrowing.n}) = ")
+  (value, some(left)) = line.cut_text(", which leaves ") else panic("no constants: {line}")
+  for k in some_constants { expect worked_out(value, 0, k) == @f(narrowing.n, k) }
+  expect left == members(narrowing.left, divisor)
+}
+
+// Checks what `solve` printed, and returns the exit code that should go with it.
+pub fn read_solve(output: Str, text: Str, start: Int, divisor: Int) -> Int {
+  var reader = Reader(output, text, start)
+  statement = "{text} divisible by {divisor} for {reader.range()}."
+  narrowings = reader.narrowings(divisor)
+  constants: List<Int> = narrowings.last()?.left else List.filled_by(divisor, k => k)
+  if constants.is_empty() {
+    expect output.lines()[0] == "No k makes {statement}"
+    reader.expect_sentence("With f(n) = {text}, ")
+  } else if narrowings.is_empty() {
+    expect output.lines()[0] == "Every whole number k makes {statement}"
+    reader.expect_proof_with_k(divisor, 0, 1)
+  } else {
+    expect output.lines()[0] == "k = {constants[0]} makes {statement}"
+    reader.expect_sentence("The constants that do are exactly {members(constants, divisor)}, ")
+    reader.expect_sentence("Starting cases, with {members(constants, divisor)}.")
+    reader.expect_proof_with_k(divisor, constants[0], divisor / constants.size)
+  }
+
+  expect output.contains("these values have to be multiples of {divisor}:") == (narrowings.size > 0)
+  for narrowing in narrowings { reader.expect_narrowing(narrowing, divisor) }
+  expect reader.displayed == []
+  if constants.is_empty() { 1 } else { 0 }
 }
