@@ -206,6 +206,59 @@ test "what solve prints is right for the model" (
   })
 }
 
+// Drawn formulas mostly fail at their first n, or have no constant. These have large divisors, late
+// counterexamples, and constants that take several values to narrow down.
+const exercises = [
+  "n^5 - n",
+  "-n(n+1)(n+2)(n+3)",
+  "(n-1)(n-2)(n-3)(n-4)",
+  "4^(n+2) + 15n + 29",
+  "(2n+7)3^(n+2) + 81",
+  "2^(n+2) - (-1)^(n+2)",
+  "n(-2)^(n+3) + 6 * 0^(n+2)",
+  "5^(2n+5) + 7 * 13^(n+2)",
+  "n * 0^(n+2)",
+  "(n+2) * 0^(n+2)",
+  "n - n",
+]
+
+const exercises_with_k = [
+  "n(n+1)(2n+k)",
+  "4^(n+2) + kn - 1",
+  "k * 2^(n+3) - 3^(n+2) * (k + 4)",
+  "(k+5)(n-1)(n-2)(n+2) + 12k",
+  "(k-1)(n-1)(n-2)",
+  "6k + (n+2)(2k+2) + (n+2)(n+1)(n-k)",
+  "k(n^3 - n)",
+  "-k(-1)^(n+2) + n^2",
+  "k - k + n^2 + n",
+  "k",
+]
+
+test "each line is right in an exercise, for each small divisor" with scenarios {
+  text = each(exercises)
+  start = each(-2, 0, 1, 3)
+  with_tool(() => {
+    largest_run = run_command("largest '{text}' --from {start}")
+    expect largest_run.exit_code == proof_reader.read_largest(largest_run.stdout, text, start)
+    for divisor in 1..=12 {
+      run = run_command("check '{text}' --by {divisor} --from {start}")
+      expect run.exit_code == proof_reader.read_check(run.stdout, text, start, divisor)
+    }
+  })
+}
+
+test "each line is right in an exercise with k, for each small divisor" with scenarios {
+  text = each(exercises_with_k)
+  start = each(-2, 0, 1, 3)
+  with_tool(
+    () => for divisor in [1, 2, 3, 4, 6, 8, 9, 12, 24] {
+      run = run_command("solve '{text}' --by {divisor} --from {start}")
+      expect run.exit_code == proof_reader.read_solve(run.stdout, text, start, divisor)
+    }
+  )
+}
+
 test "a question that can't be answered is refused, with the reason" with scenarios {
   with_tool(() => {
     for (formula, message) in [
