@@ -121,6 +121,21 @@ test "the largest divisor comes with its proof" with scenarios {
   })
 }
 
+test "a formula that's 0 without canceling is proved to be 0" with scenarios {
+  with_tool(() => {
+    run = run_command("largest 'n * 0^n' --from 0")
+    expect run.exit_code == 1 and run.stdout.ends_with("""
+      Starting cases.
+          f(0) = 0
+          f(1) = 0
+
+      Step. Suppose that f(n) and f(n+1) are 0.
+      By the recurrence, f(n+2) is 0 too. Hence f(n) = 0 for every n >= 0.
+
+      """)
+  })
+}
+
 test "what largest prints is right for the model" (sample: Sample, start: Start) with scenarios {
   with_tool(() => {
     text = model.text_of(sample, start)

@@ -136,6 +136,17 @@ fn Reader.expect_proof(edit self, divisor: Integer) {
   @expect_step(order, divisor)
 }
 
+fn Reader.expect_proof_of_zero(edit self) {
+  order = @expect_recurrence()
+  for n in @start..@start + order { expect @take_line("f({n}) = ") == "0" }
+  if order == 0 { return }
+  last = if order == 1 { "f(n) is" } else { "f(n+{order - 1}) are" }
+  @expect_sentence("Step. Suppose that f(n)")
+  @expect_sentence(
+    "{last} 0. By the recurrence, f(n+{order}) is 0 too. Hence f(n) = 0 for {@range()}."
+  )
+}
+
 // Checks what `check` printed, and returns the exit code that should go with it.
 pub fn read_check(output: Str, text: Str, start: Int, divisor: Int) -> Int {
   var reader = Reader(output, text, start)
@@ -164,7 +175,7 @@ pub fn read_largest(output: Str, text: Str, start: Int) -> Int {
   if gcd.is_zero() {
     expect output.lines()[0]
       == "No largest: {text} is 0 for {reader.range()}, so every number divides it."
-    reader.expect_proof(Integer.from_int(1))
+    reader.expect_proof_of_zero()
   } else {
     expect output.lines()[0]
       == "The largest number that divides {text} for {reader.range()} is {gcd}."

@@ -48,7 +48,7 @@ pub fn largest_divisor(subject: Subject, largest: Largest) -> Text {
 
   divisor = largest.divisor else return paragraphs([
     "No largest: {subject.text()} is 0 for {range_of(subject)}, so every number divides it.",
-    proof_text(subject, Integer.from_int(1), largest.induction),
+    proof_of_zero(subject, largest.induction),
   ])
 
   paragraphs([
@@ -171,6 +171,22 @@ fn proof_text(subject: Subject, divisor: Divisor, induction: Induction) -> Text 
   ])
 }
 
+// Terms such as `n * 0^n` are 0 throughout the range, though they don't cancel.
+fn proof_of_zero(subject: Subject, induction: Induction) -> Text {
+  order = induction.values.size
+  if order == 0 { return cancellation(subject) }
+  lines = List.filled_by(order, i => "f({subject.start.add_int(i)}) = {induction.values[i]}")
+  paragraphs([
+    opening(subject, notation.expansion(induction.sum, subject.start)),
+    recurrence_section(subject, induction.recurrence),
+    "Starting cases.\n{indented(lines)}",
+    """
+      Step. Suppose that {supposed_values(order)} {if order == 1 { "is" } else { "are" }} 0.
+      By the recurrence, {notation.value_name(order)} is 0 too. Hence f(n) = 0 for {range_of(subject)}.
+      """,
+  ])
+}
+
 fn cancellation(subject: Subject) -> Text {
   """
     Proof. Let f(n) = {subject.text()}. Multiplied out, all its terms cancel, so
@@ -204,19 +220,26 @@ fn recurrence_section(subject: Subject, recurrence: Recurrence) -> Text {
 
 fn step_section(subject: Subject, recurrence: Recurrence, divisor: Divisor) -> Text {
   order = recurrence.weights.size
-  (supposed, them) = match order {
-    1 => ("f(n) is a multiple", "it")
-    2 => ("f(n) and f(n+1) are multiples", "them")
-    3 => ("f(n), f(n+1) and f(n+2) are multiples", "them")
-    else => ("f(n), f(n+1), ..., {notation.value_name(order - 1)} are multiples", "them")
+  (are_multiples, combination) = if order == 1 {
+    ("is a multiple", "a whole multiple of it")
+  } else {
+    ("are multiples", "a sum of whole multiples of them")
   }
 
-  combination = if order == 1 { "a whole multiple" } else { "a sum of whole multiples" }
   """
-    Step. Suppose that {supposed} of {divisor}.
-    By the recurrence, {notation.value_name(order)} is {combination} of {them}, so it is
+    Step. Suppose that {supposed_values(order)} {are_multiples} of {divisor}.
+    By the recurrence, {notation.value_name(order)} is {combination}, so it is
     a multiple of {divisor} too. Hence {divisor} divides f(n) for {range_of(subject)}.
     """
+}
+
+fn supposed_values(order: Int) -> Text {
+  match order {
+    1 => "f(n)"
+    2 => "f(n) and f(n+1)"
+    3 => "f(n), f(n+1) and f(n+2)"
+    else => "f(n), f(n+1), ..., {notation.value_name(order - 1)}"
+  }
 }
 
 fn cases(start: Integer, values: [Integer], divisor: Divisor) -> Text {
