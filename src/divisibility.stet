@@ -52,6 +52,7 @@ pub fn extended_gcd(a: Integer, b: Divisor) -> Bezout {
   one = Integer.from_int(1)
   var earlier = Bezout { gcd: a, x: one, y: zero }, later = Bezout { gcd: b, x: zero, y: one }
   loop {
+    decreases later.gcd.value()
     invariant earlier.gcd.value() == a.value() * earlier.x.value() + b.value() * earlier.y.value()
     invariant later.gcd.value() == a.value() * later.x.value() + b.value() * later.y.value()
     invariant every d: Whole {

@@ -132,6 +132,7 @@ fn read_without_constant(text: Str, start: Integer) -> Subject {
 }
 
 fn answer(command: Command) -> Answer {
+  claim terminates
   claim if succeeds {
     result == match command {
       :check(formula, options) => check(formula.text(), options)

@@ -15,8 +15,12 @@ pub fn parse(text: Str) -> Formula {
 }
 
 fn parse_sum(edit input: Scanner) -> Formula {
+  claim if succeeds { input.remaining() < old input.remaining() }
+
   var sum = parse_product(edit input)
   loop {
+    decreases input.remaining()
+
     if input.eat_token("+") {
       sum = :sum(sum, parse_product(edit input))
     } else if eat_minus(edit input) {
@@ -28,8 +32,12 @@ fn parse_sum(edit input: Scanner) -> Formula {
 }
 
 fn parse_product(edit input: Scanner) -> Formula {
+  claim if succeeds { input.remaining() < old input.remaining() }
+
   var product = parse_factor(edit input)
   loop {
+    decreases input.remaining()
+
     if input.eat_token("*") or input.eat_token("·") or input.eat_token("×") {
       product = :product(product, parse_factor(edit input))
     } else if is_at_operand(edit input) {
@@ -43,6 +51,8 @@ fn parse_product(edit input: Scanner) -> Formula {
 // Reads a factor that has no sign of multiplication before it. If it starts with a digit, it has to
 // be a power, as in `n2^n`, since `n2` may be a pasted n² and `1 000` may be a thousand.
 fn parse_adjacent_factor(edit input: Scanner) -> Formula {
+  claim if succeeds { input.remaining() < old input.remaining() }
+
   start = input.offset()
   starts_with_digit = input.rest[0].is_digit()
   follows_digit = input.text[..start].trim_end().bytes.last() is some('0'..='9')
@@ -57,6 +67,7 @@ fn parse_adjacent_factor(edit input: Scanner) -> Formula {
 // Reads a power with any minus signs before it. `-2^n` is `-(2^n)`, and `2^3^2` is `2^(3^2)`.
 fn parse_factor(edit input: Scanner) -> Formula {
   max_depth 500
+  claim if succeeds { input.remaining() < old input.remaining() }
 
   if eat_minus(edit input) { return :negation(parse_factor(edit input)) }
   base = parse_operand(edit input)
@@ -76,6 +87,8 @@ fn parse_factor(edit input: Scanner) -> Formula {
 }
 
 fn parse_operand(edit input: Scanner) -> Formula {
+  claim if succeeds { input.remaining() < old input.remaining() }
+
   if input.eat_token("n") { return :n }
   if input.eat_token("k") { return :k }
   if input.eat_token("(") { return parse_until(edit input, ")") }
@@ -87,6 +100,8 @@ fn parse_operand(edit input: Scanner) -> Formula {
 }
 
 fn parse_until(edit input: Scanner, closing_bracket: Str) -> Formula {
+  claim if succeeds { input.remaining() < old input.remaining() }
+
   inner = parse_sum(edit input)
   if not input.eat_token(closing_bracket) { fail unexpected(input, "'{closing_bracket}'") }
   inner
