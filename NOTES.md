@@ -30,6 +30,7 @@
   formula that has k, and `solve` refuses one that doesn't.
 - Each part of a formula has to be acceptable by itself, so `n^n - n^n` is refused.
 - Brackets, signs and powers can nest up to 499 deep, which keeps the parser within its stack.
-- An exponent at the first n, or a degree, is refused above 2^56, even if the base is 0, 1 or -1.
-  Below that, a question that needs more memory than there is ends with exit code 102.
+- An exponent at the first n, the number that multiplies n in it, or a degree is refused above 2^56,
+  even if the base is 0, 1 or -1. Below that, a question that needs more memory than there is ends
+  with exit code 102.
 - `--by` and `--from` take up to 5,000 digits, as the library's reader of big numbers does.

@@ -20,6 +20,7 @@ pub spec fn is_expansion(sum: [Term], formula: Formula, start: Int, k: Int) -> B
 
 pub fn expand(formula: Formula, start: Integer, k: Integer) -> List<Term> {
   claim if succeeds { is_expansion(result, formula, start.value(), k.value()) }
+  claim if fails Unsupported.negative_exponent { not formula.is_whole_at(start.value(), k.value()) }
 
   one = Integer.from_int(1)
   match formula {
@@ -31,8 +32,16 @@ pub fn expand(formula: Formula, start: Integer, k: Integer) -> List<Term> {
     :difference(left, right) =>
       terms.add(expand(left, start, k), terms.negate(expand(right, start, k)))
     :product(left, right) => terms.multiply(expand(left, start, k), expand(right, start, k))
-    :power(base, exponent) =>
-      expand_power(expand(base, start, k), expand(exponent, start, k), start)
+    :power(base, exponent) => {
+      base_sum = expand(base, start, k)
+      exponent_sum = expand(exponent, start, k)
+      proof value_at(exponent_sum, exponent, k.value(), Point {
+        start: start.value(),
+        n: start.value(),
+      })
+
+      expand_power(base_sum, exponent_sum, start)
+    }
   }
 }
 
@@ -44,6 +53,8 @@ fn expand_power(base: [Term], exponent: [Term], start: Integer) -> List<Term> {
           == power(total(base, p.start, p.n), total(exponent, p.start, p.n))
     }
   }
+
+  claim if fails Unsupported.negative_exponent { total(exponent, start.value(), start.value()) < 0 }
 
   line = as_line(exponent) else fail Unsupported.nonlinear_exponent
   if line.slope.sign() < 0 { fail Unsupported.shrinking_exponent }

@@ -32,6 +32,20 @@ test "what isn't made of polynomials and powers of whole numbers is refused" {
   expect expanded("9^9^99") fails TooLarge {}
 }
 
+test "each part has to be acceptable by itself" {
+  expect expanded(each("n^n - n^n", "0 * n^n", "(n^n)^0")) fails Unsupported.n_in_base_and_exponent
+}
+
+test "an exponent, its growth or a degree is refused only above 2^56" {
+  expect expanded("1^(2^56) + 1^(2^56 * n) + n^(2^56)") == "2 0 1, 1 72057594037927936 1"
+  expect expanded(each("1^(2^56 + 1)", "1^((2^56 + 1)n)", "n^(2^56) * n")) fails TooLarge {}
+}
+
 test "any sum of polynomials times powers is accepted" (sample: Sample, start: Start) {
   _ = expanded(model.text_of(sample, start), start)
+}
+
+test "products and powers of such sums are accepted" (a: model.Piece, b: Sample, start: Start) {
+  (left, right) = (model.text_of([a], start), model.text_of(b, start))
+  _ = expanded("-({left})({right}) - ({right})^2 + (2 - 5)^((n - {start})(3 - 1))", start)
 }

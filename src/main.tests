@@ -289,10 +289,23 @@ test "a question that can't be answered is refused, with the reason" with scenar
     }
 
     expect_refusal("check '{"(".repeat(600)}' --by 3", "the formula is nested too deeply")
+    expect_refusal(
+      "largest 'n + 0k'",
+      "the formula has the unknown k, so use solve, or put a number in its place",
+    )
     expect_refusal("solve n --by 3", "the formula has no k to solve for")
     expect_refusal("solve k^n --by 3", "k can't be multiplied by itself, or be part of a power")
     expect_refusal("check n --by 0", "--by: has to be 1 or more (see --help)")
     expect_refusal("check n --by -3", "--by: has to be 1 or more (see --help)")
     expect_refusal("check n", "--by is needed (see --help)")
+  })
+}
+
+test "an option takes up to 5,000 digits, and the formula any number of them" with scenarios {
+  longest = "9".repeat(5000)
+  with_tool(() => {
+    expect run_command("check {longest}{longest}n --by {longest} --from -{longest}").exit_code == 0
+    expect_refusal("check n --by 9{longest}", "--by must be a whole number (see --help)")
+    expect_refusal("largest n --from 9{longest}", "--from must be a whole number (see --help)")
   })
 }

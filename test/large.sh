@@ -17,3 +17,14 @@ grep -qF 'for every n >= 100000 is 5.' out
 long_sum=$(yes n | head -n 65000 | paste -s -d +)
 "$PROGRAM" largest "$long_sum" > out
 grep -qF 'for every n >= 1 is 65000.' out
+
+# A left-out * makes the tree twice as deep.
+long_product=$(yes n | head -n 131000 | tr -d '\n')
+"$PROGRAM" solve "k + 0$long_product" --by 3 > out
+grep -qF 'exactly k = 3j,' out
+
+# No machine has room for this recurrence, so the first request for memory fails.
+code=0
+"$PROGRAM" check 'n^(2^56)' --by 2 > out 2> err || code=$?
+test "$code" = 102
+test ! -s out
