@@ -61,11 +61,29 @@ large:
 - A counterexample isn't divisible, and every value before it in the range is.
 - The multiplied-out form equals the formula. The recurrence is exact, and comes with the right
   value for each starting case that it needs.
-- The largest divisor divides every value, and no larger number does. There's none only if every
-  value is 0.
-- The constants that `solve` finds are exactly those that make the claim true.
+- The largest divisor divides every value, and no larger number does. There's none exactly when
+  every value is 0.
+- The constants that `solve` finds are exactly those that make the claim true. Those that it has left
+  after each starting value are exactly those that the values so far allow. If no k works, that list
+  ends at a value that leaves none.
+- No exponent is negative in the range, and `check` and `largest` answer only where k makes no
+  difference.
 
-The proofs start from the parsed formula and end at the numbers in the answer. These are only tested:
-- Reading the formula and the options, and writing the answer as text. The tests read printed proofs
-  back, and check their recurrences and starting cases against a plain model.
-- That the formulas described above are accepted, and that the program finishes.
+And these are proved of the command, once its options have been read:
+- The answer is about the formula, the range and the divisor that were asked for.
+- It prints that answer and nothing else, and exits with 0 or 1 as described above. If it refuses
+  the question, it prints nothing on standard output and exits with 2.
+- Working out the answer comes to an end, though that may take any time, or use up the memory.
+
+The proofs start from the options and the parsed formula, and end at the numbers that are handed
+over to be worded. They don't rule out a crash, and they'd still hold if a valid formula were
+refused. These are only tested:
+- **Reading the formula and the options.** The parser is compared with a second reader, on every
+  text of up to six of the plain symbols, and on drawn formulas with few brackets, left-out and
+  pasted signs, and any spacing.
+- **Wording the answer.** The tests read answers back, and check the verdict and every displayed line
+  against values that they work out from the typed formula.
+- **Accepting the formulas described above,** and giving the right reason for a refusal.
+
+One thing is checked at run time: that each starting case which `solve` writes as a multiple of the
+divisor divides exactly.
