@@ -23,8 +23,8 @@
 - A number with no operator before it has to be the base of a power, and can't follow a digit. So
   `n2^n` is accepted, and `n2` and `1 000` are refused.
 - An exponent that starts with a number, after any minus signs, needs a `*` before the next factor,
-  so `3^2n`, `3^-2n` and `3^2(n+1)` are refused. It may be left out if the base has n and that factor
-  doesn't start with n, so `n^2(n+1)` is a product, and `n^2n` is refused.
+  so `3^2n`, `3^-2n` and `3^2(n+1)` are refused. It may be left out if the base has n and that
+  factor doesn't start with n, so `n^2(n+1)` is a product, and `n^2n` is refused.
 - A remainder is never negative.
 - `solve` leads with the smallest constant that isn't negative. `check` and `largest` refuse a
   formula that has k, and `solve` refuses one that doesn't.

@@ -63,9 +63,9 @@ large:
   value for each starting case that it needs.
 - The largest divisor divides every value, and no larger number does. There's none exactly when
   every value is 0.
-- The constants that `solve` finds are exactly those that make the claim true. Those that it has left
-  after each starting value are exactly those that the values so far allow. If no k works, that list
-  ends at a value that leaves none.
+- The constants that `solve` finds are exactly those that make the claim true. Those that it has
+  left after each starting value are exactly those that the values so far allow. If no k works, that
+  list ends at a value that leaves none.
 - No exponent is negative in the range, and `check` and `largest` answer only where k makes no
   difference.
 
@@ -81,8 +81,8 @@ refused. These are only tested:
 - **Reading the formula and the options.** The parser is compared with a second reader, on every
   text of up to six of the plain symbols, and on drawn formulas with few brackets, left-out and
   pasted signs, and any spacing.
-- **Wording the answer.** The tests read answers back, and check the verdict and every displayed line
-  against values that they work out from the typed formula.
+- **Wording the answer.** The tests read answers back, and check the verdict and every displayed
+  line against values that they work out from the typed formula.
 - **Accepting the formulas described above,** and giving the right reason for a refusal.
 
 One thing is checked at run time: that each starting case which `solve` writes as a multiple of the

@@ -2,7 +2,7 @@
 import big { Integer }
 import ./divisibility { Divisor, Whole, divides }
 import ./expansion { is_expansion }
-import ./formula { Formula, Letters }
+import ./formula { Formula }
 import ./recurrence { Recurrence, covers }
 import ./terms { Point, Term, total }
 
@@ -56,8 +56,6 @@ pub fn decide(formula: Formula, start: Integer, divisor: Divisor) -> Verdict {
     if succeeds {
       (result is :always(_)) == always_divides(divisor.value(), formula, start.value(), k.value)
     }
-  } by {
-    k_is_ignored(divisor.value(), formula, start.value(), k.value)
   }
 
   claim if succeeds {
@@ -129,20 +127,6 @@ pub proof fn first_cases_settle(
       by_induction(recurrence, formula, start, k, divisor, p.n - start)
     }
   }
-}
-
-pub proof fn k_is_ignored(divisor: Int, formula: Formula, start: Int, k: Int) {
-  require formula.ignores_k()
-  claim always_divides(divisor, formula, start, k) == always_divides(divisor, formula, start, 0)
-
-  prove every p: Point { formula.at(p.n, k) == formula.at(p.n, 0) } by {
-    same_value_at(formula, Letters { n: p.n, k })
-  }
-}
-
-proof fn same_value_at(formula: Formula, x: Letters) {
-  require formula.ignores_k()
-  claim formula.at(x.n, x.k) == formula.at(x.n, 0)
 }
 
 proof fn divides_at(divisor: Int, formula: Formula, k: Int, p: Point) {

@@ -30,12 +30,12 @@ pub fn find(formula: Formula, start: Integer) -> Largest {
     if succeeds {
       (result.divisor is none) == always_divides(0, formula, start.value(), k.value)
     }
-  } by {
-    induction.k_is_ignored(0, formula, start.value(), k.value)
   }
 
   found = induction.set_up(formula, start)
   divisor = divisibility.gcd_of(found.values)
+
+  // The starting values have the same common divisors as all the values.
   prove every d: Whole {
     always_divides(d.value, formula, start.value(), 0)
       == every value in found.values { divides(d.value, value.value()) }
@@ -43,20 +43,8 @@ pub fn find(formula: Formula, start: Integer) -> Largest {
     found.settles(formula, start.value(), 0, d.value)
   }
 
-  proof found.settles(formula, start.value(), 0, 0)
   prove is_largest(divisor, formula, start.value(), 0)
-  prove every k: Whole { is_largest(divisor, formula, start.value(), k.value) } by {
-    prove every d: Whole {
-      always_divides(d.value, formula, start.value(), k.value)
-        == always_divides(d.value, formula, start.value(), 0)
-    } by {
-      induction.k_is_ignored(d.value, formula, start.value(), k.value)
-    }
-
-    proof if divisor is some(largest) {
-      induction.k_is_ignored(largest.value(), formula, start.value(), k.value)
-    }
-  }
+  prove every k: Whole { is_largest(divisor, formula, start.value(), k.value) }
 
   Largest { divisor, induction: found }
 }
