@@ -35,3 +35,16 @@ expect_text err 'factorial'
 
 expect_exit 0 "$PROGRAM" --help
 expect_text out usage
+
+# An answer that can't be written is never passed off as given, whatever its verdict.
+expect_lost() {
+  code=0
+  "$PROGRAM" "$@" >&- 2> err || code=$?
+  [ "$code" = 101 ] || { echo "$*: its answer was lost, but it exited with $code"; exit 1; }
+  expect_text err "couldn't write"
+}
+
+expect_lost check 2n --by 2
+expect_lost check n --by 2
+expect_lost largest 'n - n'
+expect_lost solve '2^n + k' --by 3
