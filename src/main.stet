@@ -173,6 +173,9 @@ fn main() -> u8 {
     }
   }
 
+  // It exits with a verdict only if all of the answer has been written.
+  claim if result <= 1 { after Console.print(_) returned _ { Stdout.flush returned :done } }
+
   command = cli.read<Command>("divisible") catch e { return cli.report(e) }
   found = answer(command) catch e {
     return match e {
