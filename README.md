@@ -39,7 +39,7 @@ The range is every n from 1 upward, or from the number after `--from`, which may
 
 The exit code is 0 if the claim is true or the number was found. It's 1 if the claim is false, no
 constant works, or there's no largest divisor because every value is 0. It's 2 if the question is
-refused.
+refused, and 101 if the answer couldn't be written, as on a full disk.
 
 ## Formulas
 Put the formula in quotes. It can have whole numbers, `n`, brackets, `+`, `-`, `*` and `^`, and a
@@ -71,8 +71,9 @@ large:
 
 And these are proved of the command, once its options have been read:
 - The answer is about the formula, the range and the divisor that were asked for.
-- It prints that answer and nothing else, and exits with 0 or 1 as described above. If it refuses
-  the question, it prints nothing on standard output and exits with 2.
+- It prints that answer and nothing else. It exits with 0 or 1, as described above, only once the
+  answer has been written, and with 101 if writing it failed. If it refuses the question, it prints
+  nothing on standard output and exits with 2.
 - Working out the answer comes to an end, though that may take any time, or use up the memory.
 
 The proofs start from the options and the parsed formula, and end at the numbers that are handed

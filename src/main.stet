@@ -3,7 +3,7 @@ import big { Integer }
 import cli
 import io
 import scan
-import system
+import system { Stdout }
 import ./constant { NotLinear }
 import ./divisibility { Divisor, Whole }
 import ./expansion { Unsupported }
@@ -160,6 +160,9 @@ table misuse_message(misuse: Misuse) -> Str {
   :missing_constant    => "the formula has no k to solve for"
 }
 
+// The code that the runtime uses for lost output, which it reports only if main returns 0.
+const lost_output: u8 = 101
+
 fn refuse(message: Str) -> u8 { io.report(2, "divisible: {system.unquoted_line(message)}") }
 
 fn main() -> u8 {
@@ -167,14 +170,18 @@ fn main() -> u8 {
   claim cli.read<Command> called
   claim every cli.read<Command>(_, _, _, _, _) returned command {
     if answer(command) returns found {
-      result == (if found.is_found { 0 } else { 1 }) and io.printed() == "{found.text}\n".bytes
+      verdict = if found.is_found { 0 } else { 1 }
+      io.printed() == "{found.text}\n".bytes
+        and result == if Stdout.flush returned :failed(_) { lost_output } else { verdict }
     } else {
       result == 2 and io.printed() == []
     }
   }
 
   // It exits with a verdict only if all of the answer has been written.
-  claim if result <= 1 { after Console.print(_) returned _ { Stdout.flush returned :done } }
+  claim if result <= 1 {
+    after Console.print(_) returned _ { Stdout.flush returned :done }
+  }
 
   command = cli.read<Command>("divisible") catch e { return cli.report(e) }
   found = answer(command) catch e {
@@ -189,5 +196,9 @@ fn main() -> u8 {
   }
 
   Console.print(found.text)
+  if Stdout.flush() is :failed(_) {
+    return io.report(lost_output, "divisible: couldn't write the answer to standard output")
+  }
+
   if found.is_found { 0 } else { 1 }
 }
