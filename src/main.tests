@@ -301,6 +301,15 @@ test "a question that can't be answered is refused, with the reason" with scenar
   })
 }
 
+test "a mistake past the first line is reported with its line" with scenarios {
+  with_tool(
+    () => expect_refusal(
+      "check '4^n +\n15x - 1' --by 9",
+      "line 2, column 3 of the formula: the only letters are n, and k for an unknown constant",
+    )
+  )
+}
+
 test "an option takes up to 5,000 digits, and the formula any number of them" with scenarios {
   longest = "9".repeat(5000)
   with_tool(() => {
