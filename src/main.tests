@@ -310,6 +310,31 @@ test "a mistake past the first line is reported with its line" with scenarios {
   )
 }
 
+// Returns the character that a refusal sends its reader to.
+fn blamed_character(formula: Str, refusal: Str) -> Char? {
+  (place, _) = refusal.trim_prefix("divisible: ").cut_text(" of the formula: ")
+  (before, column) = place.cut_text("column ")
+  line = if before.is_empty() { "1" } else { before.trim_prefix("line ").trim_suffix(", ") }
+  lines = formula.lines()
+  characters = (try lines.get(try line.to_int() - 1)).char_list()
+  characters.get(try (try column).to_int() - 1)
+}
+
+type Gap = Int where 0 <= it <= 4
+
+test "a refusal points at the mistake, however the formula is laid out" (gaps: [Gap; 9])
+    with scenarios {
+  tokens = ["2", "×", "n", "−", "(", "3", "^", "n", ")"]
+  spaces = ["", " ", "\t", "\n", "\r\n"]
+  pieces = List.filled_by(tokens.size, i => "{spaces[gaps[i]]}{tokens[i]}")
+  with_tool(
+    () => for at in 0..=pieces.size {
+      formula = "{pieces[..at].join("")}?{pieces[at..].join("")}"
+      expect blamed_character(formula, run_command("largest '{formula}'").stderr) == '?'
+    }
+  )
+}
+
 test "an option takes up to 5,000 digits, and the formula any number of them" with scenarios {
   longest = "9".repeat(5000)
   with_tool(() => {
