@@ -160,6 +160,10 @@ table misuse_message(misuse: Misuse) -> Str {
   :missing_constant    => "the formula has no k to solve for"
 }
 
+fn place_of(error: scan.ParseError) -> Text {
+  if error.line == 1 { "column {error.column}" } else { "line {error.line}, column {error.column}" }
+}
+
 // The code that the runtime uses for lost output, which it reports only if main returns 0.
 const lost_output: u8 = 101
 
@@ -186,7 +190,7 @@ fn main() -> u8 {
   command = cli.read<Command>("divisible") catch e { return cli.report(e) }
   found = answer(command) catch e {
     return match e {
-      scan.ParseError(error) => refuse("column {error.column} of the formula: {error.message}")
+      scan.ParseError(error) => refuse("{place_of(error)} of the formula: {error.message}")
       TooDeep(_) => refuse("the formula is nested too deeply")
       TooLarge(_) => refuse("an exponent is too large for its power to be worked out")
       Unsupported(reason) => refuse(unsupported_message(reason))
