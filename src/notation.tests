@@ -44,3 +44,7 @@ test "a recurrence and its polynomial are written out" {
   expect characteristic_sum(sparse) == "x^3 - x"
   expect equation(Recurrence.for_terms(expand("0^n", 0))) == "f(n+1) = 0"
 }
+
+test "a bare x never follows an exponent, where it would read as part of it" {
+  expect characteristic_factors(Recurrence.for_terms(expand("n * 4^n + 0^n", 0))) == "x(x - 4)^2"
+}
