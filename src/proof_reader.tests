@@ -29,10 +29,16 @@ fn Reader.take_line(edit self, opening: Str = "") -> Text {
   line.trim_prefix(opening)
 }
 
+// A printed formula has to be as clear as a typed one.
+fn printed_formula(text: Str) -> Formula {
+  expect not textbook.is_unclear(text)
+  formula_in(text)
+}
+
 // Works out a printed sum in x, or in j and k.
 fn worked_out(text: Str, x_or_j: Int, k: Int = 0) -> Integer {
   expect not text.contains("n")
-  textbook.value(formula_in(text.replace("x", "n").replace("j", "n")), x_or_j, k)
+  textbook.value(printed_formula(text.replace("x", "n").replace("j", "n")), x_or_j, k)
 }
 
 fn number(text: Str) -> Integer {
@@ -73,7 +79,7 @@ const some_constants = [0, 1, -3]
 // recurrence's. Returns the order.
 fn Reader.expect_recurrence(edit self) -> Int {
   @expect_sentence("Let f(n) = {@text}. ")
-  expansion = formula_in(@take_line("f(n) = "))
+  expansion = printed_formula(@take_line("f(n) = "))
   is_canceled = @output.contains("all its terms cancel")
   polynomial = if is_canceled { "1" } else { @take_line() }
   equation = if is_canceled { ") = 0" } else { @take_line("f(n") }
