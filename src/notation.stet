@@ -125,7 +125,9 @@ pub fn equation(recurrence: Recurrence) -> Text {
 // Writes the characteristic polynomial as a product, such as `(x - 4)(x - 1)^2`.
 pub fn characteristic_factors(recurrence: Recurrence) -> Text {
   var roots = copy recurrence.roots, counts = Map<Text, Int>()
-  roots.sort_with(is_base_before)
+
+  // A bare `x` goes first, since `(x - 4)^2x` would look like a power of 2x.
+  roots.sort_with((a, b) => not b.is_zero() and (a.is_zero() or is_base_before(a, b)))
   for root in roots { counts.increment(shifted("x", root)) }
   counts.map((root_factor, count) => raised(root_factor, count)).join("")
 }
