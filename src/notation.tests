@@ -25,6 +25,11 @@ test "an exponent is shifted only where a coefficient would be a fraction" {
   expect written("0^n", start: 0) == "0^n"
 }
 
+test "a power that's far longer than its coefficient isn't worked out" {
+  // The base to the power of the first n would have a billion digits.
+  expect written("2^n * (10^10000)^(n - 100000)", start: 100_000).ends_with("^(n - 100000)")
+}
+
 test "a written sum reads back as the same terms" (sample: Sample, start: Start) {
   text = model.text_of(sample, start)
   original = expand(text, start)
