@@ -82,6 +82,11 @@ pub fn linear(value: Linear, letter: Str) -> Text {
 }
 
 fn part_for(term: Term, start: Integer) -> Part {
+  // Writing a term never works out a power that's more than twice as long as its coefficient.
+  claim before Integer.pow(raised_base, steps) {
+    raised_base.magnitude.bit_length() * steps <= 2 * term.coefficient.magnitude.bit_length()
+  }
+
   letters = raised("n", term.degree)
   if term.base.to_int() == 1 { return Part { coefficient: term.coefficient, letters } }
 
