@@ -106,8 +106,10 @@ fn coefficient_of_plain_power(term: Term, start: Integer) -> Integer? {
   }
 
   // A power that's longer than the coefficient can't divide it, and may be too large to work out.
+  // Each step adds at least half of the base's bits.
   steps = try start.to_int()
-  if steps > term.coefficient.magnitude.bit_length() { return none }
+  most_steps = 2 * term.coefficient.magnitude.bit_length() / term.base.magnitude.bit_length()
+  if steps > most_steps { return none }
   division = try term.coefficient.div_rem_truncated(term.base.pow(steps))
   if division.remainder.is_zero() { division.quotient } else { none }
 }

@@ -25,6 +25,11 @@ test "an exponent is shifted only where a coefficient would be a fraction" {
   expect written("0^n", start: 0) == "0^n"
 }
 
+test "a plain power is written as it was typed, wherever the range starts" {
+  base = each("2", "3", "4", "(-2)", "255", "256", "18446744073709551616")
+  expect written("{base}^n", start: each(0, 1, 2, 63, 64, 500)) == "{base}^n"
+}
+
 test "a power that's far longer than its coefficient isn't worked out" {
   // The base to the power of the first n would have a billion digits.
   expect written("2^n * (10^10000)^(n - 100000)", start: 100_000).ends_with("^(n - 100000)")
