@@ -7,7 +7,7 @@ import ./divisibility { Divisor, Whole, divides }
 import ./expansion { is_expansion }
 import ./formula { Formula, Letters }
 import ./induction { always_divides }
-import ./recurrence { Recurrence }
+import ./recurrence { Recurrence, covers }
 import ./terms { Point, Term, total }
 
 pub data NotLinear {}
@@ -20,9 +20,11 @@ pub data Family {
   values: List<Linear>,
 }
 
-// Whether, for this k, the recurrence is exact and has all the starting values that it needs.
+// Whether, for this k, the recurrence is exact, for the reason that the proof gives, and has all
+// the starting values that it needs.
 pub spec fn Family.is_for(self, formula: Formula, start: Int, k: Int) -> Bool {
-  @recurrence.holds_from(formula, start, k)
+  covers(@recurrence.roots, @fixed + @per_k)
+    and @recurrence.holds_from(formula, start, k)
     and @values.size == @recurrence.weights.size
     and (every i, value in @values { value.at(k) == formula.at(start + i, k) })
     and every p: Point {

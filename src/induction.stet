@@ -14,9 +14,11 @@ pub spec fn are_first_values(values: [Integer], formula: Formula, start: Int, k:
   every i, value in values { value.value() == formula.at(start + i, k) }
 }
 
-// Whether the recurrence is exact from `start` on, and has all the starting values that it needs.
+// Whether the recurrence is exact from `start` on, for the reason that the proof gives, and has all
+// the starting values that it needs.
 pub spec fn Induction.is_for(self, formula: Formula, start: Int, k: Int) -> Bool {
   is_expansion(@sum, formula, start, k)
+    and covers(@recurrence.roots, @sum)
     and @recurrence.holds_from(formula, start, k)
     and @values.size == @recurrence.weights.size
     and are_first_values(@values, formula, start, k)

@@ -4,7 +4,7 @@ import big { Integer }
 import ./congruence { Linear, Progression }
 import ./constant { Family, Solution, are_constants }
 import ./divisibility { Divisor, Whole }
-import ./induction { Counterexample, Induction, always_divides }
+import ./induction { Counterexample, Induction, always_divides, is_always_whole }
 import ./largest { Largest, is_largest }
 import ./notation
 import ./recurrence { Recurrence }
@@ -25,6 +25,7 @@ pub fn true_claim(subject: Subject, divisor: Divisor, induction: Induction) -> T
 
 pub fn false_claim(subject: Subject, divisor: Divisor, example: Counterexample) -> Text {
   proved require subject.formula.ignores_k()
+  proved require is_always_whole(subject.formula, subject.start.value(), 0)
   proved require example.is_smallest(subject.formula, subject.start.value(), divisor.value())
 
   last_case = indented([division_line(example.n, example.value, divisor)])
