@@ -32,6 +32,26 @@ pub fn Linear.along(self, progression: Progression) -> Linear {
   Linear { fixed: @fixed.add(@per_k.mul(progression.least)), per_k: @per_k.mul(progression.step) }
 }
 
+// If every member makes the value a multiple, then both parts of `along` are multiples.
+pub proof fn Linear.divides_along(self, progression: Progression, divisor: Int) {
+  require every k: Whole {
+    if progression.has(k.value) { divides(divisor, @at(k.value)) }
+  }
+
+  claim divides(divisor, @at(progression.least.value()))
+  claim divides(divisor, @per_k.value() * progression.step.value())
+
+  first = Whole { value: progression.least.value() }
+  second = Whole { value: progression.least.value() + progression.step.value() }
+  prove progression.has(first.value) and progression.has(second.value)
+  divisibility.adding_a_multiple(
+    divisor,
+    @per_k.value() * progression.step.value(),
+    1,
+    @at(first.value),
+  )
+}
+
 // Keeps just the members that make `value` a multiple of `divisor`. Returns none if none does.
 pub fn Progression.narrowed(self, value: Linear, divisor: Divisor) -> Progression? {
   claim if @is_reduced() and result is some(kept) { kept.is_reduced() }

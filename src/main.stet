@@ -1,4 +1,6 @@
 // The `divisible` command. It reads the question from its arguments, and prints the answer.
+must only panic explicitly
+
 import big { Integer }
 import cli
 import io

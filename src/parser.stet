@@ -54,8 +54,8 @@ fn parse_adjacent_factor(edit input: Scanner) -> Formula {
   claim if succeeds { input.remaining() < old input.remaining() }
 
   start = input.offset()
-  starts_with_digit = input.rest[0].is_digit()
-  follows_digit = input.text[..start].trim_end().bytes.last() is some('0'..='9')
+  starts_with_digit = input.peek_byte() is some('0'..='9')
+  follows_digit = input.text_since(0).trim_end().bytes.last() is some('0'..='9')
   factor = parse_factor(edit input)
   if starts_with_digit and (follows_digit or factor is not :power(_, _)) {
     fail input.error_at(start, "expected an operator before this number")

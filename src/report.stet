@@ -2,8 +2,8 @@
 // that what it says is true of the subject that it quotes.
 import big { Integer }
 import ./congruence { Linear, Progression }
-import ./constant { Family, Solution, are_constants }
-import ./divisibility { Divisor, Whole }
+import ./constant { Family, Solution, allows, are_constants }
+import ./divisibility { Divisor, Whole, divides }
 import ./induction { Counterexample, Induction, always_divides, is_always_whole }
 import ./largest { Largest, is_largest }
 import ./notation
@@ -117,6 +117,10 @@ fn narrowing(subject: Subject, solution: Solution) -> Text {
 }
 
 fn family_proof(subject: Subject, divisor: Divisor, family: Family, found: Progression) -> Text {
+  proved require every k: Whole {
+    if found.has(k.value) { allows(family.values, divisor.value(), k.value) }
+  }
+
   if family.values.is_empty() { return cancellation(subject) }
   heading = if is_everything(found) {
     "Starting cases."
@@ -138,6 +142,11 @@ fn family_proof(subject: Subject, divisor: Divisor, family: Family, found: Progr
 
 // Shows that a value is a multiple for all these constants, as in `k + 19 = 9j + 27 = 9 * (j + 3)`.
 fn factored(value: Linear, found: Progression, divisor: Divisor) -> Text {
+  proved require every k: Whole {
+    if found.has(k.value) { divides(divisor.value(), value.at(k.value)) }
+  }
+
+  proof value.divides_along(found, divisor.value())
   letter = if is_everything(found) { "k" } else { "j" }
   substituted = value.along(found)
   quotient = Linear {
@@ -157,7 +166,7 @@ fn factored(value: Linear, found: Progression, divisor: Divisor) -> Text {
 }
 
 fn exact_quotient(number: Integer, divisor: Divisor) -> Integer {
-  require divisibility.is_multiple(number, divisor)
+  proved require divides(divisor.value(), number.value())
 
   divisibility.divide(number, divisor).quotient
 }
@@ -234,7 +243,7 @@ fn step_section(subject: Subject, recurrence: Recurrence, divisor: Divisor) -> T
     """
 }
 
-fn supposed_values(order: Int) -> Text {
+fn supposed_values(order: Size) -> Text {
   match order {
     1 => "f(n)"
     2 => "f(n) and f(n+1)"
