@@ -44,12 +44,6 @@ pub proof fn Linear.divides_along(self, progression: Progression, divisor: Int) 
   first = Whole { value: progression.least.value() }
   second = Whole { value: progression.least.value() + progression.step.value() }
   prove progression.has(first.value) and progression.has(second.value)
-  divisibility.adding_a_multiple(
-    divisor,
-    @per_k.value() * progression.step.value(),
-    1,
-    @at(first.value),
-  )
 }
 
 // Keeps just the members that make `value` a multiple of `divisor`. Returns none if none does.
