@@ -7,6 +7,10 @@
   formula or multiplies parts of it. `k^n`, `2^k` and `k*k` are refused.
 - **May a polynomial have fractions, as in `n(n+1)/2`?** It's taken that it may not. The same claim
   can be made by multiplying both the formula and the divisor by the denominator.
+- **How large a question has to be answered?** No limit is taken, so a huge one runs until it's
+  stopped or memory runs out. The alternative is to refuse any whose proof would be too long to use.
+- **How much pasted notation has to be read?** `n²`, an en dash, a no-break space, square brackets
+  and `n^2 3^n` are refused, with their column. The alternative is to read each in its usual sense.
 
 ## Rules that must always hold
 1. A claim that I'm told is true holds for every n in my range, however large.
@@ -32,5 +36,8 @@
 - Brackets, signs and powers can nest up to 499 deep, which keeps the parser within its stack.
 - An exponent at the first n, the number that multiplies n in it, or a degree is refused above 2^56,
   even if the base is 0, 1 or -1. Below that, a question that needs more memory than there is ends
-  with exit code 102.
+  with exit code 102, unless the system kills it first.
 - `--by` and `--from` take up to 5,000 digits, as the library's reader of big numbers does.
+- If an option is given twice, the last one counts.
+- A mistake in a formula is reported with its column, and with its line if that isn't the first.
+- If the reader of the output stops early, as `head` does, the command ends quietly with 141.

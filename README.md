@@ -51,8 +51,10 @@ Put the formula in quotes. It can have whole numbers, `n`, brackets, `+`, `-`, `
   `5^n - kn - 1`. It can't be multiplied by itself or be part of a power.
 - There's no division. To ask whether `n(n+1)/2` is divisible by 3, ask about `n(n+1)` and 6.
 
-Arithmetic is exact, at any size that fits in memory. `n^1729 - n` takes under a second, but a
-formula such as `9^9^9` or `n^100000000` will run until you stop it or memory runs out.
+Arithmetic is exact, at any size that fits in memory. `n^1729 - n` takes under a second, and
+`(n+1)^1729 - n^1729 - 1`, which has far more terms, about 20. Even a false claim waits for the
+whole recurrence, which takes about 10 seconds for `n^8000`. A formula such as `9^9^9` or
+`n^100000000` will run until you stop it or memory runs out.
 
 ## What's proved
 These are proved of the code, for every formula that it answers and every n in the range, however
@@ -60,7 +62,7 @@ large:
 - A claim is called true exactly when the divisor divides every value.
 - A counterexample isn't divisible, and every value before it in the range is.
 - The multiplied-out form equals the formula. The recurrence is exact, and comes with the right
-  value for each starting case that it needs.
+  value for each starting case that it needs. Its polynomial has the factors that each term needs.
 - The largest divisor divides every value, and no larger number does. There's none exactly when
   every value is 0.
 - The constants that `solve` finds are exactly those that make the claim true. Those that it has
@@ -75,16 +77,17 @@ And these are proved of the command, once its options have been read:
   answer has been written, and with 101 if writing it failed. If it refuses the question, it prints
   nothing on standard output and exits with 2.
 - Working out the answer comes to an end, though that may take any time, or use up the memory.
+- No index or arithmetic in the command's own code goes out of range, and each starting case that
+  `solve` writes as a multiple of the divisor divides exactly.
 
-The proofs start from the options and the parsed formula, and end at the numbers that are handed
-over to be worded. They don't rule out a crash, and they'd still hold if a valid formula were
-refused. These are only tested:
+The proofs about the answer start from the options and the parsed formula, and end at the numbers
+that are handed over to be worded. They don't rule out running out of memory or stack, or a crash
+inside a library, and they'd still hold if a valid formula were refused. These are only tested:
 - **Reading the formula and the options.** The parser is compared with a second reader, on every
   text of up to six of the plain symbols, and on drawn formulas with few brackets, left-out and
   pasted signs, and any spacing.
 - **Wording the answer.** The tests read answers back, and check the verdict and every displayed
   line against values that they work out from the typed formula.
-- **Accepting the formulas described above,** and giving the right reason for a refusal.
-
-One thing is checked at run time: that each starting case which `solve` writes as a multiple of the
-divisor divides exactly.
+- **Accepting the formulas described above,** and giving the right reason and place for a refusal.
+- **Having enough stack,** for formulas of up to 128 KB, which is the longest argument that Linux
+  usually allows. One of twice that length can run out.
