@@ -1,16 +1,7 @@
 # Notes
 
 ## Open questions about the spec
-- **What is "the stated range"?** It's taken to be every whole number from a first one upward, as
-  in an induction exercise. The first one is 1 unless the teacher gives another. There's no last one.
-- **Where may the constant stand?** It's taken to be one whole number, `k`, that is added to the
-  formula or multiplies parts of it. `k^n`, `2^k` and `k*k` are refused.
-- **May a polynomial have fractions, as in `n(n+1)/2`?** It's taken that it may not. The same claim
-  can be made by multiplying both the formula and the divisor by the denominator.
-- **How large a question has to be answered?** No limit is taken, so a huge one runs until it's
-  stopped or memory runs out. The alternative is to refuse any whose proof would be too long to use.
-- **How much pasted notation has to be read?** `n²`, an en dash, a no-break space, square brackets
-  and `n^2 3^n` are refused, with their column. The alternative is to read each in its usual sense.
+None.
 
 ## Rules that must always hold
 1. A claim that I'm told is true holds for every n in my range, however large.
@@ -19,16 +10,34 @@
 4. The largest divisor divides every value, and no larger number does.
 5. The constants that I'm given are all those that make my claim true, and no others.
 6. The answer is about the formula that I typed. One that can't be handled is refused, with the reason.
+7. A pasted formula gets the same verdict, numbers and proof as the same formula typed in plain signs.
+8. A character is never dropped or guessed at. It's read as these rules say, or the formula is refused
+   with the place and the reason.
 
 ## Other rules
+- The range is every whole number from a first one upward. It has no last n.
+- The constant `k` is one whole number, and the formula is linear in it. `k^n`, `2^k` and `k*k` are
+  refused.
+- There are no fractions, so `n(n+1)/2` is refused.
+- There's no limit on the work. A huge question runs until it's stopped or memory runs out.
 - `0^0` is 1, so `0^n` is 1 at n = 0.
 - `-2^n` is `-(2^n)`, `2^3^2` is `2^(3^2)`, and `2^n+1` is `(2^n) + 1`.
-- `−`, `×`, `·` and braces are read as `-`, `*` and brackets, so that pasted formulas work.
-- A number with no operator before it has to be the base of a power, and can't follow a digit. So
-  `n2^n` is accepted, and `n2` and `1 000` are refused.
-- An exponent that starts with a number, after any minus signs, needs a `*` before the next factor,
-  so `3^2n`, `3^-2n` and `3^2(n+1)` are refused. It may be left out if the base has n and that
-  factor doesn't start with n, so `n^2(n+1)` is a product, and `n^2n` is refused.
+- The minus sign U+2212, the en dash U+2013 and the hyphens U+2010 and U+2011 are `-`.
+- `×`, `·`, `⋅` (U+22C5), `\cdot` and `\times` are `*`. No space is needed after the last two.
+- The no-break spaces U+00A0 and U+202F and the thin space U+2009 are spaces, in every rule.
+- The italic `𝑛` (U+1D45B) and `𝑘` (U+1D458) are n and k.
+- Brackets can be round, square or curly. Each is closed only by its own kind.
+- A run of the raised characters `⁰¹²³⁴⁵⁶⁷⁸⁹ⁿ⁺⁻⁽⁾`, with any spaces between them, is one whole
+  exponent, as if it were written inside `^( )`. So `3²ⁿ` is `3^(2n)`, `2ⁿ+1` is `(2^n) + 1`, `3²n`
+  is `9n`, and `2^3²` is `2^(3^2)`.
+- A run is refused if it has no base, if it isn't a whole exponent by itself, as in `2ⁿ⁺` and `2⁽ⁿ)`,
+  or if `^` comes next, with or without a space.
+- A number with no operator before it has to be the base of a power. So `n2^n` is accepted, and `n2`
+  and `1 000` are refused. It can follow another number only if that's an exponent whose base has n.
+  So `n^2 3^n` is a product, and `2 3^n` and `2^2 3^n` are refused.
+- An exponent after `^` that starts with a number, after any minus signs, needs a `*` before the next
+  factor, so `3^2n`, `3^-2n` and `3^2(n+1)` are refused. It may be left out if the base has n and
+  that factor doesn't start with n, so `n^2(n+1)` is a product, and `n^2n` is refused.
 - A remainder is never negative.
 - `solve` leads with the smallest constant that isn't negative. `check` and `largest` refuse a
   formula that has k, and `solve` refuses one that doesn't.
@@ -40,4 +49,8 @@
 - `--by` and `--from` take up to 5,000 digits, as the library's reader of big numbers does.
 - If an option is given twice, the last one counts.
 - A mistake in a formula is reported with its column, and with its line if that isn't the first.
+  Both count the characters that were typed.
+- A refusal for an unknown character outside ASCII gives its code, such as `U+200B`.
+- An answer quotes the formula as it was typed, with each run of spaces as one plain space, and none
+  at either end.
 - If the reader of the output stops early, as `head` does, the command ends quietly with 141.
