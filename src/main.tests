@@ -320,12 +320,12 @@ fn blamed_character(formula: Str, refusal: Str) -> Char? {
   characters.get(try (try column).to_int() - 1)
 }
 
-type Gap = Int where 0 <= it <= 4
+type Gap = Int where 0 <= it <= 5
 
-test "a refusal points at the mistake, however the formula is laid out" (gaps: [Gap; 9])
+test "a refusal points at the mistake, however the formula is laid out" (gaps: [Gap; 13])
     with scenarios {
-  tokens = ["2", "×", "n", "−", "(", "3", "^", "n", ")"]
-  spaces = ["", " ", "\t", "\n", "\r\n"]
+  tokens = ["2", "×", "n", "−", "(", "3", "^", "n", ")", `\cdot`, "[", "𝑛", "]"]
+  spaces = ["", " ", "\t", "\n", "\r\n", "\u{a0}"]
   pieces = List.filled_by(tokens.size, i => "{spaces[gaps[i]]}{tokens[i]}")
   with_tool(
     () => for at in 0..=pieces.size {
@@ -341,5 +341,25 @@ test "an option takes up to 5,000 digits, and the formula any number of them" wi
     expect run_command("check {longest}{longest}n --by {longest} --from -{longest}").exit_code == 0
     expect_refusal("check n --by 9{longest}", "--by must be a whole number (see --help)")
     expect_refusal("largest n --from 9{longest}", "--from must be a whole number (see --help)")
+  })
+}
+
+// Expects the answer to the plain formula, word for word, but quoting the pasted one.
+fn expect_same_answer(command: Str, pasted: Str, plain: Str, exit_code: Int) {
+  expected = run_command("{command} '{plain}'")
+  expect expected.exit_code == exit_code
+  stdout = expected.stdout.replace(plain, pasted)
+  expect run_command("{command} '{pasted}'") == CommandResult { exit_code, stdout }
+}
+
+test "each command answers a pasted formula as it does the plain one" with scenarios {
+  with_tool(() => {
+    expect_same_answer("check --by 17", `3\cdot 5^{2n+1} + 2^{3n+1}`, "3*5^(2n+1) + 2^(3n+1)", 0)
+    expect_same_answer("largest", "-[𝑛^5 – 𝑛]", "-(n^5-n)", 0)
+    expect_same_answer("solve --by 3", "2^𝑛 ‑ 𝑘⋅2", "2^n-k*2", 1)
+    expect_refusal(
+      "largest 'n + 1\u{202f}000'",
+      "column 7 of the formula: expected an operator before this number",
+    )
   })
 }

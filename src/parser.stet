@@ -3,12 +3,14 @@ import big { Integer }
 import scan { Scanner }
 import system
 import ./formula { Formula }
+import ./signs
 
 const digits = ascii_set("0123456789")
 
 // Fails with a `scan.ParseError`, or with TooDeep if the nesting would overflow the stack.
 pub fn parse(text: Str) -> Formula {
-  var input = scan.new(text)
+  plain_text = signs.plain_text(text)
+  var input = scan.new(plain_text)
   formula = parse_sum(edit input)
   if input.skip_to_token() is not none { fail unexpected(input, "an operator") }
   formula
@@ -23,7 +25,7 @@ fn parse_sum(edit input: Scanner) -> Formula {
 
     if input.eat_token("+") {
       sum = :sum(sum, parse_product(edit input))
-    } else if eat_minus(edit input) {
+    } else if input.eat_token("-") {
       sum = :difference(sum, parse_product(edit input))
     } else {
       return sum
@@ -38,7 +40,7 @@ fn parse_product(edit input: Scanner) -> Formula {
   loop {
     decreases input.remaining()
 
-    if input.eat_token("*") or input.eat_token("·") or input.eat_token("×") {
+    if input.eat_token("*") or input.eat_token(`\cdot`) or input.eat_token(`\times`) {
       product = :product(product, parse_factor(edit input))
     } else if is_at_operand(edit input) {
       product = :product(product, parse_adjacent_factor(edit input))
@@ -69,7 +71,7 @@ fn parse_factor(edit input: Scanner) -> Formula {
   max_depth 500
   claim if succeeds { input.remaining() < old input.remaining() }
 
-  if eat_minus(edit input) { return :negation(parse_factor(edit input)) }
+  if input.eat_token("-") { return :negation(parse_factor(edit input)) }
   base = parse_operand(edit input)
   if not input.eat_token("^") { return base }
 
@@ -92,6 +94,7 @@ fn parse_operand(edit input: Scanner) -> Formula {
   if input.eat_token("n") { return :n }
   if input.eat_token("k") { return :k }
   if input.eat_token("(") { return parse_until(edit input, ")") }
+  if input.eat_token("[") { return parse_until(edit input, "]") }
   if input.eat_token("\{") { return parse_until(edit input, "}") }
 
   number = Integer.parse_decimal(input.eat_word(digits), system.no_limit)
@@ -107,16 +110,14 @@ fn parse_until(edit input: Scanner, closing_bracket: Str) -> Formula {
   inner
 }
 
-fn eat_minus(edit input: Scanner) -> Bool { input.eat_token("-") or input.eat_token("−") }
-
 fn is_at_signed_number(input: Scanner) -> Bool {
   var ahead = copy input
-  while eat_minus(edit ahead) {}
+  while ahead.eat_token("-") {}
   ahead.skip_to_token() is some('0'..='9')
 }
 
 fn is_at_operand(edit input: Scanner) -> Bool {
-  input.skip_to_token() is some('0'..='9' | 'n' | 'k' | '(' | '{')
+  input.skip_to_token() is some('0'..='9' | 'n' | 'k' | '(' | '[' | '{')
 }
 
 fn unexpected(input: Scanner, wanted: Str) -> scan.ParseError {

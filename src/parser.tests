@@ -41,6 +41,40 @@ test "textbook notation means what it does in a textbook" {
   }
 }
 
+test "a pasted sign is read as the plain one" {
+  for minus in ["\u{2212}", "\u{2013}", "\u{2010}", "\u{2011}"] {
+    expect parse("{minus}n^3 {minus} n") == parse("-n^3 - n")
+  }
+
+  for times in ["\u{d7}", "\u{b7}", "\u{22c5}", `\cdot`, `\times`] {
+    expect parse("3{times} 5^n{times}n") == parse("3 * 5^n * n")
+  }
+
+  expect parse("15𝑛 + 𝑘𝑛") == parse("15n + kn")
+  expect parse(`2[n + (1 - {k})][n]`) == parse("2(n + (1 - (k)))(n)")
+}
+
+test "pasted signs and spaces are held to the rules for plain ones" {
+  space = each("\u{a0}", "\u{202f}", "\u{2009}")
+  expect parse("{space}2^n{space}3^n{space}") == parse("2^n 3^n")
+  for (pasted, plain) in [
+    ("1{space}000", "1 000"),
+    ("2{space}3^n", "2 3^n"),
+    ("3^{space}2{space}n", "3^ 2 n"),
+    ("3^–2n", "3^-2n"),
+    ("n^2𝑛", "n^2n"),
+    ("3^2[n+1]", "3^2(n+1)"),
+  ] {
+    expect refusal(pasted) == refusal(plain) and refusal(pasted) != "accepted"
+  }
+}
+
+test "a bracket is closed only by its own kind" {
+  expect refusal("[n + 1)") == "7: expected ']'"
+  expect refusal("(n + 1]") == "7: expected ')'"
+  expect refusal(`{[n}]`) == "4: expected ']'"
+}
+
 test "notation that could be misread is refused" {
   unclear = "it's unclear where the exponent ends, so write it as 3^(2n) or as 3^2*n"
   expect refusal("3^2n - 1") == "4: {unclear}"
@@ -59,6 +93,8 @@ test "a mistake is reported with its column" {
   expect refusal(`2^{n)`) == "5: expected '}'"
   expect refusal("n + 1)") == "6: expected an operator"
   expect refusal("2x") == "2: the only letters are n, and k for an unknown constant"
+  expect refusal(`𝑛 \times 2 – x`) == "14: the only letters are n, and k for an unknown constant"
+  expect refusal(`n \cdots 2`) == "8: the only letters are n, and k for an unknown constant"
   expect refusal("n!") == "2: a formula can't have a factorial"
   expect refusal("1.5n") == "2: a formula can only have whole numbers"
   expect refusal("(n/2)")
@@ -90,9 +126,11 @@ test "any formula reads back as it was written" (formula: Formula) {
 }
 
 const symbols = ["n", "k", "0", "12", "+", "-", "−", "*", "·", "^", "(", ")", "\{", "}", " ", "é"]
+const pasted_symbols = ["𝑛", "𝑘", "–", "⋅", `\cdot`, "[", "]", "\u{a0}"]
 
 test "any text is read or refused, without a panic" (choices: List<u8>) {
-  text = choices.map(choice => symbols[choice % symbols.size]).join("")
+  all_symbols = symbols[..] + pasted_symbols[..]
+  text = choices.map(choice => all_symbols[choice % all_symbols.size]).join("")
   _ = refusal(text)
 
   // The second reader is slow on a long text, and has no limit on nesting.
@@ -158,13 +196,18 @@ table binding_of(formula: Formula) -> Binding {
   :number(_) or :n or :k          => :operand
 }
 
-// Writes a formula as a teacher might: with few brackets, either kind of them, any of the signs and
+const minus_signs = ["-", "−", "–", "‐", "‑"]
+const times_signs = ["*", "×", "·", "⋅", `\cdot`, `\times`]
+
+// Writes a formula as a teacher might: with few brackets, any kind of them, any of the signs and
 // any spacing. It may leave out a `*` even where that makes the text unclear.
 fn typed(edit rng: Rng, formula: Formula, place: Binding = :sum) -> Text {
-  space = pick(edit rng, ["", "", "", " ", " \t"])
-  minus = pick(edit rng, ["-", "−"])
+  space = pick(edit rng, ["", "", "", " ", " \t", "\u{a0}", "\u{202f}\u{2009}"])
+  minus = pick(edit rng, minus_signs)
   text = match formula {
-    :number(_) | :n | :k => bracketed(formula)
+    :number(_) => bracketed(formula)
+    :n => pick(edit rng, ["n", "𝑛"])
+    :k => pick(edit rng, ["k", "𝑘"])
     :negation(inner) => "{minus}{space}{typed(edit rng, inner, :factor)}"
     :sum(left, right) => "{typed(edit rng, left)}{space}+{typed(edit rng, right, :product)}"
     :difference(left, right) =>
@@ -177,18 +220,22 @@ fn typed(edit rng: Rng, formula: Formula, place: Binding = :sum) -> Text {
 
   opening = pick(edit rng, ["", "", "", " "])
   if Int(binding_of(formula)) >= Int(place) and rng.below(10) > 0 { return "{opening}{text}" }
-  if rng.below(3) > 0 { "{opening}({text}{space})" } else { "{opening}\{{text}{space}}" }
+  match rng.below(4) {
+    0 => "{opening}[{text}{space}]"
+    1 => "{opening}\{{text}{space}}"
+    else => "{opening}({text}{space})"
+  }
 }
 
 fn typed_product(edit rng: Rng, left: Str, right: Str) -> Text {
   first = right.trim_start()
-  if rng.below(2) == 0 or first.starts_with("-") or first.starts_with("−") {
-    return "{left}{pick(edit rng, ["*", " *", "×", " ×", "·", " ·"])}{right}"
+  if rng.below(2) == 0 or minus_signs.any(minus => first.starts_with(minus)) {
+    return "{left}{pick(edit rng, ["", " "])}{pick(edit rng, times_signs)}{right}"
   }
 
   // Without a space, two numbers would be one.
   if left[left.size - 1].is_digit() and right[0].is_digit() {
-    "{left} {right}"
+    "{left}{pick(edit rng, [" ", "\u{a0}", "\u{202f}", "\u{2009}"])}{right}"
   } else {
     "{left}{right}"
   }

@@ -2,6 +2,7 @@
 import big { Integer }
 import ./formula { Formula }
 import ./parser
+import ./signs
 
 // `start` is the first n in the range.
 pub type Subject {
@@ -22,4 +23,4 @@ pub spec fn Subject.is_about(self, typed: Str, start: Integer) -> Bool {
 }
 
 // The formula as an answer quotes it, on one line.
-pub fn Subject.text(self) -> Text { @typed.words().list().join(" ") }
+pub fn Subject.text(self) -> Text { signs.with_plain_spaces(@typed).words().list().join(" ") }

@@ -4,13 +4,36 @@ import big { Integer }
 import ./formula { Formula }
 import ./model { Sample, Start }
 
+const pasted_signs = [
+  ("−", "-"),
+  ("–", "-"),
+  ("‐", "-"),
+  ("‑", "-"),
+  ("×", "*"),
+  ("·", "*"),
+  ("⋅", "*"),
+  (`\cdot`, "*"),
+  (`\times`, "*"),
+  ("\u{a0}", " "),
+  ("\u{202f}", " "),
+  ("\u{2009}", " "),
+  ("\u{1d45b}", "n"),
+  ("\u{1d458}", "k"),
+]
+
+fn with_plain_signs(text: Str) -> Text {
+  var plain = copy text
+  for (pasted, sign) in pasted_signs { plain = plain.replace(pasted, sign) }
+  plain
+}
+
 // Each number or sign, with the pasted signs in their plain forms.
 fn tokens_of(text: Str) -> List<Text> {
   var tokens = List<Text>(), is_in_number = false
-  for character in text.replace("−", "-").replace("×", "*").replace("·", "*").chars {
+  for character in with_plain_signs(text).chars {
     if character.is_digit() and is_in_number {
       tokens[tokens.size - 1].push_char(character)
-    } else if not character.is_space() {
+    } else if character is not (' ' | '\t' | '\n' | '\r' | '\u{c}') {
       tokens.push("{character}")
     }
 
@@ -22,17 +45,21 @@ fn tokens_of(text: Str) -> List<Text> {
 
 fn is_number(token: Str) -> Bool { token[0].is_digit() }
 
-fn starts_operand(token: Str) -> Bool { is_number(token) or token is "n" | "k" | "(" | "\{" }
+fn opens(token: Str) -> Bool { token is "(" | "[" | "\{" }
 
-fn ends_operand(token: Str) -> Bool { is_number(token) or token is "n" | "k" | ")" | "}" }
+fn closes(token: Str) -> Bool { token is ")" | "]" | "}" }
+
+fn starts_operand(token: Str) -> Bool { is_number(token) or token is "n" | "k" or opens(token) }
+
+fn ends_operand(token: Str) -> Bool { is_number(token) or token is "n" | "k" or closes(token) }
 
 // The positions just after each whole operand that's inside no bracket, where a split can be made.
 fn joints(tokens: [Text]) -> List<Int> {
   var found = List<Int>(), depth = 0
   for at, token in tokens {
     if depth == 0 and at > 0 and ends_operand(tokens[at - 1]) { found.push(at) }
-    if token is "(" | "\{" { depth += 1 }
-    if token is ")" | "}" { depth -= 1 }
+    if opens(token) { depth += 1 }
+    if closes(token) { depth -= 1 }
   }
 
   found
@@ -59,7 +86,7 @@ fn tree(tokens: [Text]) -> Formula? {
     ["n"] => :n
     ["k"] => :k
     [digits] => :number(try Integer.parse_decimal(digits))
-    ["(", .., ")"] | ["\{", .., "}"] => tree(tokens[1..tokens.size - 1])
+    ["(", .., ")"] | ["[", .., "]"] | ["\{", .., "}"] => tree(tokens[1..tokens.size - 1])
     else => none
   }
 }
@@ -74,8 +101,8 @@ fn operand_start(tokens: [Text], end: Int) -> Int {
   var at = end, depth = 0
   loop {
     at -= 1
-    if tokens[at] is ")" | "}" { depth += 1 }
-    if tokens[at] is "(" | "\{" { depth -= 1 }
+    if closes(tokens[at]) { depth += 1 }
+    if opens(tokens[at]) { depth -= 1 }
     if depth == 0 { return at }
   }
 }

@@ -1,0 +1,21 @@
+// The characters that a worksheet, a web page or an equation editor puts in place of plain ones.
+
+// Writes each pasted sign as the plain one that it stands for. One character becomes one, so a line
+// and a column in the result are the same as in what was typed.
+pub fn plain_text(typed: Str) -> Text { Text.from_chars(typed.char_list().map(plain)) }
+
+// Writes each pasted space as a plain one, and leaves the rest as it was typed.
+pub fn with_plain_spaces(typed: Str) -> Text {
+  Text.from_chars(typed.char_list().map(sign => if plain(sign) == ' ' { ' ' } else { sign }))
+}
+
+fn plain(sign: Char) -> Char {
+  match sign {
+    '\u{2212}' | '\u{2013}' | '\u{2010}' | '\u{2011}' => '-'  // minus, en dash and two hyphens
+    '\u{d7}' | '\u{b7}' | '\u{22c5}' => '*'                   // cross and two dots
+    '\u{a0}' | '\u{202f}' | '\u{2009}' => ' '                 // two no-break spaces and a thin one
+    '𝑛' => 'n'
+    '𝑘' => 'k'
+    else => sign
+  }
+}
