@@ -6,6 +6,7 @@ import ./formula { Formula }
 import ./signs
 
 const digits = ascii_set("0123456789")
+const lowercase_letters = ascii_set("abcdefghijklmnopqrstuvwxyz")
 
 // Fails with a `scan.ParseError`, or with TooDeep if the nesting would overflow the stack.
 pub fn parse(text: Str) -> Formula {
@@ -59,11 +60,11 @@ fn parse_adjacent_factor(edit input: Scanner) -> Formula {
   starts_with_digit = input.peek_byte() is some('0'..='9')
   follows_digit = input.text_since(0).trim_end().bytes.last() is some('0'..='9')
   factor = parse_factor(edit input)
-  if starts_with_digit and (follows_digit or factor is not :power(_, _)) {
-    fail input.error_at(start, "expected an operator before this number")
-  }
+  if not starts_with_digit or (factor is :power(_, _) and not follows_digit) { return factor }
 
-  factor
+  // An unknown character may have come between a base and its exponent.
+  if not follows_digit and unknown_character(input) is some(error) { fail error }
+  fail input.error_at(start, "expected an operator before this number")
 }
 
 // Reads a power with any minus signs before it. `-2^n` is `-(2^n)`, and `2^3^2` is `2^(3^2)`.
@@ -121,11 +122,26 @@ fn is_at_operand(edit input: Scanner) -> Bool {
 }
 
 fn unexpected(input: Scanner, wanted: Str) -> scan.ParseError {
-  input.error(match input.peek() {
+  unknown_character(input) else input.error(match input.peek() {
     some('/') => "a formula can't divide, so multiply it and the divisor by the denominator"
     some('!') => "a formula can't have a factorial"
     some('.') => "a formula can only have whole numbers"
     some('a'..='z' | 'A'..='Z') => "the only letters are n, and k for an unknown constant"
     else => "expected {wanted}"
+  })
+}
+
+// Returns a refusal if an unknown character outside ASCII comes next. It may be invisible, so the
+// reason gives its code.
+fn unknown_character(input: Scanner) -> scan.ParseError? {
+  var ahead = copy input
+  if ahead.eat_token(`\`) { ahead.skip_while(lowercase_letters) }  // It may have split a `\times`.
+  character = try ahead.peek()
+  if Int(character) < 128 { return none }
+
+  // In an argument, a byte that isn't UTF-8 arrives as a stand-in, whose code would mislead.
+  ahead.error(match system.raw_name_bytes("{character}") {
+    [byte] => "the byte 0x{Int(byte).hex(2).upper_ascii()} isn't UTF-8"
+    else => "a formula can't have the character U+{Int(character).hex(4).upper_ascii()}"
   })
 }

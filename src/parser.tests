@@ -101,6 +101,29 @@ test "a mistake is reported with its column" {
     == "3: a formula can't divide, so multiply it and the divisor by the denominator"
 }
 
+test "an unknown character is refused with its code" {
+  for (character, code) in [
+    ("\u{200b}", "200B"),
+    ("é", "00E9"),
+    ("—", "2014"),
+    ("\u{2003}", "2003"),
+    ("𝑚", "1D45A"),
+  ] {
+    reason = "a formula can't have the character U+{code}"
+    expect refusal("{character}n") == "1: {reason}"
+    expect refusal("(𝑛 {character} 1)") == "4: {reason}"
+    expect refusal("n2{character}^n") == "3: {reason}"
+  }
+
+  expect refusal(system.decode_file_name(['n', 0x96, '1'])) == "2: the byte 0x96 isn't UTF-8"
+}
+
+test "a mistake before an unknown character is still the one that's reported" {
+  expect refusal("2x + é") == "2: the only letters are n, and k for an unknown constant"
+  expect refusal("1 000é") == "3: expected an operator before this number"
+  expect refusal("n×× é") == "3: expected a number, n, k or an opening bracket"
+}
+
 test "nesting is refused from 500 levels on" {
   expect refusal("{"-(".repeat(249)}-n{")".repeat(249)}") == "accepted"
   expect refusal("{"-(".repeat(250)}n{")".repeat(250)}") == "too deep"
@@ -248,5 +271,16 @@ test "a formula reads back however it's typed, unless it's unclear" (seed: u64) 
     text = typed(edit rng, formula)
     expect textbook.meaning(text) == formula
     expect_usual_reading(text)
+  }
+}
+
+test "an invisible character is named, wherever it's put in a formula" (seed: u64) {
+  var rng = random.new(seed)
+  text = typed(edit rng, drawn_formula(edit rng, 3))
+  if refusal(text) != "accepted" { return }
+  for at in 0..=text.char_count() {
+    before = text.first_chars(at)
+    expect refusal("{before}\u{200b}{text[before.size..]}")
+      == "{at + 1}: a formula can't have the character U+200B"
   }
 }
