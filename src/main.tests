@@ -322,9 +322,9 @@ fn blamed_character(formula: Str, refusal: Str) -> Char? {
 
 type Gap = Int where 0 <= it <= 5
 
-test "a refusal points at the mistake, however the formula is laid out" (gaps: [Gap; 13])
+test "a refusal points at the mistake, however the formula is laid out" (gaps: [Gap; 14])
     with scenarios {
-  tokens = ["2", "×", "n", "−", "(", "3", "^", "n", ")", `\cdot`, "[", "𝑛", "]"]
+  tokens = ["2", "×", "n", "−", "(", "3", "^", "n", ")", `\cdot`, "[", "𝑛", "]", "ⁿ⁺¹"]
   spaces = ["", " ", "\t", "\n", "\r\n", "\u{a0}"]
   pieces = List.filled_by(tokens.size, i => "{spaces[gaps[i]]}{tokens[i]}")
   with_tool(
@@ -360,6 +360,36 @@ test "each command answers a pasted formula as it does the plain one" with scena
     expect_refusal(
       "largest 'n + 1\u{202f}000'",
       "column 7 of the formula: expected an operator before this number",
+    )
+  })
+}
+
+test "raised exponents get the answers and refusals of those on the line" with scenarios {
+  with_tool(() => {
+    expect_output("check 'n³ – n' --by 12", 1, """
+      False: n³ – n is not always divisible by 12 for n >= 1.
+
+      The smallest counterexample is n = 2. With f(n) = n³ – n,
+          f(2) = 6 = 12 * 0 + 6
+
+      It holds for each n before that:
+          f(1) = 0 = 12 * 0
+      """)
+    expect_same_answer("largest", "2ⁿ⁺¹ + 3²ⁿ⁻¹", "2^(n+1) + 3^(2n-1)", 0)
+    expect_same_answer("solve --by 9", "4ⁿ+15𝑛+𝑘", "4^n+15n+k", 0)
+    expect_refusal("largest 'n⁻¹'", "an exponent is negative at the first n, which --from sets")
+    expect_refusal("largest 'nⁿ'", "only a whole number can be raised to a power that has n in it")
+    expect_refusal(
+      "check '2ⁿ⁺ 1' --by 2",
+      "column 5 of the formula: the raised exponent is unfinished",
+    )
+    expect_refusal(
+      "largest '𝑛 + 2ⁿ\n ⁺⁺¹'",
+      "line 2, column 3 of the formula: expected a number, n, k or an opening bracket",
+    )
+    expect_refusal(
+      "check 'n³\u{200b} - n' --by 6",
+      "column 3 of the formula: a formula can't have the character U+200B",
     )
   })
 }

@@ -74,6 +74,7 @@ fn parse_factor(edit input: Scanner) -> Formula {
 
   if input.eat_token("-") { return :negation(parse_factor(edit input)) }
   base = parse_operand(edit input)
+  if is_at_raised(edit input) { return :power(base, parse_raised_exponent(edit input)) }
   if not input.eat_token("^") { return base }
 
   is_bare_number = is_at_signed_number(input)
@@ -89,6 +90,40 @@ fn parse_factor(edit input: Scanner) -> Formula {
   :power(base, exponent)
 }
 
+// Reads a run of raised characters as if it were written on the line, in brackets of its own.
+fn parse_raised_exponent(edit input: Scanner) -> Formula {
+  claim input.remaining() <= old input.remaining()
+
+  start = input.offset()
+  while is_at_raised(edit input) {
+    decreases input.remaining()
+
+    _ = input.next()
+  }
+
+  run = input.text_since(start)
+  in_brackets = "({signs.lowered_text(run)})"
+  var lowered = scan.new(in_brackets)
+
+  // A lowered run is all ASCII, so its offsets count the run's characters, after the added bracket.
+  exponent = parse_factor(edit lowered) catch scan.ParseError(error) {
+    before = run.first_chars(error.offset - 1)
+    if before.size < run.size { fail input.error_at(start + before.size, error.message) }
+    fail unknown_character(input) else input.error("the raised exponent is unfinished")
+  }
+
+  if not lowered.is_at_end() {
+    before = run.first_chars(lowered.offset() - 2)
+    fail input.error_at(start + before.size, "this raised bracket closes no raised one")
+  }
+
+  if input.peek() == '^' {
+    fail input.error("it's unclear what this ^ raises, so add brackets")
+  }
+
+  exponent
+}
+
 fn parse_operand(edit input: Scanner) -> Formula {
   claim if succeeds { input.remaining() < old input.remaining() }
 
@@ -97,6 +132,7 @@ fn parse_operand(edit input: Scanner) -> Formula {
   if input.eat_token("(") { return parse_until(edit input, ")") }
   if input.eat_token("[") { return parse_until(edit input, "]") }
   if input.eat_token("\{") { return parse_until(edit input, "}") }
+  if is_at_raised(edit input) { fail input.error("a raised exponent needs a base before it") }
 
   number = Integer.parse_decimal(input.eat_word(digits), system.no_limit)
     else fail unexpected(input, "a number, n, k or an opening bracket")
@@ -121,6 +157,11 @@ fn is_at_operand(edit input: Scanner) -> Bool {
   input.skip_to_token() is some('0'..='9' | 'n' | 'k' | '(' | '[' | '{')
 }
 
+fn is_at_raised(edit input: Scanner) -> Bool {
+  _ = input.skip_to_token()
+  input.peek() is some(character) and signs.lowered(character) is not none
+}
+
 fn unexpected(input: Scanner, wanted: Str) -> scan.ParseError {
   unknown_character(input) else input.error(match input.peek() {
     some('/') => "a formula can't divide, so multiply it and the divisor by the denominator"
@@ -137,7 +178,7 @@ fn unknown_character(input: Scanner) -> scan.ParseError? {
   var ahead = copy input
   if ahead.eat_token(`\`) { ahead.skip_while(lowercase_letters) }  // It may have split a `\times`.
   character = try ahead.peek()
-  if Int(character) < 128 { return none }
+  if Int(character) < 128 or signs.lowered(character) is not none { return none }
 
   // In an argument, a byte that isn't UTF-8 arrives as a stand-in, whose code would mislead.
   ahead.error(match system.raw_name_bytes("{character}") {

@@ -75,6 +75,49 @@ test "a bracket is closed only by its own kind" {
   expect refusal(`{[n}]`) == "4: expected ']'"
 }
 
+test "a run of raised characters is one whole exponent" {
+  for (text, meaning) in [
+    ("n¹²³⁴⁵⁶⁷⁸⁹⁰", "n^1234567890"),
+    ("3²ⁿ", "3^(2n)"),
+    ("2ⁿ⁺¹", "2^(n+1)"),
+    ("2 ⁿ\u{2009}⁻\n¹ ", "2^(n-1)"),
+    ("5²⁽ⁿ⁺¹⁾", "5^(2(n+1))"),
+    ("2ⁿ+1", "(2^n) + 1"),
+    ("3²n", "(3^2) * n"),
+    ("n²3ⁿ", "(n^2) * (3^n)"),
+    ("2² 3ⁿ", "(2^2) * (3^n)"),
+    ("n2ⁿ", "n * (2^n)"),
+    ("-2ⁿ", "-(2^n)"),
+    ("2^3²", "2^(3^2)"),
+    ("[2²]^n", "(2^2)^n"),
+  ] {
+    expect parse(text) == parse(meaning)
+  }
+}
+
+test "a run that isn't a whole exponent of one base is refused" {
+  unfinished = "the raised exponent is unfinished"
+  no_base = "a raised exponent needs a base before it"
+  second_power = "it's unclear what this ^ raises, so add brackets"
+  expect refusal("2ⁿ⁺") == "4: {unfinished}"
+  expect refusal("2ⁿ⁺ 1") == "5: {unfinished}"
+  expect refusal("2⁽ⁿ)") == "4: {unfinished}"
+  expect refusal("2⁽ⁿ") == "4: {unfinished}"
+  expect refusal("(2ⁿ⁾") == "4: this raised bracket closes no raised one"
+  expect refusal("2ⁿ⁾⁺⁽¹") == "3: this raised bracket closes no raised one"
+  expect refusal("2ⁿ⁺⁺¹") == "4: expected a number, n, k or an opening bracket"
+  expect refusal("2¹\u{a0}⁰⁰⁰") == "4: expected an operator before this number"
+  expect refusal("2ⁿ²") == "3: expected an operator before this number"
+  expect refusal("n²3") == "3: expected an operator before this number"
+  expect refusal("2 3ⁿ") == "3: expected an operator before this number"
+  expect refusal("2ⁿ⁺ᵏ") == "4: a formula can't have the character U+1D4F"
+  expect refusal("²n") == "1: {no_base}"
+  expect refusal("n + ²") == "5: {no_base}"
+  expect refusal("2^ⁿ") == "3: {no_base}"
+  expect refusal("2²^n") == "3: {second_power}"
+  expect refusal("2² ^n") == "4: {second_power}"
+}
+
 test "notation that could be misread is refused" {
   unclear = "it's unclear where the exponent ends, so write it as 3^(2n) or as 3^2*n"
   expect refusal("3^2n - 1") == "4: {unclear}"
@@ -130,6 +173,12 @@ test "nesting is refused from 500 levels on" {
   expect refusal("(".repeat(5000)) == "too deep"
 }
 
+test "a raised exponent nests as deeply as it would in brackets" {
+  signs_before = "-".repeat(each(495..500))
+  expect refusal("{signs_before}2ⁿ⁺¹") == refusal("{signs_before}2^(n+1)")
+  expect refusal("2{"⁽".repeat(5000)}") == "too deep"
+}
+
 // Writes a formula with every bracket, so that it can be read in only one way.
 fn bracketed(formula: Formula) -> Text {
   match formula {
@@ -149,7 +198,7 @@ test "any formula reads back as it was written" (formula: Formula) {
 }
 
 const symbols = ["n", "k", "0", "12", "+", "-", "−", "*", "·", "^", "(", ")", "\{", "}", " ", "é"]
-const pasted_symbols = ["𝑛", "𝑘", "–", "⋅", `\cdot`, "[", "]", "\u{a0}"]
+const pasted_symbols = ["𝑛", "𝑘", "–", "⋅", `\cdot`, "[", "]", "\u{a0}", "²", "ⁿ", "⁻", "⁽", "⁾"]
 
 test "any text is read or refused, without a panic" (choices: List<u8>) {
   all_symbols = symbols[..] + pasted_symbols[..]
@@ -174,17 +223,22 @@ fn expect_usual_reading(text: Str) {
   expect "{text} is {reading}" == "{text} is {expected}"
 }
 
-fn for_each_text(start: Str, room: Int, visit: fn(Str)) {
+fn for_each_text(alphabet: [Str], start: Str, room: Int, visit: fn(Str)) {
   visit(start)
   if room == 0 { return }
-  for symbol in ["n", "k", "2", "+", "-", "*", "^", "(", ")", " "] {
-    for_each_text("{start}{symbol}", room - 1, visit)
-  }
+  for symbol in alphabet { for_each_text(alphabet, "{start}{symbol}", room - 1, visit) }
 }
 
 test "every text of up to six symbols is read by the usual rules, or refused" {
   set_time_limit(120s)
-  for_each_text("", 6, text => expect_usual_reading(text))
+  alphabet = ["n", "k", "2", "+", "-", "*", "^", "(", ")", " "]
+  for_each_text(alphabet, "", 6, text => expect_usual_reading(text))
+}
+
+test "every mix of up to five raised and plain symbols is read by the rules, or refused" {
+  set_time_limit(120s)
+  alphabet = ["²", "ⁿ", "⁺", "⁻", "⁽", "⁾", "n", "2", "^", "(", ")", " "]
+  for_each_text(alphabet, each("", "2"), 5, text => expect_usual_reading(text))
 }
 
 fn pick(edit rng: Rng, choices: [Str]) -> Text { choices[rng.below(choices.size)] }
@@ -238,7 +292,7 @@ fn typed(edit rng: Rng, formula: Formula, place: Binding = :sum) -> Text {
     :product(left, right) =>
       typed_product(edit rng, typed(edit rng, left, :product), typed(edit rng, right, :factor))
     :power(base, exponent) =>
-      "{typed(edit rng, base, :operand)}{space}^{typed(edit rng, exponent, :factor)}"
+      "{typed(edit rng, base, :operand)}{space}{typed_exponent(edit rng, exponent)}"
   }
 
   opening = pick(edit rng, ["", "", "", " "])
@@ -248,6 +302,11 @@ fn typed(edit rng: Rng, formula: Formula, place: Binding = :sum) -> Text {
     1 => "{opening}\{{text}{space}}"
     else => "{opening}({text}{space})"
   }
+}
+
+fn typed_exponent(edit rng: Rng, exponent: Formula) -> Text {
+  if rng.below(3) > 0 and textbook.raised(typed(edit rng, exponent)) is some(run) { return run }
+  "^{typed(edit rng, exponent, :factor)}"
 }
 
 fn typed_product(edit rng: Rng, left: Str, right: Str) -> Text {

@@ -19,3 +19,28 @@ fn plain(sign: Char) -> Char {
     else => sign
   }
 }
+
+// The character on the line that a raised one stands for, or none if this one isn't raised.
+pub table lowered(sign: Char) -> Char? {
+  '⁰'  => '0'
+  '¹'  => '1'
+  '²'  => '2'
+  '³'  => '3'
+  '⁴'  => '4'
+  '⁵'  => '5'
+  '⁶'  => '6'
+  '⁷'  => '7'
+  '⁸'  => '8'
+  '⁹'  => '9'
+  'ⁿ'  => 'n'
+  '⁺'  => '+'
+  '⁻'  => '-'
+  '⁽'  => '('
+  '⁾'  => ')'
+  else => none
+}
+
+// Writes each raised character on the line. Here too, one character becomes one.
+pub fn lowered_text(raised: Str) -> Text {
+  Text.from_chars(raised.char_list().map(sign => lowered(sign) else sign))
+}

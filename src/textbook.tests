@@ -27,13 +27,57 @@ fn with_plain_signs(text: Str) -> Text {
   plain
 }
 
-// Each number or sign, with the pasted signs in their plain forms.
+const raised_signs = "⁰¹²³⁴⁵⁶⁷⁸⁹ⁿ⁺⁻⁽⁾"
+const level_signs = "0123456789n+-()"
+
+// Returns the text in raised characters, or none if it has one with no raised form.
+pub fn raised(text: Str) -> Text? {
+  var written = ""
+  for character in with_plain_signs(text).chars {
+    if is_blank(character) {
+      written.push_char(character)
+    } else {
+      written.push_char(raised_signs.char_list()[try level_signs.char_list().find(character)])
+    }
+  }
+
+  written
+}
+
+// Writes each run of raised characters inside `^( )`. Returns none if one isn't a formula by
+// itself, or has a `^` after it.
+fn on_the_line(text: Str) -> Text? {
+  var written = "", run = ""
+  for character in "{text}$".chars {
+    if raised_signs.char_list().find(character) is some(at) {
+      run.push_char(Char(level_signs[at]))
+    } else if not run.is_empty() and is_blank(character) {
+      run.push_char(character)
+    } else {
+      if not run.is_empty() {
+        if character == '^' or tree(tokens_of(run)) is none { return none }
+        written.add("^({run})")
+        run.clear()
+      }
+
+      written.push_char(character)
+    }
+  }
+
+  written.trim_suffix("$")
+}
+
+fn is_blank(character: Char) -> Bool { character is ' ' | '\t' | '\n' | '\r' | '\u{c}' }
+
+fn plain_tokens(text: Str) -> List<Text>? { tokens_of(try on_the_line(with_plain_signs(text))) }
+
+// Each number or sign of a text that has only plain ones.
 fn tokens_of(text: Str) -> List<Text> {
   var tokens = List<Text>(), is_in_number = false
-  for character in with_plain_signs(text).chars {
+  for character in text.chars {
     if character.is_digit() and is_in_number {
       tokens[tokens.size - 1].push_char(character)
-    } else if character is not (' ' | '\t' | '\n' | '\r' | '\u{c}') {
+    } else if not is_blank(character) {
       tokens.push("{character}")
     }
 
@@ -92,7 +136,7 @@ fn tree(tokens: [Text]) -> Formula? {
 }
 
 // Returns what the text means by the usual rules, or none if it isn't a formula.
-pub fn meaning(text: Str) -> Formula? { tree(tokens_of(text)) }
+pub fn meaning(text: Str) -> Formula? { tree(try plain_tokens(text)) }
 
 pub fn formula_in(text: Str) -> Formula { meaning(text) else panic("not a formula: {text}") }
 
@@ -122,7 +166,7 @@ fn may_extend_exponent(tokens: [Text], next: Int) -> Bool {
 
 // Whether a formula leaves out a `*` where NOTES.md says that it may not.
 pub fn is_unclear(text: Str) -> Bool {
-  tokens = tokens_of(text)
+  tokens = plain_tokens(text) else return true
   for at in 1..tokens.size {
     if not (ends_operand(tokens[at - 1]) and starts_operand(tokens[at])) { continue }
     is_base = tokens[at + 1..] is ["^", ..]
@@ -158,11 +202,14 @@ test "this reader follows the usual rules" {
     ("n * -k", -15),
     ("(n+1)2^n(k-1)", 128),
     (`3·2^{2n} − 2×n`, 186),
+    ("2ⁿ ⁺¹ – 3²𝑛", -11),
   ] {
     expect value(formula_in(text), 3, 5).to_int() == expected
   }
 
-  expect meaning(each("", "n +", "+n", "()", "(n", "n)(", `(n}`, "n^*2", "x")) is none
+  expect meaning(
+    each("", "n +", "+n", "()", "(n", "n)(", `(n}`, "n^*2", "x", "²", "2ⁿ⁺1", "2²^n", "2ⁿ⁾⁺⁽¹")
+  ) is none
 }
 
 test "this reader agrees with the model" (sample: Sample, start: Start) {
