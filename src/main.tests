@@ -393,3 +393,15 @@ test "raised exponents get the answers and refusals of those on the line" with s
     )
   })
 }
+
+test "a formula can leave out a * after either kind of exponent" with scenarios {
+  with_tool(() => expect_output("check '[3²n + n^2 3^n]' --by 4", 1, """
+    False: [3²n + n^2 3^n] is not always divisible by 4 for n >= 1.
+
+    The smallest counterexample is n = 2. With f(n) = [3²n + n^2 3^n],
+        f(2) = 54 = 4 * 13 + 2
+
+    It holds for each n before that:
+        f(1) = 12 = 4 * 3
+    """))
+}

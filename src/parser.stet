@@ -44,7 +44,7 @@ fn parse_product(edit input: Scanner) -> Formula {
     if input.eat_token("*") or input.eat_token(`\cdot`) or input.eat_token(`\times`) {
       product = :product(product, parse_factor(edit input))
     } else if is_at_operand(edit input) {
-      product = :product(product, parse_adjacent_factor(edit input))
+      product = :product(product, parse_adjacent_factor(edit input, product))
     } else {
       return product
     }
@@ -53,18 +53,28 @@ fn parse_product(edit input: Scanner) -> Formula {
 
 // Reads a factor that has no sign of multiplication before it. If it starts with a digit, it has to
 // be a power, as in `n2^n`, since `n2` may be a pasted n² and `1 000` may be a thousand.
-fn parse_adjacent_factor(edit input: Scanner) -> Formula {
+fn parse_adjacent_factor(edit input: Scanner, previous: Formula) -> Formula {
   claim if succeeds { input.remaining() < old input.remaining() }
 
   start = input.offset()
   starts_with_digit = input.peek_byte() is some('0'..='9')
   follows_digit = input.text_since(0).trim_end().bytes.last() is some('0'..='9')
+
+  // It may follow an exponent, as in `n^2 3^n`. parse_factor has refused one whose base has no n.
+  follows_number = follows_digit and not ends_in_power(previous)
   factor = parse_factor(edit input)
-  if not starts_with_digit or (factor is :power(_, _) and not follows_digit) { return factor }
+  if not starts_with_digit or (factor is :power(_, _) and not follows_number) { return factor }
 
   // An unknown character may have come between a base and its exponent.
-  if not follows_digit and unknown_character(input) is some(error) { fail error }
+  if not follows_number and unknown_character(input) is some(error) { fail error }
   fail input.error_at(start, "expected an operator before this number")
+}
+
+fn ends_in_power(product: Formula) -> Bool {
+  match product {
+    :product(_, last) | :negation(last) => ends_in_power(last)
+    else => product is :power(_, _)
+  }
 }
 
 // Reads a power with any minus signs before it. `-2^n` is `-(2^n)`, and `2^3^2` is `2^(3^2)`.

@@ -41,6 +41,29 @@ test "textbook notation means what it does in a textbook" {
   }
 }
 
+test "after a space, a power of a number may follow an exponent whose base has n" {
+  for (text, meaning) in [
+    ("n^2 3^n", "n^2 * 3^n"),
+    ("n^2\u{a0}3ⁿ", "n^2 * 3^n"),
+    ("-(n+1)^2 3^n 5^n", "-(n+1)^2 * 3^n * 5^n"),
+    ("2 * -n^2 3^2", "2 * -n^2 * 3^2"),
+    ("n^23^n", "n^(23^n)"),
+  ] {
+    expect parse(text) == parse(meaning)
+  }
+
+  no_operator = "expected an operator before this number"
+  unclear = "it's unclear where the exponent ends, so write it as 3^(2n) or as 3^2*n"
+  expect refusal("2 3^n") == "3: {no_operator}"
+  expect refusal("n^2 3") == "5: {no_operator}"
+  expect refusal("n^1 000") == "5: {no_operator}"
+  expect refusal("n^2 * -2 3^n") == "10: {no_operator}"
+  expect refusal("2^2 3^n") == "5: {unclear}"
+  expect refusal("k^2 3^n") == "5: {unclear}"
+  expect refusal("n^2^2 3^n") == "7: {unclear}"
+  expect refusal("n^2 3^2 5^n") == "9: {unclear}"
+}
+
 test "a pasted sign is read as the plain one" {
   for minus in ["\u{2212}", "\u{2013}", "\u{2010}", "\u{2011}"] {
     expect parse("{minus}n^3 {minus} n") == parse("-n^3 - n")
@@ -239,6 +262,13 @@ test "every mix of up to five raised and plain symbols is read by the rules, or 
   set_time_limit(120s)
   alphabet = ["²", "ⁿ", "⁺", "⁻", "⁽", "⁾", "n", "2", "^", "(", ")", " "]
   for_each_text(alphabet, each("", "2"), 5, text => expect_usual_reading(text))
+}
+
+// The shortest product like `n^2 3^n` has seven symbols, which is too long for the tests above.
+test "a power after any short text and a space is read by the rules, or refused" {
+  set_time_limit(120s)
+  alphabet = ["n", "2", "²", "-", "*", "^", "(", ")"]
+  for_each_text(alphabet, "", 6, text => expect_usual_reading("{text} 3^n"))
 }
 
 fn pick(edit rng: Rng, choices: [Str]) -> Text { choices[rng.below(choices.size)] }

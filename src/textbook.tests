@@ -164,13 +164,21 @@ fn may_extend_exponent(tokens: [Text], next: Int) -> Bool {
   false
 }
 
+// Whether the operand that ends just before `end` is an exponent whose base has n.
+fn is_exponent_of_n(tokens: [Text], end: Int) -> Bool {
+  tokens[..operand_start(tokens, end)].find_last_where(token => token != "-") is some(at)
+    and tokens[at] == "^"
+    and tokens[operand_start(tokens, at)..at].has("n")
+}
+
 // Whether a formula leaves out a `*` where NOTES.md says that it may not.
 pub fn is_unclear(text: Str) -> Bool {
   tokens = plain_tokens(text) else return true
   for at in 1..tokens.size {
     if not (ends_operand(tokens[at - 1]) and starts_operand(tokens[at])) { continue }
     is_base = tokens[at + 1..] is ["^", ..]
-    if is_number(tokens[at]) and (is_number(tokens[at - 1]) or not is_base) { return true }
+    follows_number = is_number(tokens[at - 1]) and not is_exponent_of_n(tokens, at)
+    if is_number(tokens[at]) and (follows_number or not is_base) { return true }
     if may_extend_exponent(tokens, at) { return true }
   }
 
