@@ -196,3 +196,12 @@ fn unknown_character(input: Scanner) -> scan.ParseError? {
     else => "a formula can't have the character U+{Int(character).hex(4).upper_ascii()}"
   })
 }
+
+// A formula is read the same with its pasted signs as with the plain ones in their place.
+pub proof fn pasted_reads_as_plain(text: Str) {
+  claim if parse(text) returns pasted {
+    parse(signs.plain_text(text)) returns plain and pasted == plain
+  } else {
+    not (parse(signs.plain_text(text)) returns _)
+  }
+}

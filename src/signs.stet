@@ -2,7 +2,11 @@
 
 // Writes each pasted sign as the plain one that it stands for. One character becomes one, so a line
 // and a column in the result are the same as in what was typed.
-pub fn plain_text(typed: Str) -> Text { Text.from_chars(typed.char_list().map(plain)) }
+pub fn plain_text(typed: Str) -> Text {
+  claim result.char_list() == typed.char_list().map(plain)
+
+  Text.from_chars(typed.char_list().map(plain))
+}
 
 // Writes each pasted space as a plain one, and leaves the rest as it was typed.
 pub fn with_plain_spaces(typed: Str) -> Text {
@@ -10,6 +14,9 @@ pub fn with_plain_spaces(typed: Str) -> Text {
 }
 
 fn plain(sign: Char) -> Char {
+  // What was typed in plain signs is left alone, and no line break comes or goes.
+  claim result == sign or (Int(sign) >= 128 and result is '-' | '*' | ' ' | 'n' | 'k')
+
   match sign {
     '\u{2212}' | '\u{2013}' | '\u{2010}' | '\u{2011}' => '-'  // minus, en dash and two hyphens
     '\u{d7}' | '\u{b7}' | '\u{22c5}' => '*'                   // cross and two dots
@@ -42,5 +49,7 @@ pub table lowered(sign: Char) -> Char? {
 
 // Writes each raised character on the line. Here too, one character becomes one.
 pub fn lowered_text(raised: Str) -> Text {
+  claim result.char_list().size == raised.char_list().size
+
   Text.from_chars(raised.char_list().map(sign => lowered(sign) else sign))
 }
