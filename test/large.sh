@@ -23,6 +23,20 @@ long_product=$(yes n | head -n 131000 | tr -d '\n')
 "$PROGRAM" solve "k + 0$long_product" --by 3 > out
 grep -qF 'exactly k = 3j,' out
 
+# Pasted formulas of the same length: many short runs, one long run, and a mistake at the very end.
+pasted_sum=$(yes '𝑛²' | head -n 18000 | paste -s -d +)
+"$PROGRAM" largest "$pasted_sum" > out
+grep -qF 'for every n >= 1 is 18000.' out
+
+long_run=$(yes '⁰⁺' | head -n 21000 | tr -d '\n')
+"$PROGRAM" check "2${long_run}ⁿ" --by 2 > out
+grep -qF 'f(n) = 2^n' out
+
+code=0
+"$PROGRAM" solve "k + 2$long_run" --by 2 > out 2> err || code=$?
+test "$code" = 2
+grep -qF 'column 42006 of the formula: the raised exponent is unfinished' err
+
 # No machine has room for this recurrence, so the first request for memory fails.
 code=0
 "$PROGRAM" check 'n^(2^56)' --by 2 > out 2> err || code=$?
