@@ -51,10 +51,16 @@ Put the formula in quotes. It can have whole numbers, `n`, brackets, `+`, `-`, `
   `5^n - kn - 1`. It can't be multiplied by itself or be part of a power.
 - There's no division. To ask whether `n(n+1)/2` is divisible by 3, ask about `n(n+1)` and 6.
 
-Arithmetic is exact, at any size that fits in memory. `n^1729 - n` takes under a second, and
-`(n+1)^1729 - n^1729 - 1`, which has far more terms, about 20. Even a false claim waits for the
-whole recurrence, which takes about 10 seconds for `n^8000`. A formula such as `9^9^9` or
-`n^100000000` will run until you stop it or memory runs out.
+A formula can be pasted from a worksheet, a web page or LaTeX: `n³ – n`, `2ⁿ⁺¹ + 3²ⁿ⁻¹`,
+`3\cdot 5^{2n+1}`, `[4ⁿ + 15𝑛 − 1]`, `n^2 3^n`. The answer quotes it as you typed it. A raised
+exponent ends where the raised characters do, so `3²ⁿ` is `3^(2n)` and `3²n` is `9n`. NOTES.md lists
+the signs that are read. Any other character is refused with its column, and if it's outside ASCII,
+with its code, such as `U+200B`, since it may be invisible.
+
+Arithmetic is exact, at any size that fits in memory, and there's no limit on the work.
+`n^1729 - n` takes under a second, and `(n+1)^1729 - n^1729 - 1`, which has far more terms, about
+20. Even a false claim waits for the whole recurrence, which takes about 10 seconds for `n^8000`. A
+formula such as `9^9^9` or `n^100000000` will run until you stop it or memory runs out.
 
 ## What's proved
 These are proved of the code, for every formula that it answers and every n in the range, however
@@ -80,12 +86,18 @@ And these are proved of the command, once its options have been read:
 - No index or arithmetic in the command's own code goes out of range, and each starting case that
   `solve` writes as a multiple of the divisor divides exactly.
 
+And these are proved of the first step in reading a formula, which puts plain signs in place of
+pasted dashes, dots, spaces and italic letters:
+- It turns each character into exactly one, and leaves ASCII as it is.
+- The formula is read the same, or refused too, if it's typed with those plain signs instead.
+
 The proofs about the answer start from the options and the parsed formula, and end at the numbers
 that are handed over to be worded. They don't rule out running out of memory or stack, or a crash
 inside a library, and they'd still hold if a valid formula were refused. These are only tested:
-- **Reading the formula and the options.** The parser is compared with a second reader, on every
-  text of up to six of the plain symbols, and on drawn formulas with few brackets, left-out and
-  pasted signs, and any spacing.
+- **Reading the formula and the options.** That includes which plain sign each pasted one stands
+  for, raised exponents, square brackets, `\cdot` and `\times`. The parser is compared with a second
+  reader, on every text of up to six of the plain symbols, on every mix of up to five raised and
+  plain ones, and on drawn formulas with few brackets, left-out and pasted signs, and any spacing.
 - **Wording the answer.** The tests read answers back, and check the verdict and every displayed
   line against values that they work out from the typed formula.
 - **Accepting the formulas described above,** and giving the right reason and place for a refusal.
