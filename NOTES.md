@@ -13,6 +13,10 @@ None.
 7. A pasted formula gets the same verdict, numbers and proof as the same formula typed in plain signs.
 8. A character is never dropped or guessed at. It's read as these rules say, or the formula is refused
    with the place and the reason.
+9. Every line of a classroom proof is true for every n in my range, each bracket is a whole number
+   there, and each lemma is proved before it's used.
+10. With `--classroom`, every true claim gets its proof, and the option never changes a verdict, a
+    counterexample or a largest divisor.
 
 ## Other rules
 - The range is every whole number from a first one upward. It has no last n.
@@ -54,3 +58,25 @@ None.
 - An answer quotes the formula as it was typed, with each run of spaces as one plain space, and none
   at either end.
 - If the reader of the output stops early, as `head` does, the command ends quietly with 141.
+- `--classroom` on `check` and `largest` keeps the answer's first line, and gives induction from one
+  base case, at the first n. A false claim, a formula whose terms all cancel, "No largest", a refusal
+  and the exit code are the same as without it.
+- To prove that D divides f(n), a classroom step writes f(n+1) = m f(n) + r(n). With each power
+  counted from the first n, c is the greatest common divisor of r's coefficients, or 0 if r is 0, and
+  E is D / gcd(D, c).
+- The multiplier m is the base of f that makes E smallest, and in a tie the one that's written first
+  when f is multiplied out. A term with no power has the base 1, and 0 is a base like any other.
+- If E is 1, the step's lines are f(n+1) multiplied out, m f(n) and r's terms, and D times a bracket.
+- Otherwise r(n) = c g(n), and the step uses the lemma that E divides g(n), with the line
+  m f(n) + c g(n) before its last. c has the sign that leaves g's first term, as it's written, without
+  a minus sign.
+- A lemma is proved over the same range by the same rules, to any depth, and is printed before the
+  proof that uses it. Lemmas are numbered from 1 as they're printed, and name `g_1`, `g_2` and so on.
+- A classroom sum is written as the "Multiplied out" line is, with its parts in f(n), g(n), a and b
+  first. Coefficients of 1 and parts that are 0 are left out, and an empty sum is `0`. A line is
+  printed even if it repeats the one above.
+- With the divisor 1, a classroom step supposes that `f(n) = a`, and its last line is still `1(…)`.
+- `largest --classroom` ends with the values from the first n, and stops as soon as their greatest
+  common divisor is the answer.
+- `solve` refuses `--classroom` before it reads the formula, and says to put a number in place of k
+  and use `check`.
