@@ -1,0 +1,44 @@
+import ./expansion
+import ./model { Sample, Small, Start }
+import ./notation
+import ./parser
+
+fn grouped(text: Str, start: Int = 1) -> List<Group> {
+  from_terms(expansion.expand(parser.parse(text), Integer.from_int(start), Integer.from_int(0)))
+}
+
+fn written(groups: [Group]) -> Text { notation.expansion(to_terms(groups), Integer.from_int(1)) }
+
+fn remainder_for(multiplier: Int, groups: [Group]) -> List<Group> {
+  remainder(advanced(groups), Integer.from_int(multiplier), groups)
+}
+
+test "each base has one group" {
+  groups = grouped("n^3 + 2^n - 1 + n * 2^n")
+  expect groups.map(group => "{group.base}") == ["1", "2"]
+  expect written(groups) == "n * 2^n + 2^n + n^3 - 1"
+}
+
+test "a multiplier that's a base takes that base's top term away" {
+  groups = grouped("4^n + 15n - 1")
+  expect written(advanced(groups)) == "4 * 4^n + 15n + 14"
+  expect written(remainder_for(4, groups)) == "-45n + 18"
+  expect written(remainder_for(1, groups)) == "3 * 4^n + 15"
+  expect remainder_for(0, grouped("n * 0^(n-1)")) == []
+}
+
+test "a common factor counts each power from the first n" {
+  groups = grouped("6 * 3^n - 36n")
+  expect gcd_with(Integer.from_int(0), groups) == Integer.from_int(18)
+  expect gcd_with(Integer.from_int(12), groups) == Integer.from_int(6)
+  expect gcd_with(Integer.from_int(0), []) is none
+  expect written(negated(divided(groups, Integer.from_int(18)))) == "-3^(n - 1) + 2n"
+}
+
+test "a remainder has the model's values" (sample: Sample, start: Start, multiplier: Small) {
+  rest = remainder_for(multiplier, grouped(model.text_of(sample, start), start))
+  for i, value in terms.first_values(to_terms(rest), Integer.from_int(start), model.horizon) {
+    multiple = model.value_of(sample, start, start + i).mul_int(multiplier)
+    expect value == model.value_of(sample, start, start + i + 1).sub(multiple)
+  }
+}
