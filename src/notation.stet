@@ -54,18 +54,25 @@ fn shifted(letter: Str, amount: Integer) -> Text {
 }
 
 // Powers are written from the largest base down, and the plain polynomial comes last.
-fn is_base_before(a: Integer, b: Integer) -> Bool {
+pub fn is_base_before(a: Integer, b: Integer) -> Bool {
   a.to_int() != 1 and (b.to_int() == 1 or a.compare(b) > 0)
 }
 
 // Writes a formula that has been multiplied out, in a form that the parser can read.
-pub fn expansion(sum: [Term], start: Integer) -> Text {
+pub fn expansion(sum: [Term], start: Integer) -> Text { sum_of(parts_for(sum, start)) }
+
+// This isn't always the sign of the first coefficient: from 1, `2 * (-2)^(n - 1)` is `-(-2)^n`.
+pub fn starts_with_minus(sum: [Term], start: Integer) -> Bool {
+  parts_for(sum, start).first() is some(part) and part.coefficient.negative
+}
+
+fn parts_for(sum: [Term], start: Integer) -> List<Part> {
   var ordered = copy sum
   ordered.sort_with((a, b) => {
     if a.base == b.base { a.degree > b.degree } else { is_base_before(a.base, b.base) }
   })
 
-  sum_of(ordered.map(term => part_for(term, start)))
+  ordered.map(term => part_for(term, start))
 }
 
 // Writes `fixed + k(per_k)`, and leaves out a part that's 0.
