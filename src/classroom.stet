@@ -26,6 +26,11 @@ pub type Ending =
   // times this proof's.
   | by_lemma(lemma: Proof, factor: Integer, share: Integer)
 
+// How many lemmas the proof rests on, counting its lemma's own.
+pub fn Proof.lemma_count(self) -> Int {
+  if @ending is :by_lemma(lemma, _, _) { lemma.lemma_count() + 1 } else { 0 }
+}
+
 // Returns the proof for a sum that has some terms, and that's always a multiple of `divisor`.
 pub fn find(sum: [Term], start: Integer, divisor: Divisor) -> Proof {
   proof_for(groups.from_terms(sum), start, divisor)

@@ -27,8 +27,9 @@ type Command =
   | solve(formula: cli.AnyText, ClaimOptions)
 
 data ClaimOptions {
-  divisor: Divisor,                      // the number that should divide every value
+  divisor: Divisor,  // the number that should divide every value
   start: Integer = Integer.from_int(1),  // the first n in the range
+  is_classroom: Bool,  // print the proof that a pupil would write (not with solve)
 }
 
 data RangeOptions {
@@ -37,12 +38,15 @@ data RangeOptions {
 
 Command is cli.Cli
 RangeOptions is cli.Cli { start as "--from N" }
-ClaimOptions is cli.Cli { divisor as "--by DIVISOR", start as "--from N" }
+
+ClaimOptions is cli.Cli {
+  divisor as "--by DIVISOR", start as "--from N", is_classroom as "--classroom"
+}
 
 // `is_found` is false if the claim is refuted, or if what was asked for doesn't exist.
 data Answer { text: Text, is_found: Bool }
 
-type Misuse = unexpected_constant | missing_constant
+type Misuse = unexpected_constant | missing_constant | classroom_with_solve
 
 spec fn ClaimOptions.holds_for(self, formula: Formula, k: Int) -> Bool {
   always_divides(@divisor.value(), formula, @start.value(), k)
@@ -58,8 +62,11 @@ fn check(text: Str, options: ClaimOptions) -> Answer {
   }
 
   claim if succeeds and result.is_found {
-    any report.true_claim(subject, divisor, _) returned words {
-      words == result.text and subject.is_about(text, options.start) and divisor == options.divisor
+    any report.true_claim(subject, divisor, _, is_classroom) returned words {
+      words == result.text
+        and subject.is_about(text, options.start)
+        and divisor == options.divisor
+        and is_classroom == options.is_classroom
     }
   }
 
@@ -72,7 +79,7 @@ fn check(text: Str, options: ClaimOptions) -> Answer {
   subject = read_without_constant(text, options.start)
   match induction.decide(subject.formula, subject.start, options.divisor) {
     :always(induction) => Answer {
-      text: report.true_claim(subject, options.divisor, induction),
+      text: report.true_claim(subject, options.divisor, induction, options.is_classroom),
       is_found: true,
     }
     :refuted(example) => Answer {
@@ -112,6 +119,7 @@ fn solve(text: Str, options: ClaimOptions) -> Answer {
     }
   }
 
+  if options.is_classroom { fail Misuse.classroom_with_solve }
   subject = Subject.read(text, options.start)
   if not subject.formula.mentions(:k) { fail Misuse.missing_constant }
   solution = constant.solve(subject.formula, subject.start, options.divisor)
@@ -158,8 +166,9 @@ table unsupported_message(reason: Unsupported) -> Str {
 }
 
 table misuse_message(misuse: Misuse) -> Str {
-  :unexpected_constant => "the formula has the unknown k, so use solve, or put a number in its place"
-  :missing_constant    => "the formula has no k to solve for"
+  :unexpected_constant  => "the formula has the unknown k, so use solve, or put a number in its place"
+  :missing_constant     => "the formula has no k to solve for"
+  :classroom_with_solve => "solve has no --classroom, so put a number in place of k and use check"
 }
 
 fn place_of(error: scan.ParseError) -> Text {

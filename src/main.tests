@@ -405,3 +405,135 @@ test "a formula can leave out a * after either kind of exponent" with scenarios 
         f(1) = 12 = 4 * 3
     """))
 }
+
+test "a classroom proof has one base case" with scenarios {
+  with_tool(() => {
+    expect_output("check '4^n + 15n - 1' --by 9 --classroom", 0, """
+      True: 4^n + 15n - 1 is divisible by 9 for every n >= 1.
+
+      Proof, by induction on n. Let f(n) = 4^n + 15n - 1. Multiplied out,
+          f(n) = 4^n + 15n - 1
+
+      Base case.
+          f(1) = 18 = 9 * 2
+
+      Step. Suppose that f(n) = 9a, for a whole number a. Then
+          f(n+1) = 4 * 4^n + 15n + 14
+                 = 4f(n) - 45n + 18
+                 = 9(4a - 5n + 2)
+      So 9 divides f(n+1) too. Hence 9 divides f(n) for every n >= 1.
+      """)
+    expect_output("check '6*5^n + 4^n - 1' --classroom --by 3 --from 0", 0, """
+      True: 6*5^n + 4^n - 1 is divisible by 3 for every n >= 0.
+
+      Proof, by induction on n. Let f(n) = 6*5^n + 4^n - 1. Multiplied out,
+          f(n) = 6 * 5^n + 4^n - 1
+
+      Base case.
+          f(0) = 6 = 3 * 2
+
+      Step. Suppose that f(n) = 3a, for a whole number a. Then
+          f(n+1) = 30 * 5^n + 4 * 4^n - 1
+                 = 4f(n) + 6 * 5^n + 3
+                 = 3(4a + 2 * 5^n + 1)
+      So 3 divides f(n+1) too. Hence 3 divides f(n) for every n >= 0.
+      """)
+    expect_output("check '(-2)^n' --by 8 --from 3 --classroom", 0, """
+      True: (-2)^n is divisible by 8 for every n >= 3.
+
+      Proof, by induction on n. Let f(n) = (-2)^n. Multiplied out,
+          f(n) = (-2)^n
+
+      Base case.
+          f(3) = -8 = 8 * (-1)
+
+      Step. Suppose that f(n) = 8a, for a whole number a. Then
+          f(n+1) = -2 * (-2)^n
+                 = -2f(n)
+                 = 8(-2a)
+      So 8 divides f(n+1) too. Hence 8 divides f(n) for every n >= 3.
+      """)
+  })
+}
+
+test "a classroom proof comes after its lemma" with scenarios {
+  with_tool(() => expect_output("check '5ⁿ + 2·3ⁿ⁻¹ + 1' --by 8 --classroom", 0, """
+    True: 5ⁿ + 2·3ⁿ⁻¹ + 1 is divisible by 8 for every n >= 1.
+
+    Lemma 1. 2 divides g_1(n) for every n >= 1, where
+        g_1(n) = 3^(n - 1) + 1
+
+    Base case.
+        g_1(1) = 2 = 2 * 1
+
+    Step. Suppose that g_1(n) = 2a, for a whole number a. Then
+        g_1(n+1) = 3^n + 1
+                 = 3g_1(n) - 2
+                 = 2(3a - 1)
+    So 2 divides g_1(n+1) too. Hence 2 divides g_1(n) for every n >= 1.
+
+    Proof, by induction on n. Let f(n) = 5ⁿ + 2·3ⁿ⁻¹ + 1. Multiplied out,
+        f(n) = 5^n + 2 * 3^(n - 1) + 1
+
+    Base case.
+        f(1) = 8 = 8 * 1
+
+    Step. Suppose that f(n) = 8a, for a whole number a.
+    By Lemma 1, g_1(n) = 2b, for a whole number b. Then
+        f(n+1) = 5 * 5^n + 2 * 3^n + 1
+               = 5f(n) - 4 * 3^(n - 1) - 4
+               = 5f(n) - 4g_1(n)
+               = 8(5a - b)
+    So 8 divides f(n+1) too. Hence 8 divides f(n) for every n >= 1.
+    """))
+}
+
+test "a classroom step leaves out ones and zeros, but not the divisor or a line" with scenarios {
+  with_tool(() => {
+    expect run_command("check 'n^2' --by 1 --classroom").stdout.contains("""
+      Step. Suppose that f(n) = a, for a whole number a. Then
+          f(n+1) = n^2 + 2n + 1
+                 = f(n) + 2n + 1
+                 = 1(a + 2n + 1)
+      """)
+    expect run_command("check '6 * 0^n' --by 3 --from 0 --classroom").stdout.contains("""
+      Step. Suppose that f(n) = 3a, for a whole number a. Then
+          f(n+1) = 0
+                 = 0
+                 = 3(0)
+      """)
+  })
+}
+
+fn expect_unchanged_by_classroom(arguments: Str, exit_code: Int) {
+  plain = run_command(arguments)
+  expect plain.exit_code == exit_code and run_command("{arguments} --classroom") == plain
+}
+
+test "--classroom changes only the proof of a true claim whose terms don't cancel" with scenarios {
+  with_tool(() => {
+    expect_output("check '4^n + 15n - 1' --by 18 --classroom", 1, """
+      False: 4^n + 15n - 1 is not always divisible by 18 for n >= 1.
+
+      The smallest counterexample is n = 2. With f(n) = 4^n + 15n - 1,
+          f(2) = 45 = 18 * 2 + 9
+
+      It holds for each n before that:
+          f(1) = 18 = 18 * 1
+      """)
+    expect_unchanged_by_classroom("check '4^n - 2^(2n)' --by 7", 0)
+    for formula in ["2n +", "n^n", "2^(n-2)", "9^9^99", "n + k"] {
+      expect_unchanged_by_classroom("check '{formula}' --by 3", 2)
+    }
+  })
+}
+
+test "solve refuses --classroom, and says what to do" with scenarios {
+  formula = each("4^n + 15n + k", "n", "2n +")
+  with_tool(
+    () => expect_refusal(
+      "solve '{formula}' --by 9 --classroom",
+      "solve has no --classroom, so put a number in place of k and use check",
+    )
+  )
+}

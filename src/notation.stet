@@ -61,6 +61,18 @@ pub fn is_base_before(a: Integer, b: Integer) -> Bool {
 // Writes a formula that has been multiplied out, in a form that the parser can read.
 pub fn expansion(sum: [Term], start: Integer) -> Text { sum_of(parts_for(sum, start)) }
 
+// Writes multiples of names, such as `4f(n)` or `-b`, and then a sum that has been multiplied out.
+pub fn combination(multiples: [(Integer, Text)], sum: [Term], start: Integer) -> Text {
+  var parts = multiples.map(((coefficient, letters)) => Part { coefficient, letters })
+  parts.append(parts_for(sum, start))
+  sum_of(parts)
+}
+
+// Writes a multiple of a name, such as `9a`.
+pub fn multiple(coefficient: Integer, letters: Str) -> Text {
+  sum_of([Part { coefficient, letters }])
+}
+
 // This isn't always the sign of the first coefficient: from 1, `2 * (-2)^(n - 1)` is `-(-2)^n`.
 pub fn starts_with_minus(sum: [Term], start: Integer) -> Bool {
   parts_for(sum, start).first() is some(part) and part.coefficient.negative

@@ -1,6 +1,7 @@
 // Words each answer and its proof. Nothing is decided here: whoever asks for a text has to prove
 // that what it says is true of the subject that it quotes.
 import big { Integer }
+import ./classroom { Proof }
 import ./congruence { Linear, Progression }
 import ./constant { Family, Solution, allows, are_constants }
 import ./divisibility { Divisor, Whole, divides }
@@ -12,14 +13,19 @@ import ./subject { Subject }
 
 fn range_of(subject: Subject) -> Text { "every n >= {subject.start}" }
 
-pub fn true_claim(subject: Subject, divisor: Divisor, induction: Induction) -> Text {
+pub fn true_claim(
+  subject: Subject,
+  divisor: Divisor,
+  induction: Induction,
+  is_classroom: Bool,
+) -> Text {
   proved require subject.formula.ignores_k()
   proved require always_divides(divisor.value(), subject.formula, subject.start.value(), 0)
   proved require induction.is_for(subject.formula, subject.start.value(), 0)
 
   paragraphs([
     "True: {subject.text()} is divisible by {divisor} for {range_of(subject)}.",
-    proof_text(subject, divisor, induction),
+    proof_text(subject, divisor, induction, is_classroom),
   ])
 }
 
@@ -28,7 +34,7 @@ pub fn false_claim(subject: Subject, divisor: Divisor, example: Counterexample) 
   proved require is_always_whole(subject.formula, subject.start.value(), 0)
   proved require example.is_smallest(subject.formula, subject.start.value(), divisor.value())
 
-  last_case = indented([division_line(example.n, example.value, divisor)])
+  last_case = indented([division_line("f", example.n, example.value, divisor)])
   earlier = if example.earlier_values.is_empty() {
     "That is the first n in the range."
   } else {
@@ -54,7 +60,7 @@ pub fn largest_divisor(subject: Subject, largest: Largest) -> Text {
 
   paragraphs([
     "The largest number that divides {subject.text()} for {range_of(subject)} is {divisor}.",
-    proof_text(subject, divisor, largest.induction),
+    proof_text(subject, divisor, largest.induction, false),
     """
       No larger number does. It would have to divide all the starting values, and
       their greatest common divisor is {divisor}.
@@ -171,14 +177,85 @@ fn exact_quotient(number: Integer, divisor: Divisor) -> Integer {
   divisibility.divide(number, divisor).quotient
 }
 
-fn proof_text(subject: Subject, divisor: Divisor, induction: Induction) -> Text {
+fn proof_text(
+  subject: Subject,
+  divisor: Divisor,
+  induction: Induction,
+  is_classroom: Bool,
+) -> Text {
   if induction.values.is_empty() { return cancellation(subject) }
+  if is_classroom {
+    return classroom_text(subject, classroom.find(induction.sum, subject.start, divisor))
+  }
+
   paragraphs([
     opening(subject, notation.expansion(induction.sum, subject.start)),
     recurrence_section(subject, induction.recurrence),
     "Starting cases.\n{cases(subject.start, induction.values, divisor)}",
     step_section(subject, induction.recurrence, divisor),
   ])
+}
+
+fn classroom_text(subject: Subject, found: Proof) -> Text {
+  var sections = lemma_sections(subject, found)
+  sections.push(opening(subject, notation.expansion(found.sum, subject.start)))
+  sections.push(base_case_and_step(subject, "f", found))
+  paragraphs(sections)
+}
+
+// The lemmas that a proof rests on, each before the one that uses it.
+fn lemma_sections(subject: Subject, found: Proof) -> List<Text> {
+  :by_lemma(lemma, _, _) = found.ending else return []
+  number = found.lemma_count()
+  name = lemma_name(number)
+  var sections = lemma_sections(subject, lemma)
+  sections.push("""
+    Lemma {number}. {lemma.divisor} divides {name}(n) for {range_of(subject)}, where
+        {name}(n) = {notation.expansion(lemma.sum, subject.start)}
+    """)
+  sections.push(base_case_and_step(subject, name, lemma))
+  sections
+}
+
+fn lemma_name(number: Int) -> Text { "g_{number}" }
+
+// `name` is what the proof's formula is called.
+fn base_case_and_step(subject: Subject, name: Str, found: Proof) -> Text {
+  (start, divisor) = (subject.start, found.divisor)
+  in_f = (found.multiplier, "{name}(n)")
+  in_a = (found.multiplier, "a")
+  var supposed = "{name}(n) = {notation.multiple(divisor, "a")}, for a whole number a."
+  var forms: List<Text> = [
+    notation.expansion(found.next, start),
+    notation.combination([in_f], found.rest, start),
+  ]
+
+  match found.ending {
+    :direct(quotient) => forms.push("{divisor}({notation.combination([in_a], quotient, start)})")
+    :by_lemma(lemma, factor, share) => {
+      number = found.lemma_count()
+      g = "{lemma_name(number)}(n)"
+      multiple = notation.multiple(lemma.divisor, "b")
+      supposed.add("\nBy Lemma {number}, {g} = {multiple}, for a whole number b.")
+      forms.push(notation.combination([in_f, (factor, g)], [], start))
+      forms.push("{divisor}({notation.combination([in_a, (share, "b")], [], start)})")
+    }
+  }
+
+  """
+    Base case.
+    {indented([division_line(name, start, found.first_value, divisor)])}
+
+    Step. Suppose that {supposed} Then
+    {equalities("{name}(n+1)", forms)}
+    So {divisor} divides {name}(n+1) too. Hence {divisor} divides {name}(n) for {range_of(subject)}.
+    """
+}
+
+// Writes that `left` equals each form, with the equals signs below each other.
+fn equalities(left: Str, forms: [Text]) -> Text {
+  blank = " ".repeat(left.size)
+  indented(List.filled_by(forms.size, i => "{if i == 0 { left } else { blank }} = {forms[i]}"))
 }
 
 // Terms such as `n * 0^n` are 0 throughout the range, though they don't cancel.
@@ -253,14 +330,16 @@ fn supposed_values(order: Size) -> Text {
 }
 
 fn cases(start: Integer, values: [Integer], divisor: Divisor) -> Text {
-  indented(List.filled_by(values.size, i => division_line(start.add_int(i), values[i], divisor)))
+  indented(
+    List.filled_by(values.size, i => division_line("f", start.add_int(i), values[i], divisor))
+  )
 }
 
 // Writes a line such as `f(2) = 45 = 9 * 5`, or `f(2) = 47 = 9 * 5 + 2`.
-fn division_line(n: Integer, value: Integer, divisor: Divisor) -> Text {
+fn division_line(name: Str, n: Integer, value: Integer, divisor: Divisor) -> Text {
   division = divisibility.divide(value, divisor)
   remainder = if division.remainder.is_zero() { "" } else { " + {division.remainder}" }
-  "f({n}) = {value} = {divisor} * {notation.factor(division.quotient)}{remainder}"
+  "{name}({n}) = {value} = {divisor} * {notation.factor(division.quotient)}{remainder}"
 }
 
 fn indented(lines: [Text]) -> Text { lines.map(line => "    {line}").join("\n") }
