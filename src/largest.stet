@@ -48,3 +48,15 @@ pub fn find(formula: Formula, start: Integer) -> Largest {
 
   Largest { divisor, induction: found }
 }
+
+// Returns as few of the first values as it takes for their greatest common divisor to be `divisor`,
+// which is that of them all.
+pub fn deciding_values(values: [Integer], divisor: Divisor) -> [Integer] {
+  var gcd = Integer.from_int(0)
+  for i, value in values {
+    if divisibility.gcd_of([copy gcd, value]) is some(common) { gcd = common }
+    if gcd == divisor { return values[..i + 1] }
+  }
+
+  values
+}

@@ -26,3 +26,14 @@ test "there's no largest divisor of 0" {
   expect largest_of("0") == "none"
   expect largest_of("(n-1) * 0^(n-1)") == "none"
 }
+
+fn deciding(values: [Int], divisor: Int) -> Int {
+  deciding_values(values.map(value => Integer.from_int(value)), Integer.from_int(divisor)).size
+}
+
+test "values are listed until their greatest common divisor is the answer" {
+  expect deciding([-7, 14], 7) == 1
+  expect deciding([0, 0, 24, 120], 24) == 3
+  expect deciding([6, 10, 15, 7], 1) == 3
+  expect deciding([12, 0, 18], 6) == 3
+}

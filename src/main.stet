@@ -18,6 +18,7 @@ import ./subject { Subject }
 import ./terms { TooLarge }
 
 // Settles whether a formula in n, such as "4^n + 15n - 1", is always divisible by a number.
+// With --classroom, check and largest print the proof that a pupil would write.
 type Command =
   // prove the claim, or find its smallest counterexample
   | check(formula: cli.AnyText, ClaimOptions)
@@ -34,10 +35,11 @@ data ClaimOptions {
 
 data RangeOptions {
   start: Integer = Integer.from_int(1),  // the first n in the range
+  is_classroom: Bool,                    // print the proof that a pupil would write
 }
 
 Command is cli.Cli
-RangeOptions is cli.Cli { start as "--from N" }
+RangeOptions is cli.Cli { start as "--from N", is_classroom as "--classroom" }
 
 ClaimOptions is cli.Cli {
   divisor as "--by DIVISOR", start as "--from N", is_classroom as "--classroom"
@@ -89,23 +91,28 @@ fn check(text: Str, options: ClaimOptions) -> Answer {
   }
 }
 
-fn find_largest(text: Str, start: Integer) -> Answer {
+fn find_largest(text: Str, options: RangeOptions) -> Answer {
   // Only 0 is a multiple of 0.
   claim every k: Whole {
     if succeeds {
-      result.is_found != always_divides(0, parser.parse(text), start.value(), k.value)
+      result.is_found != always_divides(0, parser.parse(text), options.start.value(), k.value)
     }
   }
 
   claim if succeeds {
-    any report.largest_divisor(subject, _) returned words {
-      words == result.text and subject.is_about(text, start)
+    any report.largest_divisor(subject, _, is_classroom) returned words {
+      words == result.text
+        and subject.is_about(text, options.start)
+        and is_classroom == options.is_classroom
     }
   }
 
-  subject = read_without_constant(text, start)
+  subject = read_without_constant(text, options.start)
   found = largest.find(subject.formula, subject.start)
-  Answer { text: report.largest_divisor(subject, found), is_found: found.divisor is not none }
+  Answer {
+    text: report.largest_divisor(subject, found, options.is_classroom),
+    is_found: found.divisor is not none,
+  }
 }
 
 fn solve(text: Str, options: ClaimOptions) -> Answer {
@@ -146,14 +153,14 @@ fn answer(command: Command) -> Answer {
   claim if succeeds {
     result == match command {
       :check(formula, options) => check(formula.text(), options)
-      :largest(formula, options) => find_largest(formula.text(), options.start)
+      :largest(formula, options) => find_largest(formula.text(), options)
       :solve(formula, options) => solve(formula.text(), options)
     }
   }
 
   match command {
     :check(formula, options) => check(formula.text(), options)
-    :largest(formula, options) => find_largest(formula.text(), options.start)
+    :largest(formula, options) => find_largest(formula.text(), options)
     :solve(formula, options) => solve(formula.text(), options)
   }
 }

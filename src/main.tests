@@ -505,6 +505,76 @@ test "a classroom step leaves out ones and zeros, but not the divisor or a line"
   })
 }
 
+test "the largest divisor's classroom proof ends with the values that it needs" with scenarios {
+  with_tool(() => {
+    expect_output("largest 'n^5 - n' --classroom", 0, """
+      The largest number that divides n^5 - n for every n >= 1 is 30.
+
+      Lemma 1. 3 divides g_1(n) for every n >= 1, where
+          g_1(n) = 2n^3 + 6n^2 + 7n + 3
+
+      Base case.
+          g_1(1) = 18 = 3 * 6
+
+      Step. Suppose that g_1(n) = 3a, for a whole number a. Then
+          g_1(n+1) = 2n^3 + 12n^2 + 25n + 18
+                   = g_1(n) + 6n^2 + 18n + 15
+                   = 3(a + 2n^2 + 6n + 5)
+      So 3 divides g_1(n+1) too. Hence 3 divides g_1(n) for every n >= 1.
+
+      Lemma 2. 6 divides g_2(n) for every n >= 1, where
+          g_2(n) = n^4 + 2n^3 + 2n^2 + n
+
+      Base case.
+          g_2(1) = 6 = 6 * 1
+
+      Step. Suppose that g_2(n) = 6a, for a whole number a.
+      By Lemma 1, g_1(n) = 3b, for a whole number b. Then
+          g_2(n+1) = n^4 + 6n^3 + 14n^2 + 15n + 6
+                   = g_2(n) + 4n^3 + 12n^2 + 14n + 6
+                   = g_2(n) + 2g_1(n)
+                   = 6(a + b)
+      So 6 divides g_2(n+1) too. Hence 6 divides g_2(n) for every n >= 1.
+
+      Proof, by induction on n. Let f(n) = n^5 - n. Multiplied out,
+          f(n) = n^5 - n
+
+      Base case.
+          f(1) = 0 = 30 * 0
+
+      Step. Suppose that f(n) = 30a, for a whole number a.
+      By Lemma 2, g_2(n) = 6b, for a whole number b. Then
+          f(n+1) = n^5 + 5n^4 + 10n^3 + 10n^2 + 4n
+                 = f(n) + 5n^4 + 10n^3 + 10n^2 + 5n
+                 = f(n) + 5g_2(n)
+                 = 30(a + b)
+      So 30 divides f(n+1) too. Hence 30 divides f(n) for every n >= 1.
+
+      No larger number does, since 30 is the greatest common divisor of
+          f(1) = 0
+          f(2) = 30
+      """)
+    expect_output("largest '11^(n+1) + 12^(2n-1)' --classroom", 0, """
+      The largest number that divides 11^(n+1) + 12^(2n-1) for every n >= 1 is 133.
+
+      Proof, by induction on n. Let f(n) = 11^(n+1) + 12^(2n-1). Multiplied out,
+          f(n) = 12 * 144^(n - 1) + 11 * 11^n
+
+      Base case.
+          f(1) = 133 = 133 * 1
+
+      Step. Suppose that f(n) = 133a, for a whole number a. Then
+          f(n+1) = 12 * 144^n + 121 * 11^n
+                 = 144f(n) - 1463 * 11^n
+                 = 133(144a - 11 * 11^n)
+      So 133 divides f(n+1) too. Hence 133 divides f(n) for every n >= 1.
+
+      No larger number does, since 133 is the greatest common divisor of
+          f(1) = 133
+      """)
+  })
+}
+
 fn expect_unchanged_by_classroom(arguments: Str, exit_code: Int) {
   plain = run_command(arguments)
   expect plain.exit_code == exit_code and run_command("{arguments} --classroom") == plain
@@ -522,8 +592,11 @@ test "--classroom changes only the proof of a true claim whose terms don't cance
           f(1) = 18 = 18 * 1
       """)
     expect_unchanged_by_classroom("check '4^n - 2^(2n)' --by 7", 0)
+    expect_unchanged_by_classroom("largest 'n - n'", 1)
+    expect_unchanged_by_classroom("largest 'n * 0^n' --from 0", 1)
     for formula in ["2n +", "n^n", "2^(n-2)", "9^9^99", "n + k"] {
       expect_unchanged_by_classroom("check '{formula}' --by 3", 2)
+      expect_unchanged_by_classroom("largest '{formula}'", 2)
     }
   })
 }
@@ -536,4 +609,9 @@ test "solve refuses --classroom, and says what to do" with scenarios {
       "solve has no --classroom, so put a number in place of k and use check",
     )
   )
+}
+
+test "the help shows --classroom" with scenarios {
+  command = each("", "check ", "largest ")
+  with_tool(() => expect run_command("{command}--help").stdout.contains("--classroom"))
 }

@@ -48,7 +48,7 @@ pub fn false_claim(subject: Subject, divisor: Divisor, example: Counterexample) 
   ])
 }
 
-pub fn largest_divisor(subject: Subject, largest: Largest) -> Text {
+pub fn largest_divisor(subject: Subject, largest: Largest, is_classroom: Bool) -> Text {
   proved require subject.formula.ignores_k()
   proved require is_largest(largest.divisor, subject.formula, subject.start.value(), 0)
   proved require largest.induction.is_for(subject.formula, subject.start.value(), 0)
@@ -60,12 +60,21 @@ pub fn largest_divisor(subject: Subject, largest: Largest) -> Text {
 
   paragraphs([
     "The largest number that divides {subject.text()} for {range_of(subject)} is {divisor}.",
-    proof_text(subject, divisor, largest.induction, false),
-    """
-      No larger number does. It would have to divide all the starting values, and
-      their greatest common divisor is {divisor}.
-      """,
+    proof_text(subject, divisor, largest.induction, is_classroom),
+    no_larger(subject, divisor, largest.induction.values, is_classroom),
   ])
+}
+
+fn no_larger(subject: Subject, divisor: Divisor, values: [Integer], is_classroom: Bool) -> Text {
+  if is_classroom {
+    lines = value_lines(subject.start, largest.deciding_values(values, divisor))
+    return "No larger number does, since {divisor} is the greatest common divisor of\n{lines}"
+  }
+
+  """
+    No larger number does. It would have to divide all the starting values, and
+    their greatest common divisor is {divisor}.
+    """
 }
 
 pub fn constants(subject: Subject, divisor: Divisor, solution: Solution) -> Text {
@@ -262,11 +271,10 @@ fn equalities(left: Str, forms: [Text]) -> Text {
 fn proof_of_zero(subject: Subject, induction: Induction) -> Text {
   order = induction.values.size
   if order == 0 { return cancellation(subject) }
-  lines = List.filled_by(order, i => "f({subject.start.add_int(i)}) = {induction.values[i]}")
   paragraphs([
     opening(subject, notation.expansion(induction.sum, subject.start)),
     recurrence_section(subject, induction.recurrence),
-    "Starting cases.\n{indented(lines)}",
+    "Starting cases.\n{value_lines(subject.start, induction.values)}",
     """
       Step. Suppose that {supposed_values(order)} {if order == 1 { "is" } else { "are" }} 0.
       By the recurrence, {notation.value_name(order)} is 0 too. Hence f(n) = 0 for {range_of(subject)}.
@@ -327,6 +335,10 @@ fn supposed_values(order: Size) -> Text {
     3 => "f(n), f(n+1) and f(n+2)"
     else => "f(n), f(n+1), ..., {notation.value_name(order - 1)}"
   }
+}
+
+fn value_lines(start: Integer, values: [Integer]) -> Text {
+  indented(List.filled_by(values.size, i => "f({start.add_int(i)}) = {values[i]}"))
 }
 
 fn cases(start: Integer, values: [Integer], divisor: Divisor) -> Text {
