@@ -1,5 +1,7 @@
 // These tests run the real main on a simulated machine.
+import big { Integer }
 import server/scenarios { CommandResult, run_command }
+import ./classroom_model
 import ./model { Sample, SmallDivisor, Start }
 import ./proof_reader
 
@@ -614,4 +616,60 @@ test "solve refuses --classroom, and says what to do" with scenarios {
 test "the help shows --classroom" with scenarios {
   command = each("", "check ", "largest ")
   with_tool(() => expect run_command("{command}--help").stdout.contains("--classroom"))
+}
+
+// Expects the model's classroom proof under the usual first line, or else the usual answer.
+fn expect_classroom_check(text: Str, start: Int, divisor: Int) {
+  arguments = "check '{text}' --by {divisor} --from {start}"
+  plain = run_command(arguments)
+  var expected = copy plain
+  if plain.exit_code == 0
+      and classroom_model.proof_of(text, start, Integer.from_int(divisor)) is some(written) {
+    expected.stdout = "{plain.stdout.lines()[0]}\n\n{written}\n"
+  }
+
+  expect run_command("{arguments} --classroom") == expected
+}
+
+fn expect_classroom_largest(text: Str, start: Int) {
+  arguments = "largest '{text}' --from {start}"
+  plain = run_command(arguments)
+  var expected = copy plain
+  if plain.exit_code == 0 {
+    first_line = plain.stdout.lines()[0]
+    divisor = Integer.parse_decimal(first_line.trim_suffix(".").cut_last(' ').1 else "")
+      else panic("no divisor: {first_line}")
+    written = classroom_model.proof_of(text, start, divisor) else panic("its terms cancel")
+    no_larger = classroom_model.no_larger(text, start, divisor)
+    expected.stdout = "{first_line}\n\n{written}\n\n{no_larger}\n"
+  }
+
+  expect run_command("{arguments} --classroom") == expected
+}
+
+test "an exercise's classroom proof is the model's, for each small divisor" with scenarios {
+  text = each(exercises)
+  start = each(-2, 0, 1, 3)
+  with_tool(() => {
+    expect_classroom_largest(text, start)
+    for divisor in 1..=12 { expect_classroom_check(text, start, divisor) }
+  })
+}
+
+// A drawn formula seldom needs a lemma, until it's multiplied by one of these.
+const lemma_factors = ["1", "n(n+1)(n+2)", "(3^(n+3) - 1)", "((-1)^(n+3) + 2n + 1)"]
+
+type LemmaFactor = Int where 0 <= it < 4
+
+test "a drawn formula's classroom proof is the model's" (
+  sample: Sample,
+  factor: LemmaFactor,
+  start: Start,
+  divisor: SmallDivisor,
+) with scenarios {
+  text = "{lemma_factors[factor]}({model.text_of(sample, start)})"
+  with_tool(() => {
+    expect_classroom_largest(text, start)
+    expect_classroom_check(text, start, divisor)
+  })
 }
