@@ -673,3 +673,36 @@ test "a drawn formula's classroom proof is the model's" (
     expect_classroom_check(text, start, divisor)
   })
 }
+
+fn expect_true_classroom_lines(text: Str, start: Int) {
+  run = run_command("largest '{text}' --from {start} --classroom")
+  if run.exit_code == 0 {
+    proof_reader.read_classroom_largest(run.stdout, text, start)
+  } else {
+    expect run.exit_code == proof_reader.read_largest(run.stdout, text, start)
+  }
+}
+
+test "each line of an exercise's classroom proof is true" with scenarios {
+  text = each(exercises)
+  start = each(-2, 0, 1, 3)
+  with_tool(() => expect_true_classroom_lines(text, start))
+}
+
+test "each line of a drawn formula's classroom proof is true" (
+  sample: Sample,
+  factor: LemmaFactor,
+  start: Start,
+) with scenarios {
+  text = "{lemma_factors[factor]}({model.text_of(sample, start)})"
+  with_tool(() => expect_true_classroom_lines(text, start))
+}
+
+test "a tenth lemma is numbered and lined up like the first" with scenarios {
+  text = List.filled_by(12, i => "(n+{i})").join("")
+  with_tool(() => {
+    expect run_command("largest '{text}' --classroom").stdout.contains("\nLemma 10. ")
+    expect_classroom_largest(text, 1)
+    expect_true_classroom_lines(text, 1)
+  })
+}

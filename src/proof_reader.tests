@@ -263,3 +263,65 @@ pub fn read_solve(output: Str, text: Str, start: Int, divisor: Int) -> Int {
   expect reader.displayed == []
   if constants.is_empty() { 1 } else { 0 }
 }
+
+// What one induction of a classroom proof shows: that `divisor` divides `name`(n).
+data Fact { name: Text, formula: Formula, divisor: Integer }
+
+// Puts in the fact's value at n, and for `letter` the whole number that it's the divisor times.
+fn Fact.put_in(self, text: Str, letter: Str, n: Int) -> Text {
+  value = textbook.value(@formula, n)
+  division = value.div_rem_truncated(@divisor) else panic("a divisor of 0")
+  expect division.remainder.is_zero()
+  text.replace("{@name}(n)", "({value})").replace(letter, "({division.quotient})")
+}
+
+// Expects a true base case and a true step, which may use only the lemma that's given.
+fn Reader.expect_induction(edit self, name: Str, lemma: Fact?) -> Fact {
+  formula = printed_formula(@take_line("{name}(n) = "))
+  first = textbook.value(formula, @start)
+  base_case = @take_line("{name}({@start}) = {first} = ")
+  expect worked_out(base_case, 0) == first
+  fact = Fact { name, formula, divisor: number(base_case.cut_text(" * ").0) }
+
+  var forms: List<Text> = [@take_line("{name}(n+1) = ")]
+  while @displayed.first() is some(line) and line.starts_with(" ") {
+    forms.push(@take_line("{" ".repeat(name.size)}      = "))
+  }
+
+  // The second reader has no fractions, so the bracket is whole wherever it has a value.
+  bracket = forms[forms.size - 1].strip_prefix("{fact.divisor}") else panic("no divisor: {forms}")
+  expect printed_formula(bracket.replace("a", "k").replace("b", "k"))
+    == printed_formula(bracket[1..bracket.size - 1].replace("a", "k").replace("b", "k"))
+  for n in @start..@start + horizon {
+    for form in forms {
+      var text = fact.put_in(form, "a", n)
+      if lemma is some(used) { text = used.put_in(text, "b", n) }
+      expect textbook.value(printed_formula(text), n) == textbook.value(formula, n + 1)
+    }
+  }
+
+  @expect_sentence("Hence {fact.divisor} divides {name}(n) for {@range()}.")
+  fact
+}
+
+// Checks that the classroom proof from `largest` is a proof, whichever rules it was chosen by.
+pub fn read_classroom_largest(output: Str, text: Str, start: Int) {
+  var reader = Reader(output, text, start), lemma: Fact? = none
+  for i in 1..=output.lines().count(line => line.starts_with("Lemma ")) {
+    fact = reader.expect_induction("g_{i}", lemma)
+    reader.expect_sentence("Lemma {i}. {fact.divisor} divides g_{i}(n) for {reader.range()}, ")
+    lemma = fact
+  }
+
+  main_fact = reader.expect_induction("f", lemma)
+  for n in start..start + horizon { expect textbook.value(main_fact.formula, n) == reader.f(n) }
+  expect output.lines()[0].ends_with(" is {main_fact.divisor}.")
+
+  var gcd = big.Nat.zero()
+  for n in start..start + reader.displayed.size {
+    expect gcd != main_fact.divisor.magnitude and reader.take_line() == "f({n}) = {reader.f(n)}"
+    gcd = gcd.gcd(reader.f(n).magnitude)
+  }
+
+  expect gcd == main_fact.divisor.magnitude
+}
