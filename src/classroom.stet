@@ -1,10 +1,12 @@
 // Finds the proof that a pupil would write: induction from one base case, with a lemma if the step
 // needs one.
+part proofs/classroom
+
 import big { Integer }
-import ./divisibility { Divisor, divide }
-import ./groups { Group }
+import ./divisibility { Divisor, Whole, cofactor, divide, divides }
+import ./groups { Group, advance_to, divides_coefficients, length }
 import ./notation
-import ./terms { Term }
+import ./terms { Point, Term, total }
 
 // A proof that `divisor` divides f(n), which is `sum`, for every n in the range. Its step writes
 // f(n+1), which is `next`, as `multiplier * f(n) + rest`.
@@ -26,42 +28,154 @@ pub type Ending =
   // times this proof's.
   | by_lemma(lemma: Proof, factor: Integer, share: Integer)
 
-// How many lemmas the proof rests on, counting its lemma's own.
-pub fn Proof.lemma_count(self) -> Int {
-  if @ending is :by_lemma(lemma, _, _) { lemma.lemma_count() + 1 } else { 0 }
+// Whether each line of the proof, and of its lemmas, is true for every n from `start` on.
+pub spec fn Proof.is_sound(self, start: Int) -> Bool {
+  @first_value.value() == total(@sum, start, start)
+    and divides(@divisor.value(), @first_value.value())
+    and (every p: Point {
+      if p.start == start { @is_step_true_at(p) }
+    })
+    and match @ending {
+      :direct(_) => true
+      :by_lemma(lemma, _, _) => lemma.is_sound(start)
+    }
 }
 
-// Returns the proof for a sum that has some terms, and that's always a multiple of `divisor`.
+pub spec fn Proof.is_step_true_at(self, p: Point) -> Bool {
+  rest = total(@rest, p.start, p.n)
+  total(@sum, p.start, p.n + 1) == total(@next, p.start, p.n)
+    and total(@next, p.start, p.n) == @multiplier.value() * total(@sum, p.start, p.n) + rest
+    and @ending.explains(rest, @divisor.value(), p)
+}
+
+pub spec fn Ending.explains(self, rest: Int, divisor: Int, p: Point) -> Bool {
+  match self {
+    :direct(quotient) => rest == divisor * total(quotient, p.start, p.n)
+    :by_lemma(lemma, factor, share) => rest == factor.value() * total(lemma.sum, p.start, p.n)
+      and factor.value() * lemma.divisor.value() == divisor * share.value()
+  }
+}
+
+// A proof whose lines are true can't be of a false claim: it leaves no n out, and assumes nothing.
+pub proof fn Proof.shows_a_multiple(self, p: Point) {
+  require @is_sound(p.start)
+  decreases p.n - p.start
+  claim divides(@divisor.value(), total(@sum, p.start, p.n))
+
+  if p.n > p.start {
+    earlier = Point { start: p.start, n: p.n - 1 }
+    @shows_a_multiple(earlier)
+    prove @is_step_true_at(earlier)
+    rest = total(@rest, p.start, earlier.n)
+    match @ending {
+      :direct(_) => { prove divides(@divisor.value(), rest) }
+      :by_lemma(lemma, factor, share) => {
+        lemma.shows_a_multiple(earlier)
+        b = cofactor(lemma.divisor.value(), total(lemma.sum, p.start, earlier.n))
+        prove rest == @divisor.value() * (share.value() * b)
+        prove divides(@divisor.value(), rest)
+      }
+    }
+
+    divisibility.adding_a_multiple(
+      @divisor.value(),
+      rest,
+      @multiplier.value(),
+      total(@sum, p.start, earlier.n),
+    )
+  }
+}
+
+// Returns the proof for any true claim about a sum that has some terms.
 pub fn find(sum: [Term], start: Integer, divisor: Divisor) -> Proof {
+  proved require not sum.is_empty()
+  proved require every p: Point {
+    if p.start == start.value() { divides(divisor.value(), total(sum, p.start, p.n)) }
+  }
+
+  claim terminates
+  claim result.is_sound(start.value()) and result.divisor == divisor
+  claim every p: Point { total(result.sum, p.start, p.n) == total(sum, p.start, p.n) }
+
   proof_for(groups.from_terms(sum), start, divisor)
 }
 
+spec fn is_always_multiple(f: [Group], start: Int, divisor: Int) -> Bool {
+  every p: Point {
+    if p.start == start { divides(divisor, groups.total(f, p.start, p.n)) }
+  }
+}
+
 fn proof_for(f: [Group], start: Integer, divisor: Divisor) -> Proof {
+  proved require not f.is_empty(), is_always_multiple(f, start.value(), divisor.value())
+  decreases (length(f), 0)
+  claim result.is_sound(start.value()) and result.divisor == divisor
+  claim every p: Point {
+    total(result.sum, p.start, p.n) == groups.total(f, p.start, p.n)
+  }
+
   sum = groups.to_terms(f)
   next = groups.advanced(f)
   step = best_step(f, next, divisor)
-  Proof {
+  proof step.leaves_multiples(f, next, start.value(), divisor.value())
+  proof step.needs_no_lemma(f, next, divisor)
+  proof multiple_at(f, divisor.value(), Point { start: start.value(), n: start.value() })
+  ending: Ending = if step.common == divisor {
+    :direct(groups.to_terms(groups.divided(step.rest, divisor)))
+  } else {
+    lemma_for(step.rest, start, divisor)
+  }
+
+  prove every p: Point {
+    if p.start == start.value() {
+      ending.explains(groups.total(step.rest, p.start, p.n), divisor.value(), p)
+    }
+  }
+
+  found = Proof {
     divisor,
     first_value: terms.first_values(sum, start, 1)[0],
     sum,
     next: groups.to_terms(next),
     multiplier: step.multiplier,
     rest: groups.to_terms(step.rest),
-    ending: if step.common == divisor {
-      :direct(groups.to_terms(groups.divided(step.rest, divisor)))
-    } else {
-      lemma_for(step.rest, start, divisor)
-    },
+    ending,
   }
+
+  prove every p: Point {
+    if p.start == start.value() { found.is_step_true_at(p) }
+  } by {
+    later = Point { start: p.start, n: p.n + 1 }
+    prove total(found.sum, later.start, later.n) == groups.total(f, later.start, later.n)
+  }
+
+  found
 }
 
 // `common` is the greatest common divisor of the proof's divisor and the rest's coefficients. The
 // larger it is, the less is left for a lemma.
 data Step { multiplier: Integer, rest: List<Group>, common: Divisor }
 
+spec fn Step.is_for(self, f: [Group], next: [Group], divisor: Int) -> Bool {
+  length(@rest) < length(f)
+    and (every p: Point {
+      groups.total(next, p.start, p.n)
+        == @multiplier.value() * groups.total(f, p.start, p.n) + groups.total(@rest, p.start, p.n)
+    })
+    and every d: Whole {
+      divides(d.value, @common.value())
+        == (divides(d.value, divisor) and divides_coefficients(d.value, @rest))
+    }
+}
+
 fn best_step(f: [Group], next: [Group], divisor: Divisor) -> Step {
+  proved require not f.is_empty(), advance_to(f, next)
+  claim result.is_for(f, next, divisor.value())
+
   var best = step_with(f[0].base, f, next, divisor)
   for group in f[1..] {
+    invariant best.is_for(f, next, divisor.value())
+
     step = step_with(group.base, f, next, divisor)
     if step.is_better_than(best) { best = step }
   }
@@ -70,8 +184,16 @@ fn best_step(f: [Group], next: [Group], divisor: Divisor) -> Step {
 }
 
 fn step_with(multiplier: Integer, f: [Group], next: [Group], divisor: Divisor) -> Step {
+  proved require f.any(group => group.base == multiplier), advance_to(f, next)
+  claim result.is_for(f, next, divisor.value())
+
   rest = groups.remainder(next, multiplier, f)
-  common = groups.gcd_with(divisor, rest) else panic("a Divisor isn't 0")
+  common = groups.gcd_with(divisor, rest)
+  proof {
+    zero = Whole { value: 0 }
+    prove not divides(zero.value, common.value())
+  }
+
   Step { multiplier, rest, common }
 }
 
@@ -86,14 +208,68 @@ fn Step.is_better_than(self, other: Step) -> Bool {
 // Takes the common factor out of the rest, and proves that what's left is a multiple of the part of
 // the divisor that the factor lacks.
 fn lemma_for(rest: [Group], start: Integer, divisor: Divisor) -> Ending {
-  size = groups.gcd_with(Integer.from_int(0), rest) else panic("a rest of 0 needs no lemma")
-  var factor: Integer = size, g = groups.divided(rest, size)
-  if notation.starts_with_minus(groups.to_terms(g), start) {
-    factor = factor.neg()
-    g = groups.negated(g)
+  proved require not divides_coefficients(0, rest)
+  proved require is_always_multiple(rest, start.value(), divisor.value())
+  decreases (length(rest), 1)
+  claim result is :by_lemma(lemma, _, _) and lemma.is_sound(start.value())
+  claim every p: Point {
+    result.explains(groups.total(rest, p.start, p.n), divisor.value(), p)
   }
 
-  common: Divisor = divisibility.extended_gcd(factor, divisor).gcd
-  lemma = proof_for(g, start, divide(divisor, common).quotient)
-  :by_lemma(lemma, factor, divide(factor, common).quotient)
+  Factored { factor, g } = factored(rest, start)
+  bezout = divisibility.extended_gcd(factor, divisor)
+  common: Divisor = copy bezout.gcd
+  proof {
+    itself = Whole { value: common.value() }
+    prove divides(itself.value, factor.value()) and divides(itself.value, divisor.value())
+  }
+
+  lemma_divisor: Divisor = divide(divisor, common).quotient
+  share = divide(factor, common).quotient
+  prove divisor.value() == common.value() * lemma_divisor.value()
+  prove factor.value() == common.value() * share.value()
+  prove every p: Point {
+    if p.start == start.value() {
+      divides(lemma_divisor.value(), groups.total(g, p.start, p.n))
+    }
+  } by {
+    multiple_at(rest, divisor.value(), p)
+    factor_cancels(
+      factor.value(),
+      groups.total(g, p.start, p.n),
+      common.value(),
+      lemma_divisor.value(),
+      bezout.x.value(),
+      bezout.y.value(),
+    )
+  }
+
+  :by_lemma(proof_for(g, start, lemma_divisor), factor, share)
+}
+
+// Stands for `factor * g`.
+data Factored { factor: Integer, g: List<Group> }
+
+// Takes out the coefficients' greatest common divisor, signed so that g doesn't start with a minus.
+fn factored(rest: [Group], start: Integer) -> Factored {
+  proved require not divides_coefficients(0, rest)
+  claim not result.g.is_empty() and length(result.g) == length(rest)
+  claim every p: Point {
+    groups.total(rest, p.start, p.n) == result.factor.value() * groups.total(result.g, p.start, p.n)
+  }
+
+  gcd = groups.gcd_with(Integer.from_int(0), rest)
+  proof {
+    zero = Whole { value: 0 }
+    itself = Whole { value: gcd.value() }
+    prove not divides(zero.value, gcd.value())
+    prove divides_coefficients(itself.value, rest)
+  }
+
+  g = groups.divided(rest, gcd)
+  if notation.starts_with_minus(groups.to_terms(g), start) {
+    Factored { factor: gcd.neg(), g: groups.negated(g) }
+  } else {
+    Factored { factor: gcd, g }
+  }
 }

@@ -1,56 +1,188 @@
 // A sum whose terms are grouped by their base, which is the form in which n + 1 is quick to put in.
-import big { Integer }
-import ./divisibility { Divisor }
-import ./polynomial
-import ./terms { Term }
+import big { Integer, power }
+import ./divisibility { Divisor, Whole, divides }
+import ./polynomial { value_at }
+import ./terms { Point, Term }
 
 // Stands for a polynomial in n times `base^(n - start)`, with `start` as in a Term.
 pub data Group { base: Integer, coefficients: List<Integer> }
 
+pub spec fn Group.at(self, start: Int, n: Int) -> Int {
+  value_at(@coefficients, n) * power(@base.value(), n - start)
+}
+
+pub spec fn total(groups: [Group], start: Int, n: Int) -> Int {
+  groups.sum(group => group.at(start, n))
+}
+
+// How many bases and coefficients there are. Each lemma has fewer than the proof that needs it.
+pub spec fn length(groups: [Group]) -> Int {
+  claim result >= 0
+
+  groups.sum(group => 1 + group.coefficients.size)
+}
+
+pub spec fn divides_coefficients(divisor: Int, groups: [Group]) -> Bool {
+  every group in groups {
+    every c in group.coefficients { divides(divisor, c.value()) }
+  }
+}
+
 pub fn from_terms(sum: [Term]) -> List<Group> {
+  claim result.is_empty() == sum.is_empty()
+  claim every p: Point {
+    total(result, p.start, p.n) == terms.total(sum, p.start, p.n)
+  }
+
   var groups = List<Group>()
-  for term in sum {
-    at = groups.find_where(group => group.base == term.base) else groups.size
-    if at == groups.size { groups.push(Group { base: term.base, coefficients: [] }) }
-    polynomial.add_term(edit groups[at].coefficients, term.coefficient, term.degree)
+  for i, term in sum {
+    invariant groups.is_empty() == (i == 0)
+    invariant every p: Point {
+      total(groups, p.start, p.n) == terms.total(sum[..i], p.start, p.n)
+    }
+
+    add_term(edit groups, term)
   }
 
   groups
 }
 
+fn add_term(edit groups: List<Group>, term: Term) {
+  claim not groups.is_empty()
+  claim every p: Point {
+    total(groups, p.start, p.n) == total(old groups, p.start, p.n) + term.at(p.start, p.n)
+  }
+
+  at = groups.find_where(group => group.base == term.base) else groups.size
+  if at == groups.size { groups.push(Group { base: term.base, coefficients: [] }) }
+  spec before = groups
+  prove every p: Point {
+    total(before, p.start, p.n) == total(old groups, p.start, p.n)
+  }
+
+  polynomial.add_term(edit groups[at].coefficients, term.coefficient, term.degree)
+  prove every p: Point {
+    groups[at].at(p.start, p.n) == before[at].at(p.start, p.n) + term.at(p.start, p.n)
+  } by {
+    n = Whole { value: p.n }
+    prove value_at(groups[at].coefficients, n.value)
+      == value_at(before[at].coefficients, n.value)
+        + term.coefficient.value() * power(n.value, term.degree)
+  }
+}
+
 // Leaves out the terms that are 0.
 pub fn to_terms(groups: [Group]) -> List<Term> {
+  claim every p: Point {
+    terms.total(result, p.start, p.n) == total(groups, p.start, p.n)
+  }
+
   var sum = List<Term>()
-  for group in groups {
-    for degree, coefficient in group.coefficients {
-      sum.append(terms.single(coefficient, degree, group.base))
+  for i, group in groups {
+    invariant every p: Point {
+      terms.total(sum, p.start, p.n) == total(groups[..i], p.start, p.n)
     }
+
+    sum.append(group.terms())
   }
 
   sum
 }
 
-// Puts n + 1 in place of n.
-pub fn advanced(groups: [Group]) -> List<Group> {
-  groups.map(group => Group {
-    base: group.base,
-    coefficients: polynomial.scaled(polynomial.advanced(group.coefficients), group.base),
-  })
+fn Group.terms(self) -> List<Term> {
+  claim every p: Point { terms.total(result, p.start, p.n) == @at(p.start, p.n) }
+
+  var sum = List<Term>()
+  for degree, coefficient in @coefficients {
+    invariant every p: Point {
+      terms.total(sum, p.start, p.n)
+        == value_at(@coefficients[..degree], p.n) * power(@base.value(), p.n - p.start)
+    }
+
+    sum.append(terms.single(coefficient, degree, @base))
+  }
+
+  sum
 }
 
-// Returns `next - multiplier * groups`, where `next` is `advanced(groups)`. A group that cancels is
-// dropped.
+// Whether `next` has the same terms as this group, with the top one multiplied by the base.
+pub spec fn Group.advances_to(self, next: Group) -> Bool {
+  top = @coefficients.size - 1
+  next.base == @base
+    and next.coefficients.size == @coefficients.size
+    and (top < 0 or next.coefficients[top].value() == @base.value() * @coefficients[top].value())
+}
+
+pub spec fn advance_to(groups: [Group], next: [Group]) -> Bool {
+  next.size == groups.size and every i, group in groups { group.advances_to(next[i]) }
+}
+
+// Puts n + 1 in place of n.
+pub fn advanced(groups: [Group]) -> List<Group> {
+  claim advance_to(groups, result)
+  claim every p: Point {
+    total(result, p.start, p.n) == total(groups, p.start, p.n + 1)
+  }
+
+  groups.map(group => group.advanced())
+}
+
+fn Group.advanced(self) -> Group {
+  claim @advances_to(result)
+  claim every p: Point { result.at(p.start, p.n) == @at(p.start, p.n + 1) }
+
+  Group { base: @base, coefficients: polynomial.scaled(polynomial.advanced(@coefficients), @base) }
+}
+
+// Returns `next - multiplier * groups`. A group that cancels is dropped.
 pub fn remainder(next: [Group], multiplier: Integer, groups: [Group]) -> List<Group> {
+  proved require advance_to(groups, next)
+  claim if groups.any(group => group.base == multiplier) { length(result) < length(groups) }
+  claim every p: Point {
+    total(result, p.start, p.n)
+      == total(next, p.start, p.n) - multiplier.value() * total(groups, p.start, p.n)
+  }
+
   var rest = List<Group>()
   for i, group in groups {
-    coefficients = polynomial.minus_multiple(next[i].coefficients, multiplier, group.coefficients)
-    if not coefficients.is_empty() { rest.push(Group { base: group.base, coefficients }) }
+    invariant length(rest) <= length(groups[..i])
+    invariant if groups[..i].any(done => done.base == multiplier) {
+      length(rest) < length(groups[..i])
+    }
+
+    invariant every p: Point {
+      total(rest, p.start, p.n)
+        == total(next[..i], p.start, p.n) - multiplier.value() * total(groups[..i], p.start, p.n)
+    }
+
+    left = group.remainder(next[i], multiplier)
+    if not left.coefficients.is_empty() { rest.push(left) }
   }
 
   rest
 }
 
+fn Group.remainder(self, next: Group, multiplier: Integer) -> Group {
+  proved require @advances_to(next)
+  claim result.coefficients.size <= @coefficients.size
+  claim if @base == multiplier and not @coefficients.is_empty() {
+    result.coefficients.size < @coefficients.size
+  }
+
+  claim every p: Point {
+    result.at(p.start, p.n) == next.at(p.start, p.n) - multiplier.value() * @at(p.start, p.n)
+  }
+
+  Group {
+    base: @base,
+    coefficients: polynomial.minus_multiple(next.coefficients, multiplier, @coefficients),
+  }
+}
+
 pub fn negated(groups: [Group]) -> List<Group> {
+  claim result.size == groups.size and length(result) == length(groups)
+  claim every p: Point { total(result, p.start, p.n) == -total(groups, p.start, p.n) }
+
   minus_one = Integer.from_int(-1)
   groups.map(group => Group {
     base: group.base,
@@ -58,17 +190,53 @@ pub fn negated(groups: [Group]) -> List<Group> {
   })
 }
 
-// Divides by a number that divides each coefficient.
 pub fn divided(groups: [Group], divisor: Divisor) -> List<Group> {
-  groups.map(group => Group {
-    base: group.base,
-    coefficients: polynomial.divided(group.coefficients, divisor),
-  })
+  proved require divides_coefficients(divisor.value(), groups)
+  claim result.size == groups.size and length(result) == length(groups)
+  claim every p: Point {
+    total(groups, p.start, p.n) == divisor.value() * total(result, p.start, p.n)
+  }
+
+  var quotient = List<Group>()
+  for i, group in groups {
+    invariant quotient.size == i and length(quotient) == length(groups[..i])
+    invariant every p: Point {
+      total(groups[..i], p.start, p.n) == divisor.value() * total(quotient, p.start, p.n)
+    }
+
+    quotient.push(group.divided(divisor))
+  }
+
+  quotient
 }
 
-// The greatest common divisor of `number` and all the coefficients, or none if they're all 0.
-pub fn gcd_with(number: Integer, groups: [Group]) -> Divisor? {
+fn Group.divided(self, divisor: Divisor) -> Group {
+  proved require every c in @coefficients { divides(divisor.value(), c.value()) }
+  claim result.coefficients.size == @coefficients.size
+  claim every p: Point {
+    @at(p.start, p.n) == divisor.value() * result.at(p.start, p.n)
+  }
+
+  Group { base: @base, coefficients: polynomial.divided(@coefficients, divisor) }
+}
+
+// The greatest common divisor of `number` and all the coefficients, which is 0 if they all are.
+pub fn gcd_with(number: Integer, groups: [Group]) -> Integer {
+  claim result.value() >= 0
+  claim every d: Whole {
+    divides(d.value, result.value())
+      == (divides(d.value, number.value()) and divides_coefficients(d.value, groups))
+  }
+
   var numbers: List<Integer> = [number]
-  for group in groups { numbers.extend(group.coefficients) }
-  divisibility.gcd_of(numbers)
+  for i, group in groups {
+    invariant every d: Whole {
+      (every each_number in numbers { divides(d.value, each_number.value()) })
+        == (divides(d.value, number.value()) and divides_coefficients(d.value, groups[..i]))
+    }
+
+    numbers.extend(group.coefficients)
+  }
+
+  divisibility.gcd_of(numbers) else Integer.from_int(0)
 }

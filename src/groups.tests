@@ -31,7 +31,7 @@ test "a common factor counts each power from the first n" {
   groups = grouped("6 * 3^n - 36n")
   expect gcd_with(Integer.from_int(0), groups) == Integer.from_int(18)
   expect gcd_with(Integer.from_int(12), groups) == Integer.from_int(6)
-  expect gcd_with(Integer.from_int(0), []) is none
+  expect gcd_with(Integer.from_int(0), []) == Integer.from_int(0)
   expect written(negated(divided(groups, Integer.from_int(18)))) == "-3^(n - 1) + 2n"
 }
 

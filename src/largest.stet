@@ -18,9 +18,17 @@ pub spec fn is_largest(divisor: Divisor?, formula: Formula, start: Int, k: Int) 
   }
 }
 
+// Whether the numbers that divide `gcd` are exactly those that divide all the values.
+pub spec fn is_gcd(gcd: Int, values: [Integer]) -> Bool {
+  every d: Whole {
+    divides(d.value, gcd) == every value in values { divides(d.value, value.value()) }
+  }
+}
+
 pub fn find(formula: Formula, start: Integer) -> Largest {
   proved require formula.ignores_k()
   claim if succeeds { result.induction.is_for(formula, start.value(), 0) }
+  claim if succeeds and result.divisor is some(gcd) { is_gcd(gcd.value(), result.induction.values) }
   claim every k: Whole {
     if succeeds { is_largest(result.divisor, formula, start.value(), k.value) }
   }
@@ -49,11 +57,16 @@ pub fn find(formula: Formula, start: Integer) -> Largest {
   Largest { divisor, induction: found }
 }
 
-// Returns as few of the first values as it takes for their greatest common divisor to be `divisor`,
-// which is that of them all.
+// Returns as few of the first values as it takes for their greatest common divisor to be `divisor`.
 pub fn deciding_values(values: [Integer], divisor: Divisor) -> [Integer] {
+  proved require is_gcd(divisor.value(), values)
+  claim result.size <= values.size and result == values[..result.size]
+  claim is_gcd(divisor.value(), result)
+
   var gcd = Integer.from_int(0)
   for i, value in values {
+    invariant is_gcd(gcd.value(), values[..i])
+
     if divisibility.gcd_of([copy gcd, value]) is some(common) { gcd = common }
     if gcd == divisor { return values[..i + 1] }
   }

@@ -5,8 +5,9 @@ import ./classroom { Proof }
 import ./congruence { Linear, Progression }
 import ./constant { Family, Solution, allows, are_constants }
 import ./divisibility { Divisor, Whole, divides }
+import ./expansion { is_expansion }
 import ./induction { Counterexample, Induction, always_divides, is_always_whole }
-import ./largest { Largest, is_largest }
+import ./largest { Largest, is_gcd, is_largest }
 import ./notation
 import ./recurrence { Recurrence }
 import ./subject { Subject }
@@ -52,6 +53,7 @@ pub fn largest_divisor(subject: Subject, largest: Largest, is_classroom: Bool) -
   proved require subject.formula.ignores_k()
   proved require is_largest(largest.divisor, subject.formula, subject.start.value(), 0)
   proved require largest.induction.is_for(subject.formula, subject.start.value(), 0)
+  proved require if largest.divisor is some(gcd) { is_gcd(gcd.value(), largest.induction.values) }
 
   divisor = largest.divisor else return paragraphs([
     "No largest: {subject.text()} is 0 for {range_of(subject)}, so every number divides it.",
@@ -66,6 +68,8 @@ pub fn largest_divisor(subject: Subject, largest: Largest, is_classroom: Bool) -
 }
 
 fn no_larger(subject: Subject, divisor: Divisor, values: [Integer], is_classroom: Bool) -> Text {
+  proved require is_gcd(divisor.value(), values)
+
   if is_classroom {
     lines = value_lines(subject.start, largest.deciding_values(values, divisor))
     return "No larger number does, since {divisor} is the greatest common divisor of\n{lines}"
@@ -192,11 +196,18 @@ fn proof_text(
   induction: Induction,
   is_classroom: Bool,
 ) -> Text {
-  if induction.values.is_empty() { return cancellation(subject) }
-  if is_classroom {
+  proved require always_divides(divisor.value(), subject.formula, subject.start.value(), 0)
+  proved require induction.is_for(subject.formula, subject.start.value(), 0)
+  claim before classroom_text(_, found) { found.divisor == divisor }
+  claim if is_classroom and not induction.sum.is_empty() {
+    any classroom_text(_, _) returned words { words == result }
+  }
+
+  if is_classroom and not induction.sum.is_empty() {
     return classroom_text(subject, classroom.find(induction.sum, subject.start, divisor))
   }
 
+  if induction.values.is_empty() { return cancellation(subject) }
   paragraphs([
     opening(subject, notation.expansion(induction.sum, subject.start)),
     recurrence_section(subject, induction.recurrence),
@@ -206,30 +217,35 @@ fn proof_text(
 }
 
 fn classroom_text(subject: Subject, found: Proof) -> Text {
-  var sections = lemma_sections(subject, found)
-  sections.push(opening(subject, notation.expansion(found.sum, subject.start)))
-  sections.push(base_case_and_step(subject, "f", found))
-  paragraphs(sections)
+  proved require found.is_sound(subject.start.value())
+  proved require is_expansion(found.sum, subject.formula, subject.start.value(), 0)
+
+  var texts = lemma_texts(subject, found)
+  lemma_count = texts.size
+  texts.push(opening(subject, notation.expansion(found.sum, subject.start)))
+  texts.push(base_case_and_step(subject, "f", found, lemma_count))
+  paragraphs(texts)
 }
 
-// The lemmas that a proof rests on, each before the one that uses it.
-fn lemma_sections(subject: Subject, found: Proof) -> List<Text> {
+// One text for each lemma that a proof rests on, and each before the one that uses it.
+fn lemma_texts(subject: Subject, found: Proof) -> List<Text> {
   :by_lemma(lemma, _, _) = found.ending else return []
-  number = found.lemma_count()
+  var texts = lemma_texts(subject, lemma)
+  number = texts.size + 1
   name = lemma_name(number)
-  var sections = lemma_sections(subject, lemma)
-  sections.push("""
+  texts.push("""
     Lemma {number}. {lemma.divisor} divides {name}(n) for {range_of(subject)}, where
         {name}(n) = {notation.expansion(lemma.sum, subject.start)}
+
+    {base_case_and_step(subject, name, lemma, number - 1)}
     """)
-  sections.push(base_case_and_step(subject, name, lemma))
-  sections
+  texts
 }
 
 fn lemma_name(number: Int) -> Text { "g_{number}" }
 
-// `name` is what the proof's formula is called.
-fn base_case_and_step(subject: Subject, name: Str, found: Proof) -> Text {
+// `name` is what the proof's formula is called, and `lemma_number` is that of the lemma it uses.
+fn base_case_and_step(subject: Subject, name: Str, found: Proof, lemma_number: Int) -> Text {
   (start, divisor) = (subject.start, found.divisor)
   in_f = (found.multiplier, "{name}(n)")
   in_a = (found.multiplier, "a")
@@ -242,10 +258,9 @@ fn base_case_and_step(subject: Subject, name: Str, found: Proof) -> Text {
   match found.ending {
     :direct(quotient) => forms.push("{divisor}({notation.combination([in_a], quotient, start)})")
     :by_lemma(lemma, factor, share) => {
-      number = found.lemma_count()
-      g = "{lemma_name(number)}(n)"
+      g = "{lemma_name(lemma_number)}(n)"
       multiple = notation.multiple(lemma.divisor, "b")
-      supposed.add("\nBy Lemma {number}, {g} = {multiple}, for a whole number b.")
+      supposed.add("\nBy Lemma {lemma_number}, {g} = {multiple}, for a whole number b.")
       forms.push(notation.combination([in_f, (factor, g)], [], start))
       forms.push("{divisor}({notation.combination([in_a, (share, "b")], [], start)})")
     }

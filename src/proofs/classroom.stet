@@ -1,0 +1,53 @@
+// Why the lemma that a step asks for is always true.
+part of classroom
+
+proof fn multiple_at(f: [Group], divisor: Int, p: Point) {
+  require is_always_multiple(f, p.start, divisor)
+  claim divides(divisor, groups.total(f, p.start, p.n))
+}
+
+// The rest is the difference of two multiples.
+proof fn Step.leaves_multiples(self, f: [Group], next: [Group], start: Int, divisor: Int) {
+  require @is_for(f, next, divisor), is_always_multiple(f, start, divisor)
+  require every p: Point {
+    groups.total(next, p.start, p.n) == groups.total(f, p.start, p.n + 1)
+  }
+
+  claim is_always_multiple(@rest, start, divisor)
+
+  prove every p: Point {
+    if p.start == start { divides(divisor, groups.total(@rest, p.start, p.n)) }
+  } by {
+    multiple_at(f, divisor, p)
+    multiple_at(f, divisor, Point { start, n: p.n + 1 })
+    divisibility.adding_a_multiple(
+      divisor,
+      groups.total(@rest, start, p.n),
+      @multiplier.value(),
+      groups.total(f, start, p.n),
+    )
+  }
+}
+
+proof fn Step.needs_no_lemma(self, f: [Group], next: [Group], divisor: Divisor) {
+  require @is_for(f, next, divisor.value())
+  claim if @common == divisor { divides_coefficients(divisor.value(), @rest) }
+  claim if divides_coefficients(0, @rest) { @common == divisor }
+
+  whole = Whole { value: divisor.value() }
+  common = Whole { value: @common.value() }
+  prove divides(common.value, divisor.value())
+  prove divides(whole.value, @common.value()) == divides_coefficients(whole.value, @rest)
+  @common.equals_by_value(divisor)
+}
+
+// Here `common` is the greatest common divisor of `factor` and `common * divisor`.
+proof fn factor_cancels(factor: Int, number: Int, common: Int, divisor: Int, x: Int, y: Int) {
+  require common > 0, common == factor * x + common * divisor * y
+  require divides(common * divisor, factor * number)
+  claim divides(divisor, number)
+
+  quotient = cofactor(common * divisor, factor * number)
+  prove common * number == common * (divisor * (quotient * x + number * y))
+  prove number == divisor * (quotient * x + number * y)
+}
