@@ -56,7 +56,7 @@ pub spec fn Ending.explains(self, rest: Int, divisor: Int, p: Point) -> Bool {
   }
 }
 
-// A proof whose lines are true can't be of a false claim: it leaves no n out, and assumes nothing.
+// True lines are enough: together they show that the value at any n in the range is a multiple.
 pub proof fn Proof.shows_a_multiple(self, p: Point) {
   require @is_sound(p.start)
   decreases p.n - p.start
@@ -66,23 +66,7 @@ pub proof fn Proof.shows_a_multiple(self, p: Point) {
     earlier = Point { start: p.start, n: p.n - 1 }
     @shows_a_multiple(earlier)
     prove @is_step_true_at(earlier)
-    rest = total(@rest, p.start, earlier.n)
-    match @ending {
-      :direct(_) => { prove divides(@divisor.value(), rest) }
-      :by_lemma(lemma, factor, share) => {
-        lemma.shows_a_multiple(earlier)
-        b = cofactor(lemma.divisor.value(), total(lemma.sum, p.start, earlier.n))
-        prove rest == @divisor.value() * (share.value() * b)
-        prove divides(@divisor.value(), rest)
-      }
-    }
-
-    divisibility.adding_a_multiple(
-      @divisor.value(),
-      rest,
-      @multiplier.value(),
-      total(@sum, p.start, earlier.n),
-    )
+    if @ending is :by_lemma(lemma, _, _) { lemma.shows_a_multiple(earlier) }
   }
 }
 
@@ -119,17 +103,10 @@ fn proof_for(f: [Group], start: Integer, divisor: Divisor) -> Proof {
   step = best_step(f, next, divisor)
   proof step.leaves_multiples(f, next, start.value(), divisor.value())
   proof step.needs_no_lemma(f, next, divisor)
-  proof multiple_at(f, divisor.value(), Point { start: start.value(), n: start.value() })
   ending: Ending = if step.common == divisor {
     :direct(groups.to_terms(groups.divided(step.rest, divisor)))
   } else {
     lemma_for(step.rest, start, divisor)
-  }
-
-  prove every p: Point {
-    if p.start == start.value() {
-      ending.explains(groups.total(step.rest, p.start, p.n), divisor.value(), p)
-    }
   }
 
   found = Proof {
@@ -174,8 +151,6 @@ fn best_step(f: [Group], next: [Group], divisor: Divisor) -> Step {
 
   var best = step_with(f[0].base, f, next, divisor)
   for group in f[1..] {
-    invariant best.is_for(f, next, divisor.value())
-
     step = step_with(group.base, f, next, divisor)
     if step.is_better_than(best) { best = step }
   }
@@ -189,11 +164,6 @@ fn step_with(multiplier: Integer, f: [Group], next: [Group], divisor: Divisor) -
 
   rest = groups.remainder(next, multiplier, f)
   common = groups.gcd_with(divisor, rest)
-  proof {
-    zero = Whole { value: 0 }
-    prove not divides(zero.value, common.value())
-  }
-
   Step { multiplier, rest, common }
 }
 
@@ -226,14 +196,11 @@ fn lemma_for(rest: [Group], start: Integer, divisor: Divisor) -> Ending {
 
   lemma_divisor: Divisor = divide(divisor, common).quotient
   share = divide(factor, common).quotient
-  prove divisor.value() == common.value() * lemma_divisor.value()
-  prove factor.value() == common.value() * share.value()
   prove every p: Point {
     if p.start == start.value() {
       divides(lemma_divisor.value(), groups.total(g, p.start, p.n))
     }
   } by {
-    multiple_at(rest, divisor.value(), p)
     factor_cancels(
       factor.value(),
       groups.total(g, p.start, p.n),
@@ -259,13 +226,6 @@ fn factored(rest: [Group], start: Integer) -> Factored {
   }
 
   gcd = groups.gcd_with(Integer.from_int(0), rest)
-  proof {
-    zero = Whole { value: 0 }
-    itself = Whole { value: gcd.value() }
-    prove not divides(zero.value, gcd.value())
-    prove divides_coefficients(itself.value, rest)
-  }
-
   g = groups.divided(rest, gcd)
   if notation.starts_with_minus(groups.to_terms(g), start) {
     Factored { factor: gcd.neg(), g: groups.negated(g) }

@@ -35,14 +35,7 @@ pub fn from_terms(sum: [Term]) -> List<Group> {
   }
 
   var groups = List<Group>()
-  for i, term in sum {
-    invariant groups.is_empty() == (i == 0)
-    invariant every p: Point {
-      total(groups, p.start, p.n) == terms.total(sum[..i], p.start, p.n)
-    }
-
-    add_term(edit groups, term)
-  }
+  for term in sum { add_term(edit groups, term) }
 
   groups
 }
@@ -56,10 +49,6 @@ fn add_term(edit groups: List<Group>, term: Term) {
   at = groups.find_where(group => group.base == term.base) else groups.size
   if at == groups.size { groups.push(Group { base: term.base, coefficients: [] }) }
   spec before = groups
-  prove every p: Point {
-    total(before, p.start, p.n) == total(old groups, p.start, p.n)
-  }
-
   polynomial.add_term(edit groups[at].coefficients, term.coefficient, term.degree)
   prove every p: Point {
     groups[at].at(p.start, p.n) == before[at].at(p.start, p.n) + term.at(p.start, p.n)
@@ -78,13 +67,7 @@ pub fn to_terms(groups: [Group]) -> List<Term> {
   }
 
   var sum = List<Term>()
-  for i, group in groups {
-    invariant every p: Point {
-      terms.total(sum, p.start, p.n) == total(groups[..i], p.start, p.n)
-    }
-
-    sum.append(group.terms())
-  }
+  for group in groups { sum.append(group.terms()) }
 
   sum
 }
@@ -146,6 +129,8 @@ pub fn remainder(next: [Group], multiplier: Integer, groups: [Group]) -> List<Gr
   var rest = List<Group>()
   for i, group in groups {
     invariant length(rest) <= length(groups[..i])
+
+    // The multiplier's own group loses its top term, which is why the lemmas come to an end.
     invariant if groups[..i].any(done => done.base == multiplier) {
       length(rest) < length(groups[..i])
     }
@@ -199,7 +184,6 @@ pub fn divided(groups: [Group], divisor: Divisor) -> List<Group> {
 
   var quotient = List<Group>()
   for i, group in groups {
-    invariant quotient.size == i and length(quotient) == length(groups[..i])
     invariant every p: Point {
       total(groups[..i], p.start, p.n) == divisor.value() * total(quotient, p.start, p.n)
     }

@@ -48,6 +48,7 @@ pub fn advanced(polynomial: [Integer]) -> List<Integer> {
       done[done.size - 1].value() == polynomial[polynomial.size - 1].value()
     }
 
+    // The coefficients that have been read make a polynomial, and `done` is that one at n + 1.
     invariant every n: Whole {
       value_at(done, n.value) == value_at(polynomial[at..], n.value + 1)
     }
@@ -77,8 +78,6 @@ fn horner_step(polynomial: [Integer], constant: Integer) -> List<Integer> {
   sum.extend(polynomial)
   spec times_n = sum
   for i, c in polynomial {
-    invariant sum.size == times_n.size
-    invariant every j in 0..i { sum[j].value() == times_n[j].value() + polynomial[j].value() }
     invariant every j in i..sum.size { sum[j] == times_n[j] }
 
     sum[i] = sum[i].add(c)
@@ -142,7 +141,6 @@ pub fn minus_multiple(left: [Integer], factor: Integer, right: [Integer]) -> Lis
 
   while difference.last() is some(top) and top.is_zero() {
     invariant difference.size <= whole.size and difference == whole[..difference.size]
-    invariant every n: Whole { value_at(difference, n.value) == value_at(whole, n.value) }
 
     _ = difference.pop()
   }

@@ -18,14 +18,9 @@ proof fn Step.leaves_multiples(self, f: [Group], next: [Group], start: Int, divi
   prove every p: Point {
     if p.start == start { divides(divisor, groups.total(@rest, p.start, p.n)) }
   } by {
+    // These are f(n) and f(n+1).
     multiple_at(f, divisor, p)
     multiple_at(f, divisor, Point { start, n: p.n + 1 })
-    divisibility.adding_a_multiple(
-      divisor,
-      groups.total(@rest, start, p.n),
-      @multiplier.value(),
-      groups.total(f, start, p.n),
-    )
   }
 }
 
@@ -48,6 +43,5 @@ proof fn factor_cancels(factor: Int, number: Int, common: Int, divisor: Int, x: 
   claim divides(divisor, number)
 
   quotient = cofactor(common * divisor, factor * number)
-  prove common * number == common * (divisor * (quotient * x + number * y))
   prove number == divisor * (quotient * x + number * y)
 }

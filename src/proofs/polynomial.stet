@@ -23,8 +23,6 @@ proof fn one_coefficient_changes(changed: [Integer], polynomial: [Integer], degr
   top = changed.size - 1
   if degree < top {
     one_coefficient_changes(changed[..top], polynomial[..top], degree, n)
-  } else {
-    prove changed[..top] == polynomial[..top]
   }
 }
 
@@ -34,10 +32,7 @@ proof fn horner(polynomial: [Integer], n: Int) {
   claim value_at(polynomial, n) == polynomial[0].value() + n * value_at(polynomial[1..], n)
 
   top = polynomial.size - 1
-  if top > 0 {
-    horner(polynomial[..top], n)
-    prove polynomial[..top][1..] == polynomial[1..][..top - 1]
-  }
+  if top > 0 { horner(polynomial[..top], n) }
 }
 
 proof fn coefficients_add(sum: [Integer], left: [Integer], factor: Int, right: [Integer], n: Int) {
