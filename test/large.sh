@@ -37,6 +37,21 @@ code=0
 test "$code" = 2
 grep -qF 'column 42006 of the formula: the raised exponent is unfinished' err
 
+# Classroom proofs: one of high degree, one with 298 lemmas, and one whose values are very long.
+"$PROGRAM" check 'n^561 - n' --by 561 --classroom > out
+test "$(grep -c '^Lemma ' out)" = 16
+tail -n 1 out | grep -qF 'Hence 561 divides f(n) for every n >= 1.'
+
+"$PROGRAM" largest "$(seq 0 299 | sed 's/.*/(n+&)/' | tr -d '\n')" --classroom > out
+test "$(grep -c '^Lemma ' out)" = 298
+grep -q '^By Lemma 298, g_298(n) = ' out
+
+"$PROGRAM" largest '5^n + 2 * 3^(n-1) + 1' --from 100000 --classroom > out
+grep -qF '= 8(5a - b)' out
+
+"$PROGRAM" largest "$long_sum" --classroom > out
+grep -qF '= 65000(a + 1)' out
+
 # No machine has room for this recurrence, so the first request for memory fails.
 code=0
 "$PROGRAM" check 'n^(2^56)' --by 2 > out 2> err || code=$?

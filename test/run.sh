@@ -30,6 +30,9 @@ expect_text out 'for every n >= 1 is 30.'
 expect_exit 0 "$PROGRAM" solve '4^n + 15n + k' --by 9
 expect_text out 'exactly k = 9j + 8,'
 
+expect_exit 0 "$PROGRAM" check '7^n - 1' --by 6 --classroom
+expect_text out '= 7f(n) + 6'
+
 expect_exit 2 "$PROGRAM" check 'n!' --by 2
 expect_text err 'factorial'
 
