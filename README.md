@@ -41,6 +41,39 @@ The exit code is 0 if the claim is true or the number was found. It's 1 if the c
 constant works, or there's no largest divisor because every value is 0. It's 2 if the question is
 refused, and 101 if the answer couldn't be written, as on a full disk.
 
+## Classroom proofs
+Add `--classroom` to `check` or `largest` to get the proof that a pupil would write, by induction
+from one base case.
+
+    out/divisible check "7^n - 1" --by 6 --classroom
+
+```text
+True: 7^n - 1 is divisible by 6 for every n >= 1.
+
+Proof, by induction on n. Let f(n) = 7^n - 1. Multiplied out,
+    f(n) = 7^n - 1
+
+Base case.
+    f(1) = 6 = 6 * 1
+
+Step. Suppose that f(n) = 6a, for a whole number a. Then
+    f(n+1) = 7 * 7^n - 1
+           = 7f(n) + 6
+           = 6(7a + 1)
+So 6 divides f(n+1) too. Hence 6 divides f(n) for every n >= 1.
+```
+
+The step writes f(n+1) as a multiple of f(n), and a rest. If the divisor doesn't divide each of the
+rest's coefficients, a lemma is proved first in the same way, and it may need a lemma of its own.
+`largest "n^5 - n" --classroom` has two, and ends with just enough values to show that no larger
+number works. NOTES.md has the rules that choose the multiple and the lemmas.
+
+A false claim, a formula whose terms all cancel and "No largest" are answered as they are without
+the option. `solve` refuses it: put a number in place of k, and use `check`.
+
+A classroom proof can be far longer than the usual one. `check "n^1729 - n" --by 1729` has 18 lemmas,
+and prints 113 MB in about 4 seconds. `largest "n^1009 - n"` has 336, and prints 850 MB in about 20.
+
 ## Formulas
 Put the formula in quotes. It can have whole numbers, `n`, brackets, `+`, `-`, `*` and `^`, and a
 `*` can be left out as in a textbook: `(2n+7)3^n + 9`, `11^(n+1) + 12^(2n-1)`, `2^n - (-1)^n`.
@@ -77,6 +110,14 @@ large:
 - No exponent is negative in the range, and `check` and `largest` answer only where k makes no
   difference.
 
+And these are proved of `--classroom`:
+- Working out a classroom proof comes to an end for every true claim whose terms don't all cancel,
+  however many lemmas it needs. The proof is about the formula, the range and the divisor.
+- In the proof and in each lemma, the base case is a true multiple, and each line of the step is
+  true for every n in the range, with a whole number in the bracket. Together they show the claim.
+- The values that `largest` lists are the first ones, and their greatest common divisor is the answer.
+- All that's proved above of verdicts, counterexamples and largest divisors holds with the option too.
+
 And these are proved of the command, once its options have been read:
 - The answer is about the formula, the range and the divisor that were asked for.
 - It prints that answer and nothing else. It exits with 0 or 1, as described above, only once the
@@ -100,6 +141,10 @@ inside a library, and they'd still hold if a valid formula were refused. These a
   plain ones, and on drawn formulas with few brackets, left-out and pasted signs, and any spacing.
 - **Wording the answer.** The tests read answers back, and check the verdict and every displayed
   line against values that they work out from the typed formula.
+- **Choosing and laying out a classroom proof.** That includes which base is the multiplier, a lemma's
+  factor and its sign, printing each lemma before it's used, and listing no more values than are
+  needed. Answers are compared word for word with a slow model of the rules, and read back as above.
 - **Accepting the formulas described above,** and giving the right reason and place for a refusal.
 - **Having enough stack,** for formulas of up to 128 KB, which is the longest argument that Linux
-  usually allows. One of twice that length can run out.
+  usually allows. One of twice that length can run out. Classroom proofs are tested with up to 298
+  lemmas.
