@@ -1,7 +1,10 @@
 # Notes
 
 ## Open questions about the spec
-None.
+- What should `--odd --from 2` or `--even --from 1` do? The ticket says that n goes up in twos from
+  the number after `--from`, but an answer about 2, 4, 6 that says "odd" would break rules 1, 2, 4
+  and 5. For now the range starts at the next number, so `--odd --from 2` is answered just as
+  `--odd --from 3` is. It could be refused instead.
 
 ## Rules that must always hold
 1. A claim that I'm told is true holds for every n in my range, however large.
@@ -17,9 +20,21 @@ None.
    there, and each lemma is proved before it's used.
 10. With `--classroom`, every true claim gets its proof, and the option never changes a verdict, a
     counterexample or a largest divisor.
+11. When I give `--odd` or `--even`, the answer's first line says whether it's about odd n or even n,
+    and my range has only those.
 
 ## Other rules
-- The range is every whole number from a first one upward. It has no last n.
+- The range is every whole number from a first one upward, or with `--odd` or `--even` every second
+  one. It has no last n.
+- With `--odd` or `--even`, the first n is the least such number that isn't below `--from`, or below
+  1 without it. That's the n that the answer names, and from which powers are counted.
+- With either option, "odd" or "even" comes before each `n >= …` and in "each n before that", and
+  lists of values go up in twos. The formula is still multiplied out in n.
+- With either option, the recurrence goes in steps of 2, and its roots are the squares of the bases.
+  The bases b and -b share a root, which is repeated only as often as the higher degree needs.
+- Terms cancel only if they do for every n. So with `--odd`, `2^n + (-2)^n` keeps both terms, and is
+  shown to be 0 by its recurrence.
+- `--odd` and `--even` together are refused before the formula is read, and the reason names both.
 - The constant `k` is one whole number, and the formula is linear in it. `k^n`, `2^k` and `k*k` are
   refused.
 - There are no fractions, so `n(n+1)/2` is refused.
@@ -66,6 +81,8 @@ None.
   E is D / gcd(D, c).
 - The multiplier m is the base of f that makes E smallest, and in a tie the one that's written first
   when f is multiplied out. A term with no power has the base 1, and 0 is a base like any other.
+- With `--odd` or `--even`, a classroom step has n+2 in place of n+1, and m is the square of the base.
+  E is worked out with that m, and a tie still goes by the bases, not by their squares.
 - If E is 1, the step's lines are f(n+1) multiplied out, m f(n) and r's terms, and D times a bracket.
 - Otherwise r(n) = c g(n), and the step uses the lemma that E divides g(n), with the line
   m f(n) + c g(n) before its last. c has the sign that leaves g's first term, as it's written, without
