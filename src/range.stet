@@ -1,0 +1,48 @@
+// The values of n that a question is about.
+import big { Integer }
+import ./divisibility { Whole }
+
+// How far it is from one n in a range to the next.
+pub type Stride = Int where 1 <= it <= 2
+
+pub table Parity | stride: Stride {
+  either         | 1
+  odd            | 2
+  even           | 2
+}
+
+pub spec fn Parity.has(self, n: Int) -> Bool {
+  match self {
+    :either => true
+    :odd => n % 2 != 0
+    :even => n % 2 == 0
+  }
+}
+
+// `start` is the first n in the range. There's no last one.
+pub type Range { pub readonly start: Integer, pub readonly parity: Parity }
+  claim @parity.has(@start.value())
+
+pub spec fn Range.has(self, n: Int) -> Bool { n >= @start.value() and @parity.has(n) }
+
+// The numbers of this parity from `least` on. If `least` isn't one, they start just after it.
+pub fn Range.new(least: Integer, parity: Parity = :either) -> Range {
+  claim result.parity == parity
+  claim every n: Whole {
+    result.has(n.value) == (n.value >= least.value() and parity.has(n.value))
+  }
+
+  is_first = parity is :either or least.magnitude.is_odd() == (parity is :odd)
+  Range { start: if is_first { least } else { least.add_int(1) }, parity }
+}
+
+pub fn Range.stride(self) -> Stride { @parity.stride }
+
+// The n that has `position` others before it.
+pub spec fn Range.at(self, position: Int) -> Int { @start.value() + @stride() * position }
+
+pub fn Range.nth(self, position: Size) -> Integer {
+  claim result.value() == @at(position)
+
+  @start.add_int(@stride() * position)
+}
