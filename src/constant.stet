@@ -23,7 +23,7 @@ pub data Family {
 // Whether, for this k, the recurrence is exact, for the reason that the proof gives, and has all
 // the starting values that it needs.
 pub spec fn Family.is_for(self, formula: Formula, start: Int, k: Int) -> Bool {
-  covers(@recurrence.roots, @fixed + @per_k)
+  covers(@recurrence.roots, @recurrence.stride, @fixed + @per_k)
     and @recurrence.holds_from(formula, start, k)
     and @values.size == @recurrence.weights.size
     and (every i, value in @values { value.at(k) == formula.at(start + i, k) })

@@ -18,7 +18,7 @@ pub spec fn are_first_values(values: [Integer], formula: Formula, start: Int, k:
 // the starting values that it needs.
 pub spec fn Induction.is_for(self, formula: Formula, start: Int, k: Int) -> Bool {
   is_expansion(@sum, formula, start, k)
-    and covers(@recurrence.roots, @sum)
+    and covers(@recurrence.roots, @recurrence.stride, @sum)
     and @recurrence.holds_from(formula, start, k)
     and @values.size == @recurrence.weights.size
     and are_first_values(@values, formula, start, k)

@@ -142,10 +142,10 @@ pub fn value_name(steps: Int) -> Text {
 pub fn equation(recurrence: Recurrence) -> Text {
   var parts = List<Part>()
   for i, weight in reverse recurrence.weights {
-    parts.push(Part { coefficient: weight, letters: value_name(i) })
+    parts.push(Part { coefficient: weight, letters: value_name(recurrence.stride * i) })
   }
 
-  "{value_name(recurrence.weights.size)} = {sum_of(parts)}"
+  "{value_name(recurrence.stride * recurrence.weights.size)} = {sum_of(parts)}"
 }
 
 // Writes the characteristic polynomial as a product, such as `(x - 4)(x - 1)^2`.

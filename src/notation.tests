@@ -55,6 +55,12 @@ test "a recurrence and its polynomial are written out" {
   expect equation(Recurrence.for_terms(expand("0^n", 0))) == "f(n+1) = 0"
 }
 
+test "a recurrence in steps of 2 names every second value" {
+  recurrence = Recurrence.for_terms(expand("2^n + 1", 1), stride: 2)
+  expect equation(recurrence) == "f(n+4) = 5f(n+2) - 4f(n)"
+  expect characteristic_factors(recurrence) == "(x - 4)(x - 1)"
+}
+
 test "a bare x never follows an exponent, where it would read as part of it" {
   expect characteristic_factors(Recurrence.for_terms(expand("n * 4^n + 0^n", 0))) == "x(x - 4)^2"
 }

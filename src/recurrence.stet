@@ -4,11 +4,17 @@ part proofs/recurrence
 import big { Integer, power }
 import ./expansion { is_expansion }
 import ./formula { Formula }
+import ./range { Stride }
 import ./terms { Point, Term, total, unit_at }
 
-// Stands for `f(n + order) = weights[0] f(n) + weights[1] f(n + 1) + …`. Its characteristic
-// polynomial, `x^order - weights[0] - weights[1] x - …`, is the product of `x - root` over `roots`.
-pub type Recurrence { pub readonly roots: List<Integer>, pub readonly weights: List<Integer> }
+// Stands for `f(n + stride * order) = weights[0] f(n) + weights[1] f(n + stride) + …`. Its
+// characteristic polynomial, `x^order - weights[0] - weights[1] x - …`, is the product of
+// `x - root` over `roots`.
+pub type Recurrence {
+  pub readonly stride: Stride,
+  pub readonly roots: List<Integer>,
+  pub readonly weights: List<Integer>,
+}
   claim @weights.size == @roots.size
   claim every i, weight in @weights { weight.value() == -coefficient(@roots, i) }
 
@@ -22,10 +28,10 @@ spec fn coefficient(roots: [Integer], i: Int) -> Int {
   coefficient(others, i - 1) - last.value() * coefficient(others, i)
 }
 
-// Whether the formula's values from `n` to `n + order` satisfy the recurrence.
+// Whether the formula's values from `n` to `n + stride * order` satisfy the recurrence.
 pub spec fn Recurrence.holds_at(self, formula: Formula, n: Int, k: Int) -> Bool {
-  formula.at(n + @weights.size, k)
-    == range_list(0, @weights.size).sum(i => @weights[i].value() * formula.at(n + i, k))
+  formula.at(n + @stride * @weights.size, k)
+    == range_list(0, @weights.size).sum(i => @weights[i].value() * formula.at(n + @stride * i, k))
 }
 
 pub spec fn Recurrence.holds_from(self, formula: Formula, start: Int, k: Int) -> Bool {
@@ -34,28 +40,35 @@ pub spec fn Recurrence.holds_from(self, formula: Formula, start: Int, k: Int) ->
   }
 }
 
-// Whether each term's base is a root more times than the term's degree.
-pub spec fn covers(roots: [Integer], sum: [Term]) -> Bool {
-  every term in sum { roots.count_of(term.base) > term.degree }
+// Whether each term's base, to the power `stride`, is a root more times than the term's degree.
+pub spec fn covers(roots: [Integer], stride: Int, sum: [Term]) -> Bool {
+  every term in sum {
+    multiplicity(roots, power(term.base.value(), stride)) > term.degree
+  }
+}
+
+spec fn multiplicity(roots: [Integer], number: Int) -> Int {
+  roots.count(root => root.value() == number)
 }
 
 // Returns a recurrence that these terms obey, whatever their coefficients are.
-pub fn Recurrence.for_terms(sum: [Term]) -> Recurrence {
-  claim covers(result.roots, sum)
+pub fn Recurrence.for_terms(sum: [Term], stride: Stride = 1) -> Recurrence {
+  claim result.stride == stride and covers(result.roots, stride, sum)
 
   var roots = List<Integer>()
   for i, term in sum {
-    invariant covers(roots, sum[..i])
+    invariant covers(roots, stride, sum[..i])
 
-    missing = term.degree + 1 - roots.count(root => root == term.base)
-    if missing > 0 { roots.grow_by(missing, term.base) }
+    needed = term.base.pow(stride)
+    missing = term.degree + 1 - roots.count(root => root == needed)
+    if missing > 0 { roots.grow_by(missing, needed) }
   }
 
-  with_roots(roots)
+  with_roots(roots, stride)
 }
 
-fn with_roots(take roots: List<Integer>) -> Recurrence {
-  claim result.roots == roots
+fn with_roots(take roots: List<Integer>, stride: Stride) -> Recurrence {
+  claim result.roots == roots and result.stride == stride
 
   var characteristic: List<Integer> = [Integer.from_int(1)]
   for done, root in roots {
@@ -70,12 +83,12 @@ fn with_roots(take roots: List<Integer>) -> Recurrence {
   }
 
   weights = characteristic[..roots.size].map(c => c.neg())
-  Recurrence { roots, weights }
+  Recurrence { stride, roots, weights }
 }
 
 // A formula obeys any recurrence that covers its terms.
 pub proof fn Recurrence.is_obeyed_from(self, formula: Formula, start: Int, k: Int, sum: [Term]) {
-  require is_expansion(sum, formula, start, k), covers(@roots, sum)
+  require is_expansion(sum, formula, start, k), covers(@roots, @stride, sum)
   claim @holds_from(formula, start, k)
 
   prove every p: Point {
@@ -91,17 +104,17 @@ pub proof fn Recurrence.holds_at_point(self, formula: Formula, k: Int, p: Point)
 }
 
 proof fn Recurrence.is_obeyed_at(self, formula: Formula, k: Int, sum: [Term], p: Point) {
-  require is_expansion(sum, formula, p.start, k), covers(@roots, sum)
+  require is_expansion(sum, formula, p.start, k), covers(@roots, @stride, sum)
   claim @holds_at(formula, p.n, k)
 
-  residue_of_sum(@roots, formula, k, sum, p)
+  residue_of_sum(@roots, @stride, formula, k, sum, p)
   prove every term in sum {
-    unit_residue(@roots, term.degree, term.base.value(), p.start, p.n) == 0
+    unit_residue(@roots, @stride, term.degree, term.base.value(), p.start, p.n) == 0
   } by {
-    unit_vanishes(@roots, term.degree, term.base, p)
+    unit_vanishes(@roots, @stride, term.degree, term.base.value(), p)
   }
 
-  prove residue(@roots, formula, k, p.n) == 0
-  residue_by_coefficients(@roots, formula, k, p.n)
+  prove residue(@roots, @stride, formula, k, p.n) == 0
+  residue_by_coefficients(@roots, @stride, formula, k, p.n)
   weights_are_coefficients(self, formula, k, p.n, @roots.size)
 }

@@ -2,14 +2,15 @@ import ./expansion
 import ./model { Sample, Start }
 import ./parser
 
-fn recurrence_of(text: Str, start: Int = 1) -> Recurrence {
+fn recurrence_of(text: Str, start: Int = 1, stride: Stride = 1) -> Recurrence {
   Recurrence.for_terms(
-    expansion.expand(parser.parse(text), Integer.from_int(start), Integer.from_int(0))
+    expansion.expand(parser.parse(text), Integer.from_int(start), Integer.from_int(0)),
+    stride,
   )
 }
 
-fn weights_of(text: Str) -> Text {
-  recurrence_of(text).weights.map(weight => "{weight}").join(" ")
+fn weights_of(text: Str, stride: Stride = 1) -> Text {
+  recurrence_of(text, stride: stride).weights.map(weight => "{weight}").join(" ")
 }
 
 test "well-known recurrences are found" {
@@ -25,14 +26,22 @@ test "terms that cancel don't lengthen the recurrence" {
   expect weights_of("4^n - 2^(2n)") == ""
 }
 
+test "in steps of 2 the roots are the squares of the bases, and b and -b share one" {
+  expect weights_of("2^n + 1", stride: 2) == "-4 5"
+  expect weights_of("2^n + (-2)^n", stride: 2) == "4"
+  expect weights_of("(-1)^n + n", stride: 2) == "-1 2"
+  expect weights_of("n(-1)^n + 1", stride: 2) == "-1 2"
+}
+
 test "the model's values obey the recurrence" (sample: Sample, start: Start) {
-  weights = recurrence_of(model.text_of(sample, start), start).weights
+  stride = each(1, 2)
+  weights = recurrence_of(model.text_of(sample, start), start, stride).weights
   for n in start..start + 5 {
     var sum = Integer.from_int(0)
     for i, weight in weights {
-      sum = sum.add(weight.mul(model.value_of(sample, start, n + i)))
+      sum = sum.add(weight.mul(model.value_of(sample, start, n + stride * i)))
     }
 
-    expect sum == model.value_of(sample, start, n + weights.size)
+    expect sum == model.value_of(sample, start, n + stride * weights.size)
   }
 }

@@ -41,7 +41,7 @@ proof fn Family.serves(self, formula: Formula, start: Int, k: Int) {
   require is_linear(formula)
   require is_expansion(@fixed, formula, start, 0), is_expansion(@fixed + @per_k, formula, start, 1)
   require @recurrence.holds_from(formula, start, 0), @recurrence.holds_from(formula, start, 1)
-  require covers(@recurrence.roots, @fixed + @per_k)
+  require covers(@recurrence.roots, @recurrence.stride, @fixed + @per_k)
   require @values.size == @recurrence.weights.size
   require every i, value in @values {
     value.fixed.value() == total(@fixed, start, start + i)
