@@ -6,6 +6,7 @@ import big { Integer }
 import ./divisibility { Divisor, Whole, cofactor, divide, divides }
 import ./groups { Group, advance_to, divides_coefficients, length }
 import ./notation
+import ./range { Range }
 import ./terms { Point, Term, total }
 
 // A proof that `divisor` divides f(n), which is `sum`, for every n in the range. Its step writes
@@ -111,7 +112,7 @@ fn proof_for(f: [Group], start: Integer, divisor: Divisor) -> Proof {
 
   found = Proof {
     divisor,
-    first_value: terms.first_values(sum, start, 1)[0],
+    first_value: terms.first_values(sum, Range(start), 1)[0],
     sum,
     next: groups.to_terms(next),
     multiplier: step.multiplier,

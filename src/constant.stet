@@ -7,6 +7,7 @@ import ./divisibility { Divisor, Whole, divides }
 import ./expansion { is_expansion }
 import ./formula { Formula, Letters }
 import ./induction { always_divides }
+import ./range { Range }
 import ./recurrence { Recurrence, covers }
 import ./terms { Point, Term, total }
 
@@ -22,13 +23,14 @@ pub data Family {
 
 // Whether, for this k, the recurrence is exact, for the reason that the proof gives, and has all
 // the starting values that it needs.
-pub spec fn Family.is_for(self, formula: Formula, start: Int, k: Int) -> Bool {
-  covers(@recurrence.roots, @recurrence.stride, @fixed + @per_k)
-    and @recurrence.holds_from(formula, start, k)
+pub spec fn Family.is_for(self, formula: Formula, range: Range, k: Int) -> Bool {
+  @recurrence.stride == range.stride()
+    and covers(@recurrence.roots, @recurrence.stride, @fixed + @per_k)
+    and @recurrence.holds_from(formula, range.start.value(), k)
     and @values.size == @recurrence.weights.size
-    and (every i, value in @values { value.at(k) == formula.at(start + i, k) })
+    and (every i, value in @values { value.at(k) == formula.at(range.at(i), k) })
     and every p: Point {
-      if p.start == start { @expands_at(formula, k, p) }
+      if p.start == range.start.value() { @expands_at(formula, k, p) }
     }
 }
 
@@ -50,11 +52,11 @@ pub spec fn are_constants(
   constants: Progression?,
   divisor: Int,
   formula: Formula,
-  start: Int,
+  range: Range,
 ) -> Bool {
   (constants is none or constants is some(found) and found.is_reduced()) and every k: Whole {
     (constants is some(found) and found.has(k.value))
-      == always_divides(divisor, formula, start, k.value)
+      == always_divides(divisor, formula, range, k.value)
   }
 }
 
@@ -75,22 +77,22 @@ pub spec fn Solution.is_narrowed(self, divisor: Int) -> Bool {
   }
 }
 
-pub fn solve(formula: Formula, start: Integer, divisor: Divisor) -> Solution {
+pub fn solve(formula: Formula, range: Range, divisor: Divisor) -> Solution {
   claim if succeeds {
-    are_constants(result.constants, divisor.value(), formula, start.value())
+    are_constants(result.constants, divisor.value(), formula, range)
   }
 
   claim if succeeds { result.is_narrowed(divisor.value()) }
   claim every k: Whole {
-    if succeeds { result.family.is_for(formula, start.value(), k.value) }
+    if succeeds { result.family.is_for(formula, range, k.value) }
   }
 
-  family = set_up(formula, start)
+  family = set_up(formula, range)
   prove every k: Whole {
-    always_divides(divisor.value(), formula, start.value(), k.value)
+    always_divides(divisor.value(), formula, range, k.value)
       == allows(family.values, divisor.value(), k.value)
   } by {
-    family.settles(formula, start.value(), k.value, divisor.value())
+    family.settles(formula, range, k.value, divisor.value())
   }
 
   var allowed = Progression.everything(), candidates: List<Progression> = [allowed]
@@ -109,33 +111,34 @@ pub fn solve(formula: Formula, start: Integer, divisor: Divisor) -> Solution {
   Solution { family, candidates, constants: allowed }
 }
 
-fn set_up(formula: Formula, start: Integer) -> Family {
+fn set_up(formula: Formula, range: Range) -> Family {
   claim every k: Whole {
-    if succeeds { result.is_for(formula, start.value(), k.value) }
+    if succeeds { result.is_for(formula, range, k.value) }
   }
 
   if not formula.is_linear_in_k() { fail NotLinear {} }
-  fixed = expansion.expand(formula, start, Integer.from_int(0))
-  per_k = terms.add(expansion.expand(formula, start, Integer.from_int(1)), terms.negate(fixed))
+  fixed = expansion.expand(formula, range.start, Integer.from_int(0))
+  per_k =
+    terms.add(expansion.expand(formula, range.start, Integer.from_int(1)), terms.negate(fixed))
 
   // The two parts aren't collected, since terms that cancel for one k don't for another.
   both = fixed + per_k
-  prove is_expansion(both, formula, start.value(), 1)
-  recurrence = Recurrence.for_terms(both)
+  prove is_expansion(both, formula, range.start.value(), 1)
+  recurrence = Recurrence.for_terms(both, range.stride())
 
   // The recurrence holds for k = 0 and for k = 1, and so for every k.
   proof {
-    recurrence.is_obeyed_from(formula, start.value(), 0, fixed)
-    recurrence.is_obeyed_from(formula, start.value(), 1, both)
+    recurrence.is_obeyed_from(formula, range.start.value(), 0, fixed)
+    recurrence.is_obeyed_from(formula, range.start.value(), 1, both)
   }
 
   order = recurrence.weights.size
-  fixed_values = terms.first_values(fixed, start, order)
-  values_per_k = terms.first_values(per_k, start, order)
+  fixed_values = terms.first_values(fixed, range, order)
+  values_per_k = terms.first_values(per_k, range, order)
   values = List.filled_by(order, i => Linear { fixed: fixed_values[i], per_k: values_per_k[i] })
   family = Family { fixed, per_k, recurrence, values }
-  prove every k: Whole { family.is_for(formula, start.value(), k.value) } by {
-    family.serves(formula, start.value(), k.value)
+  prove every k: Whole { family.is_for(formula, range, k.value) } by {
+    family.serves(formula, range, k.value)
   }
 
   family

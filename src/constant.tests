@@ -1,9 +1,10 @@
 import ./parser
+import ./range { Parity }
 
 // Returns the least constant and the step to the next.
-fn constants_for(text: Str, divisor: Int) -> (Int, Int)? {
-  constants =
-    try solve(parser.parse(text), Integer.from_int(1), Integer.from_int(divisor)).constants
+fn constants_for(text: Str, divisor: Int, parity: Parity = :either) -> (Int, Int)? {
+  range = Range(Integer.from_int(1), parity)
+  constants = try solve(parser.parse(text), range, Integer.from_int(divisor)).constants
   (try constants.least.to_int(), try constants.step.to_int())
 }
 
@@ -24,6 +25,11 @@ test "terms that cancel for k = 0 or k = 1 still count" {
 test "there may be no constant" {
   expect constants_for("2^n + k", 3) is none
   expect constants_for("2k + 1", 4) is none
+}
+
+test "odd n and even n have their own constants" {
+  expect constants_for("2^n + k", 3, :odd) == (1, 3)
+  expect constants_for("2^n + k", 3, :even) == (2, 3)
 }
 
 test "a constant that's squared or in a power is refused" {

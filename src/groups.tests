@@ -2,6 +2,7 @@ import ./expansion
 import ./model { Sample, Small, Start }
 import ./notation
 import ./parser
+import ./range { Range }
 
 fn grouped(text: Str, start: Int = 1) -> List<Group> {
   from_terms(expansion.expand(parser.parse(text), Integer.from_int(start), Integer.from_int(0)))
@@ -37,7 +38,11 @@ test "a common factor counts each power from the first n" {
 
 test "a remainder has the model's values" (sample: Sample, start: Start, multiplier: Small) {
   rest = remainder_for(multiplier, grouped(model.text_of(sample, start), start))
-  for i, value in terms.first_values(to_terms(rest), Integer.from_int(start), model.horizon) {
+  for i, value in terms.first_values(
+    to_terms(rest),
+    Range(Integer.from_int(start)),
+    model.horizon,
+  ) {
     multiple = model.value_of(sample, start, start + i).mul_int(multiplier)
     expect value == model.value_of(sample, start, start + i + 1).sub(multiple)
   }

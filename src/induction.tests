@@ -1,8 +1,13 @@
 import ./model { Sample, SmallDivisor, Start }
 import ./parser
+import ./range { Parity }
 
-fn first_failure(text: Str, divisor: Int, start: Int = 1) -> Int? {
-  match decide(parser.parse(text), Integer.from_int(start), Integer.from_int(divisor)) {
+fn first_failure(text: Str, divisor: Int, start: Int = 1, parity: Parity = :either) -> Int? {
+  match decide(
+    parser.parse(text),
+    Range(Integer.from_int(start), parity),
+    Integer.from_int(divisor),
+  ) {
     :always(_) => none
     :refuted(example) => example.n.to_int()
   }
@@ -36,7 +41,15 @@ test "only the stated range counts" {
   expect first_failure("n(n+4)", 4, start: -4) == -3
 }
 
+test "a claim may hold for just the odd n, or just the even n" {
+  expect first_failure("n^2 - 1", 8, parity: :odd) is none
+  expect first_failure("n^2 - 1", 8, parity: :even) == 2
+  expect first_failure("2^n - 1", 3, parity: :even) is none
+  expect first_failure("(n-1)(n-3)(n-5)(n-7)", 5, parity: :odd) == 9
+}
+
 test "the verdict is the model's" (sample: Sample, start: Start, divisor: SmallDivisor) {
-  expect first_failure(model.text_of(sample, start), divisor, start)
-    == model.first_failure(sample, start, divisor)
+  parity = each(Parity.all)
+  expect first_failure(model.text_of(sample, start), divisor, start, parity)
+    == model.first_failure(sample, start, parity, divisor)
 }

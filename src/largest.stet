@@ -3,18 +3,19 @@ import big { Integer }
 import ./divisibility { Divisor, Whole, divides }
 import ./formula { Formula }
 import ./induction { Induction, always_divides }
+import ./range { Range }
 
 // `divisor` is none if every value is 0, since every number then divides them all.
 pub data Largest { divisor: Divisor?, induction: Induction }
 
 // Whether `divisor` divides every value and no larger number does, or is none and every number
 // does.
-pub spec fn is_largest(divisor: Divisor?, formula: Formula, start: Int, k: Int) -> Bool {
+pub spec fn is_largest(divisor: Divisor?, formula: Formula, range: Range, k: Int) -> Bool {
   match divisor {
-    some(largest) => always_divides(largest.value(), formula, start, k) and every d: Whole {
-      d.value <= largest.value() or not always_divides(d.value, formula, start, k)
+    some(largest) => always_divides(largest.value(), formula, range, k) and every d: Whole {
+      d.value <= largest.value() or not always_divides(d.value, formula, range, k)
     }
-    none => every d: Whole { always_divides(d.value, formula, start, k) }
+    none => every d: Whole { always_divides(d.value, formula, range, k) }
   }
 }
 
@@ -25,34 +26,34 @@ pub spec fn is_gcd(gcd: Int, values: [Integer]) -> Bool {
   }
 }
 
-pub fn find(formula: Formula, start: Integer) -> Largest {
+pub fn find(formula: Formula, range: Range) -> Largest {
   proved require formula.ignores_k()
-  claim if succeeds { result.induction.is_for(formula, start.value(), 0) }
+  claim if succeeds { result.induction.is_for(formula, range, 0) }
   claim if succeeds and result.divisor is some(gcd) { is_gcd(gcd.value(), result.induction.values) }
   claim every k: Whole {
-    if succeeds { is_largest(result.divisor, formula, start.value(), k.value) }
+    if succeeds { is_largest(result.divisor, formula, range, k.value) }
   }
 
   // Only 0 is a multiple of 0.
   claim every k: Whole {
     if succeeds {
-      (result.divisor is none) == always_divides(0, formula, start.value(), k.value)
+      (result.divisor is none) == always_divides(0, formula, range, k.value)
     }
   }
 
-  found = induction.set_up(formula, start)
+  found = induction.set_up(formula, range)
   divisor = divisibility.gcd_of(found.values)
 
   // The starting values have the same common divisors as all the values.
   prove every d: Whole {
-    always_divides(d.value, formula, start.value(), 0)
+    always_divides(d.value, formula, range, 0)
       == every value in found.values { divides(d.value, value.value()) }
   } by {
-    found.settles(formula, start.value(), 0, d.value)
+    found.settles(formula, range, 0, d.value)
   }
 
-  prove is_largest(divisor, formula, start.value(), 0)
-  prove every k: Whole { is_largest(divisor, formula, start.value(), k.value) }
+  prove is_largest(divisor, formula, range, 0)
+  prove every k: Whole { is_largest(divisor, formula, range, k.value) }
 
   Largest { divisor, induction: found }
 }

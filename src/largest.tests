@@ -1,7 +1,8 @@
 import ./parser
+import ./range { Parity }
 
-fn largest_of(text: Str, start: Int = 1) -> Text {
-  if find(parser.parse(text), Integer.from_int(start)).divisor is some(divisor) {
+fn largest_of(text: Str, start: Int = 1, parity: Parity = :either) -> Text {
+  if find(parser.parse(text), Range(Integer.from_int(start), parity)).divisor is some(divisor) {
     "{divisor}"
   } else {
     "none"
@@ -20,6 +21,13 @@ test "well-known largest divisors are found" {
 test "the range matters, and so do numbers beyond 64 bits" {
   expect largest_of("6^n + 4^n", start: 0) == "2"
   expect largest_of("6^n + 4^n", start: 70) == "1180591620717411303424"
+}
+
+test "odd n and even n have their own largest divisors" {
+  expect largest_of("n^5 - n", parity: :odd) == "240"
+  expect largest_of("n^5 - n", parity: :even) == "30"
+  expect largest_of("2^n + (-2)^n", parity: :odd) == "none"
+  expect largest_of("2^n + (-2)^n", parity: :even) == "8"
 }
 
 test "there's no largest divisor of 0" {

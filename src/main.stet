@@ -13,6 +13,7 @@ import ./formula { Formula }
 import ./induction { always_divides }
 import ./largest
 import ./parser
+import ./range { Range }
 import ./report
 import ./subject { Subject }
 import ./terms { TooLarge }
@@ -51,7 +52,7 @@ data Answer { text: Text, is_found: Bool }
 type Misuse = unexpected_constant | missing_constant | classroom_with_solve
 
 spec fn ClaimOptions.holds_for(self, formula: Formula, k: Int) -> Bool {
-  always_divides(@divisor.value(), formula, @start.value(), k)
+  always_divides(@divisor.value(), formula, Range(@start), k)
 }
 
 // Here and below, the claims tie the answer to the text, the range and the divisor that were asked
@@ -66,7 +67,7 @@ fn check(text: Str, options: ClaimOptions) -> Answer {
   claim if succeeds and result.is_found {
     any report.true_claim(subject, divisor, _, is_classroom) returned words {
       words == result.text
-        and subject.is_about(text, options.start)
+        and subject.is_about(text, Range(options.start))
         and divisor == options.divisor
         and is_classroom == options.is_classroom
     }
@@ -74,12 +75,14 @@ fn check(text: Str, options: ClaimOptions) -> Answer {
 
   claim if succeeds and not result.is_found {
     any report.false_claim(subject, divisor, _) returned words {
-      words == result.text and subject.is_about(text, options.start) and divisor == options.divisor
+      words == result.text
+        and subject.is_about(text, Range(options.start))
+        and divisor == options.divisor
     }
   }
 
-  subject = read_without_constant(text, options.start)
-  match induction.decide(subject.formula, subject.start, options.divisor) {
+  subject = read_without_constant(text, Range(options.start))
+  match induction.decide(subject.formula, subject.range, options.divisor) {
     :always(induction) => Answer {
       text: report.true_claim(subject, options.divisor, induction, options.is_classroom),
       is_found: true,
@@ -95,20 +98,20 @@ fn find_largest(text: Str, options: RangeOptions) -> Answer {
   // Only 0 is a multiple of 0.
   claim every k: Whole {
     if succeeds {
-      result.is_found != always_divides(0, parser.parse(text), options.start.value(), k.value)
+      result.is_found != always_divides(0, parser.parse(text), Range(options.start), k.value)
     }
   }
 
   claim if succeeds {
     any report.largest_divisor(subject, _, is_classroom) returned words {
       words == result.text
-        and subject.is_about(text, options.start)
+        and subject.is_about(text, Range(options.start))
         and is_classroom == options.is_classroom
     }
   }
 
-  subject = read_without_constant(text, options.start)
-  found = largest.find(subject.formula, subject.start)
+  subject = read_without_constant(text, Range(options.start))
+  found = largest.find(subject.formula, subject.range)
   Answer {
     text: report.largest_divisor(subject, found, options.is_classroom),
     is_found: found.divisor is not none,
@@ -122,14 +125,16 @@ fn solve(text: Str, options: ClaimOptions) -> Answer {
 
   claim if succeeds {
     any report.constants(subject, divisor, _) returned words {
-      words == result.text and subject.is_about(text, options.start) and divisor == options.divisor
+      words == result.text
+        and subject.is_about(text, Range(options.start))
+        and divisor == options.divisor
     }
   }
 
   if options.is_classroom { fail Misuse.classroom_with_solve }
-  subject = Subject.read(text, options.start)
+  subject = Subject.read(text, Range(options.start))
   if not subject.formula.mentions(:k) { fail Misuse.missing_constant }
-  solution = constant.solve(subject.formula, subject.start, options.divisor)
+  solution = constant.solve(subject.formula, subject.range, options.divisor)
   prove if solution.constants is some(found) {
     options.holds_for(subject.formula, Whole { value: found.least.value() }.value)
   }
@@ -140,10 +145,10 @@ fn solve(text: Str, options: ClaimOptions) -> Answer {
   }
 }
 
-fn read_without_constant(text: Str, start: Integer) -> Subject {
+fn read_without_constant(text: Str, range: Range) -> Subject {
   claim if succeeds { result.formula.ignores_k() }
 
-  subject = Subject.read(text, start)
+  subject = Subject.read(text, range)
   if subject.formula.mentions(:k) { fail Misuse.unexpected_constant }
   subject
 }

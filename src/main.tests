@@ -81,7 +81,7 @@ test "what check prints is right for the model" (
     text = model.text_of(sample, start)
     run = run_command("check '{text}' --by {divisor} --from {start}")
     expect run.exit_code == proof_reader.read_check(run.stdout, text, start, divisor)
-    match model.first_failure(sample, start, divisor) {
+    match model.first_failure(sample, start, :either, divisor) {
       some(n) => expect run.exit_code == 1 and run.stdout.contains("counterexample is n = {n}. ")
       none => expect run.exit_code == 0
     }
@@ -143,7 +143,7 @@ test "what largest prints is right for the model" (sample: Sample, start: Start)
     text = model.text_of(sample, start)
     run = run_command("largest '{text}' --from {start}")
     expect run.exit_code == proof_reader.read_largest(run.stdout, text, start)
-    divisor = model.largest_divisor(sample, start)
+    divisor = model.largest_divisor(sample, start, :either)
     if divisor.is_zero() {
       expect run.exit_code == 1 and run.stdout.starts_with("No largest")
     } else {
@@ -208,7 +208,7 @@ test "what solve prints is right for the model" (
     text = "{model.text_of(fixed, start)} + k({model.text_of(per_k, start)})"
     run = run_command("solve '{text}' --by {divisor} --from {start}")
     expect run.exit_code == proof_reader.read_solve(run.stdout, text, start, divisor)
-    constants = model.constants(fixed, per_k, start, divisor)
+    constants = model.constants(fixed, per_k, start, :either, divisor)
     least = constants.first() else {
       expect run.exit_code == 1 and run.stdout.starts_with("No k makes")
       return

@@ -1,6 +1,7 @@
 // Small formulas for generated tests, and a plain way to work them out that uses none of the
 // program's code.
 import big { Integer }
+import ./range { Parity }
 
 pub type Start = Int where -3 <= it <= 3
 pub type Small = Int where -6 <= it <= 9
@@ -50,18 +51,27 @@ pub fn is_multiple(value: Integer, divisor: Int) -> Bool {
     and division.remainder.is_zero()
 }
 
-pub fn first_failure(sample: [Piece], start: Int, divisor: Int) -> Int? {
-  for n in start..start + horizon {
-    if not is_multiple(value_of(sample, start, n), divisor) { return n }
+// The first numbers from `start` on that have the parity, found by trying each in turn.
+pub fn first_numbers(start: Int, parity: Parity, count: Size = horizon) -> List<Int> {
+  var numbers = List<Int>(), n = start
+  while numbers.size < count {
+    is_left_out = if n % 2 == 0 { parity is :odd } else { parity is :even }
+    if not is_left_out { numbers.push(n) }
+    n += 1
   }
 
-  none
+  numbers
+}
+
+pub fn first_failure(sample: [Piece], start: Int, parity: Parity, divisor: Int) -> Int? {
+  first_numbers(start, parity)
+    .first_where(n => not is_multiple(value_of(sample, start, n), divisor))
 }
 
 // This is 0 if every value is.
-pub fn largest_divisor(sample: [Piece], start: Int) -> Integer {
+pub fn largest_divisor(sample: [Piece], start: Int, parity: Parity) -> Integer {
   var gcd = big.Nat.zero()
-  for n in start..start + horizon { gcd = gcd.gcd(value_of(sample, start, n).magnitude) }
+  for n in first_numbers(start, parity) { gcd = gcd.gcd(value_of(sample, start, n).magnitude) }
   gcd.to_integer()
 }
 
@@ -73,8 +83,14 @@ fn with_constant(fixed: [Piece], per_k: [Piece], k: Int) -> List<Piece> {
 }
 
 // Returns each k below the divisor that makes the claim true.
-pub fn constants(fixed: [Piece], per_k: [Piece], start: Int, divisor: Int) -> List<Int> {
+pub fn constants(
+  fixed: [Piece],
+  per_k: [Piece],
+  start: Int,
+  parity: Parity,
+  divisor: Int,
+) -> List<Int> {
   List
     .filled_by(divisor, k => k)
-    .filter(k => first_failure(with_constant(fixed, per_k, k), start, divisor) is none)
+    .filter(k => first_failure(with_constant(fixed, per_k, k), start, parity, divisor) is none)
 }

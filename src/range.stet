@@ -41,6 +41,13 @@ pub fn Range.stride(self) -> Stride { @parity.stride }
 // The n that has `position` others before it.
 pub spec fn Range.at(self, position: Int) -> Int { @start.value() + @stride() * position }
 
+// Counting positions misses no n in the range.
+pub spec fn Range.position_of(self, n: Int) -> Int {
+  claim if @has(n) { result >= 0 and @at(result) == n }
+
+  (n - @start.value()) / @stride()
+}
+
 pub fn Range.nth(self, position: Size) -> Integer {
   claim result.value() == @at(position)
 

@@ -9,10 +9,11 @@ import ./expansion { is_expansion }
 import ./induction { Counterexample, Induction, always_divides, is_always_whole }
 import ./largest { Largest, is_gcd, is_largest }
 import ./notation
+import ./range { Range }
 import ./recurrence { Recurrence }
 import ./subject { Subject }
 
-fn range_of(subject: Subject) -> Text { "every n >= {subject.start}" }
+fn range_of(subject: Subject) -> Text { "every n >= {subject.range.start}" }
 
 pub fn true_claim(
   subject: Subject,
@@ -21,8 +22,8 @@ pub fn true_claim(
   is_classroom: Bool,
 ) -> Text {
   proved require subject.formula.ignores_k()
-  proved require always_divides(divisor.value(), subject.formula, subject.start.value(), 0)
-  proved require induction.is_for(subject.formula, subject.start.value(), 0)
+  proved require always_divides(divisor.value(), subject.formula, subject.range, 0)
+  proved require induction.is_for(subject.formula, subject.range, 0)
 
   paragraphs([
     "True: {subject.text()} is divisible by {divisor} for {range_of(subject)}.",
@@ -32,18 +33,18 @@ pub fn true_claim(
 
 pub fn false_claim(subject: Subject, divisor: Divisor, example: Counterexample) -> Text {
   proved require subject.formula.ignores_k()
-  proved require is_always_whole(subject.formula, subject.start.value(), 0)
-  proved require example.is_smallest(subject.formula, subject.start.value(), divisor.value())
+  proved require is_always_whole(subject.formula, subject.range.start.value(), 0)
+  proved require example.is_smallest(subject.formula, subject.range, divisor.value())
 
   last_case = indented([division_line("f", example.n, example.value, divisor)])
   earlier = if example.earlier_values.is_empty() {
     "That is the first n in the range."
   } else {
-    "It holds for each n before that:\n{cases(subject.start, example.earlier_values, divisor)}"
+    "It holds for each n before that:\n{cases(subject.range, example.earlier_values, divisor)}"
   }
 
   paragraphs([
-    "False: {subject.text()} is not always divisible by {divisor} for n >= {subject.start}.",
+    "False: {subject.text()} is not always divisible by {divisor} for n >= {subject.range.start}.",
     "The smallest counterexample is n = {example.n}. With f(n) = {subject.text()},\n{last_case}",
     earlier,
   ])
@@ -51,8 +52,8 @@ pub fn false_claim(subject: Subject, divisor: Divisor, example: Counterexample) 
 
 pub fn largest_divisor(subject: Subject, largest: Largest, is_classroom: Bool) -> Text {
   proved require subject.formula.ignores_k()
-  proved require is_largest(largest.divisor, subject.formula, subject.start.value(), 0)
-  proved require largest.induction.is_for(subject.formula, subject.start.value(), 0)
+  proved require is_largest(largest.divisor, subject.formula, subject.range, 0)
+  proved require largest.induction.is_for(subject.formula, subject.range, 0)
   proved require if largest.divisor is some(gcd) { is_gcd(gcd.value(), largest.induction.values) }
 
   divisor = largest.divisor else return paragraphs([
@@ -71,7 +72,7 @@ fn no_larger(subject: Subject, divisor: Divisor, values: [Integer], is_classroom
   proved require is_gcd(divisor.value(), values)
 
   if is_classroom {
-    lines = value_lines(subject.start, largest.deciding_values(values, divisor))
+    lines = value_lines(subject.range, largest.deciding_values(values, divisor))
     return "No larger number does, since {divisor} is the greatest common divisor of\n{lines}"
   }
 
@@ -82,15 +83,10 @@ fn no_larger(subject: Subject, divisor: Divisor, values: [Integer], is_classroom
 }
 
 pub fn constants(subject: Subject, divisor: Divisor, solution: Solution) -> Text {
-  proved require are_constants(
-    solution.constants,
-    divisor.value(),
-    subject.formula,
-    subject.start.value(),
-  )
+  proved require are_constants(solution.constants, divisor.value(), subject.formula, subject.range)
   proved require solution.is_narrowed(divisor.value())
   proved require every k: Whole {
-    solution.family.is_for(subject.formula, subject.start.value(), k.value)
+    solution.family.is_for(subject.formula, subject.range, k.value)
   }
 
   statement = "{subject.text()} divisible by {divisor} for {range_of(subject)}"
@@ -123,7 +119,7 @@ fn members(constants: Progression) -> Text {
 fn narrowing(subject: Subject, solution: Solution) -> Text {
   var lines = List<Text>()
   for i, value in solution.family.values {
-    equation = "f({subject.start.add_int(i)}) = {notation.linear(value, "k")}"
+    equation = "f({subject.range.nth(i)}) = {notation.linear(value, "k")}"
     left = solution.candidates.get(i + 1) else {
       lines.push("{equation}, which leaves no k")
       break
@@ -148,11 +144,11 @@ fn family_proof(subject: Subject, divisor: Divisor, family: Family, found: Progr
   }
 
   lines = List.filled_by(family.values.size, i => {
-    "f({subject.start.add_int(i)}) = {factored(family.values[i], found, divisor)}"
+    "f({subject.range.nth(i)}) = {factored(family.values[i], found, divisor)}"
   })
 
   paragraphs([
-    opening(subject, notation.expansion_with_k(family.fixed, family.per_k, subject.start)),
+    opening(subject, notation.expansion_with_k(family.fixed, family.per_k, subject.range.start)),
     recurrence_section(subject, family.recurrence),
     "{heading}\n{indented(lines)}",
     step_section(subject, family.recurrence, divisor),
@@ -196,33 +192,33 @@ fn proof_text(
   induction: Induction,
   is_classroom: Bool,
 ) -> Text {
-  proved require always_divides(divisor.value(), subject.formula, subject.start.value(), 0)
-  proved require induction.is_for(subject.formula, subject.start.value(), 0)
+  proved require always_divides(divisor.value(), subject.formula, subject.range, 0)
+  proved require induction.is_for(subject.formula, subject.range, 0)
   claim before classroom_text(_, found) { found.divisor == divisor }
   claim if is_classroom and not induction.sum.is_empty() {
     any classroom_text(_, _) returned words { words == result }
   }
 
   if is_classroom and not induction.sum.is_empty() {
-    return classroom_text(subject, classroom.find(induction.sum, subject.start, divisor))
+    return classroom_text(subject, classroom.find(induction.sum, subject.range.start, divisor))
   }
 
   if induction.values.is_empty() { return cancellation(subject) }
   paragraphs([
-    opening(subject, notation.expansion(induction.sum, subject.start)),
+    opening(subject, notation.expansion(induction.sum, subject.range.start)),
     recurrence_section(subject, induction.recurrence),
-    "Starting cases.\n{cases(subject.start, induction.values, divisor)}",
+    "Starting cases.\n{cases(subject.range, induction.values, divisor)}",
     step_section(subject, induction.recurrence, divisor),
   ])
 }
 
 fn classroom_text(subject: Subject, found: Proof) -> Text {
-  proved require found.is_sound(subject.start.value())
-  proved require is_expansion(found.sum, subject.formula, subject.start.value(), 0)
+  proved require found.is_sound(subject.range.start.value())
+  proved require is_expansion(found.sum, subject.formula, subject.range.start.value(), 0)
 
   var texts = lemma_texts(subject, found)
   lemma_count = texts.size
-  texts.push(opening(subject, notation.expansion(found.sum, subject.start)))
+  texts.push(opening(subject, notation.expansion(found.sum, subject.range.start)))
   texts.push(base_case_and_step(subject, "f", found, lemma_count))
   paragraphs(texts)
 }
@@ -235,7 +231,7 @@ fn lemma_texts(subject: Subject, found: Proof) -> List<Text> {
   name = lemma_name(number)
   texts.push("""
     Lemma {number}. {lemma.divisor} divides {name}(n) for {range_of(subject)}, where
-        {name}(n) = {notation.expansion(lemma.sum, subject.start)}
+        {name}(n) = {notation.expansion(lemma.sum, subject.range.start)}
 
     {base_case_and_step(subject, name, lemma, number - 1)}
     """)
@@ -246,7 +242,7 @@ fn lemma_name(number: Int) -> Text { "g_{number}" }
 
 // `name` is what the proof's formula is called, and `lemma_number` is that of the lemma it uses.
 fn base_case_and_step(subject: Subject, name: Str, found: Proof, lemma_number: Int) -> Text {
-  (start, divisor) = (subject.start, found.divisor)
+  (start, divisor) = (subject.range.start, found.divisor)
   in_f = (found.multiplier, "{name}(n)")
   in_a = (found.multiplier, "a")
   var supposed = "{name}(n) = {notation.multiple(divisor, "a")}, for a whole number a."
@@ -287,9 +283,9 @@ fn proof_of_zero(subject: Subject, induction: Induction) -> Text {
   order = induction.values.size
   if order == 0 { return cancellation(subject) }
   paragraphs([
-    opening(subject, notation.expansion(induction.sum, subject.start)),
+    opening(subject, notation.expansion(induction.sum, subject.range.start)),
     recurrence_section(subject, induction.recurrence),
-    "Starting cases.\n{value_lines(subject.start, induction.values)}",
+    "Starting cases.\n{value_lines(subject.range, induction.values)}",
     """
       Step. Suppose that {supposed_values(order)} {if order == 1 { "is" } else { "are" }} 0.
       By the recurrence, {notation.value_name(order)} is 0 too. Hence f(n) = 0 for {range_of(subject)}.
@@ -352,14 +348,12 @@ fn supposed_values(order: Size) -> Text {
   }
 }
 
-fn value_lines(start: Integer, values: [Integer]) -> Text {
-  indented(List.filled_by(values.size, i => "f({start.add_int(i)}) = {values[i]}"))
+fn value_lines(range: Range, values: [Integer]) -> Text {
+  indented(List.filled_by(values.size, i => "f({range.nth(i)}) = {values[i]}"))
 }
 
-fn cases(start: Integer, values: [Integer], divisor: Divisor) -> Text {
-  indented(
-    List.filled_by(values.size, i => division_line("f", start.add_int(i), values[i], divisor))
-  )
+fn cases(range: Range, values: [Integer], divisor: Divisor) -> Text {
+  indented(List.filled_by(values.size, i => division_line("f", range.nth(i), values[i], divisor)))
 }
 
 // Writes a line such as `f(2) = 45 = 9 * 5`, or `f(2) = 47 = 9 * 5 + 2`.

@@ -1,25 +1,24 @@
 // What a question is about: the formula that the teacher typed, and the range.
-import big { Integer }
 import ./formula { Formula }
 import ./parser
+import ./range { Range }
 import ./signs
 
-// `start` is the first n in the range.
 pub type Subject {
   pub readonly typed: Text,
   pub readonly formula: Formula,
-  pub readonly start: Integer,
+  pub readonly range: Range,
 }
   claim parser.parse(@typed) == @formula
 
-pub fn Subject.read(typed: Str, start: Integer) -> Subject {
-  claim if succeeds { result.is_about(typed, start) }
+pub fn Subject.read(typed: Str, range: Range) -> Subject {
+  claim if succeeds { result.is_about(typed, range) }
 
-  Subject { typed, formula: parser.parse(typed), start }
+  Subject { typed, formula: parser.parse(typed), range }
 }
 
-pub spec fn Subject.is_about(self, typed: Str, start: Integer) -> Bool {
-  @typed == typed and @start == start
+pub spec fn Subject.is_about(self, typed: Str, range: Range) -> Bool {
+  @typed == typed and @range == range
 }
 
 // The formula as an answer quotes it, on one line.

@@ -1,5 +1,6 @@
 // Arithmetic on formulas that have been multiplied out, into a sum of terms.
 import big { Integer, power }
+import ./range { Range }
 
 // Stands for `coefficient * n^degree * base^(n - start)`, where `start` is the first n in the
 // range. Counting the exponent from there keeps the coefficient whole in a term such as
@@ -120,14 +121,14 @@ pub fn raise(terms: [Term], exponent: Size) -> List<Term> {
   if exponent % 2 == 0 { square } else { multiply(square, terms) }
 }
 
-// Returns the sum's values at `start`, `start + 1` and so on.
-pub fn first_values(terms: [Term], start: Integer, count: Size) -> List<Integer> {
+// Returns the sum's values at the first n in the range, the second and so on.
+pub fn first_values(terms: [Term], range: Range, count: Size) -> List<Integer> {
   claim result.size == count
   claim every i, value in result {
-    value.value() == total(terms, start.value(), start.value() + i)
+    value.value() == total(terms, range.start.value(), range.at(i))
   }
 
-  List.filled_by(count, steps => value_after(terms, start, steps))
+  List.filled_by(count, i => value_after(terms, range.start, range.stride() * i))
 }
 
 fn value_after(terms: [Term], start: Integer, steps: Size) -> Integer {

@@ -10,22 +10,39 @@ proof fn linear_at(formula: Formula, x: Letters) {
   claim formula.is_linear_at(x.n, x.k)
 }
 
-spec fn weighted(weights: [Integer], formula: Formula, n: Int, k: Int, count: Int) -> Int {
+spec fn weighted(
+  weights: [Integer],
+  stride: Int,
+  formula: Formula,
+  n: Int,
+  k: Int,
+  count: Int,
+) -> Int {
   require 0 <= count <= weights.size
 
-  range_list(0, count).sum(i => weights[i].value() * formula.at(n + i, k))
+  range_list(0, count).sum(i => weights[i].value() * formula.at(n + stride * i, k))
 }
 
-proof fn weighted_is_linear(weights: [Integer], formula: Formula, n: Int, k: Int, count: Int) {
+proof fn weighted_is_linear(
+  weights: [Integer],
+  stride: Int,
+  formula: Formula,
+  n: Int,
+  k: Int,
+  count: Int,
+) {
   require is_linear(formula), 0 <= count <= weights.size
   decreases count
-  claim weighted(weights, formula, n, k, count)
-    == weighted(weights, formula, n, 0, count)
-      + (weighted(weights, formula, n, 1, count) - weighted(weights, formula, n, 0, count)) * k
+  claim weighted(weights, stride, formula, n, k, count)
+    == weighted(weights, stride, formula, n, 0, count)
+      + (
+        weighted(weights, stride, formula, n, 1, count)
+          - weighted(weights, stride, formula, n, 0, count)
+      ) * k
 
   if count > 0 {
-    weighted_is_linear(weights, formula, n, k, count - 1)
-    linear_at(formula, Letters { n: n + count - 1, k })
+    weighted_is_linear(weights, stride, formula, n, k, count - 1)
+    linear_at(formula, Letters { n: n + stride * (count - 1), k })
   }
 }
 
@@ -34,21 +51,25 @@ proof fn holds_for_every_k(recurrence: Recurrence, formula: Formula, k: Int, p: 
   require recurrence.holds_from(formula, p.start, 0), recurrence.holds_from(formula, p.start, 1)
   claim recurrence.holds_at(formula, p.n, k)
 
-  weighted_is_linear(recurrence.weights, formula, p.n, k, recurrence.weights.size)
+  weighted_is_linear(
+    recurrence.weights, recurrence.stride, formula, p.n, k, recurrence.weights.size,
+  )
 }
 
-proof fn Family.serves(self, formula: Formula, start: Int, k: Int) {
-  require is_linear(formula)
+proof fn Family.serves(self, formula: Formula, range: Range, k: Int) {
+  spec start = range.start.value()
+
+  require is_linear(formula), @recurrence.stride == range.stride()
   require is_expansion(@fixed, formula, start, 0), is_expansion(@fixed + @per_k, formula, start, 1)
   require @recurrence.holds_from(formula, start, 0), @recurrence.holds_from(formula, start, 1)
   require covers(@recurrence.roots, @recurrence.stride, @fixed + @per_k)
   require @values.size == @recurrence.weights.size
   require every i, value in @values {
-    value.fixed.value() == total(@fixed, start, start + i)
-      and value.per_k.value() == total(@per_k, start, start + i)
+    value.fixed.value() == total(@fixed, start, range.at(i))
+      and value.per_k.value() == total(@per_k, start, range.at(i))
   }
 
-  claim @is_for(formula, start, k)
+  claim @is_for(formula, range, k)
 
   prove every p: Point {
     if p.start == start { @recurrence.holds_at(formula, p.n, k) }
@@ -61,9 +82,9 @@ proof fn Family.serves(self, formula: Formula, start: Int, k: Int) {
   }
 }
 
-proof fn Family.settles(self, formula: Formula, start: Int, k: Int, divisor: Int) {
-  require @is_for(formula, start, k)
-  claim always_divides(divisor, formula, start, k) == allows(@values, divisor, k)
+proof fn Family.settles(self, formula: Formula, range: Range, k: Int, divisor: Int) {
+  require @is_for(formula, range, k)
+  claim always_divides(divisor, formula, range, k) == allows(@values, divisor, k)
 
-  induction.first_cases_settle(@recurrence, formula, start, k, divisor)
+  induction.first_cases_settle(@recurrence, formula, range, k, divisor)
 }
