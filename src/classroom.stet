@@ -2,15 +2,15 @@
 // needs one.
 part proofs/classroom
 
-import big { Integer }
+import big { Integer, power }
 import ./divisibility { Divisor, Whole, cofactor, divide, divides }
 import ./groups { Group, advance_to, divides_coefficients, length }
 import ./notation
-import ./range { Range }
+import ./range { Range, Stride }
 import ./terms { Point, Term, total }
 
 // A proof that `divisor` divides f(n), which is `sum`, for every n in the range. Its step writes
-// f(n+1), which is `next`, as `multiplier * f(n) + rest`.
+// f(n + stride), which is `next`, as `multiplier * f(n) + rest`.
 pub data Proof {
   divisor: Divisor,
   sum: List<Term>,
@@ -29,22 +29,23 @@ pub type Ending =
   // times this proof's.
   | by_lemma(lemma: Proof, factor: Integer, share: Integer)
 
-// Whether each line of the proof, and of its lemmas, is true for every n from `start` on.
-pub spec fn Proof.is_sound(self, start: Int) -> Bool {
+// Whether each line of the proof, and of its lemmas, is true for every n in the range.
+pub spec fn Proof.is_sound(self, range: Range) -> Bool {
+  start = range.start.value()
   @first_value.value() == total(@sum, start, start)
     and divides(@divisor.value(), @first_value.value())
     and (every p: Point {
-      if p.start == start { @is_step_true_at(p) }
+      if p.start == start { @is_step_true_at(p, range.stride()) }
     })
     and match @ending {
       :direct(_) => true
-      :by_lemma(lemma, _, _) => lemma.is_sound(start)
+      :by_lemma(lemma, _, _) => lemma.is_sound(range)
     }
 }
 
-pub spec fn Proof.is_step_true_at(self, p: Point) -> Bool {
+pub spec fn Proof.is_step_true_at(self, p: Point, stride: Int) -> Bool {
   rest = total(@rest, p.start, p.n)
-  total(@sum, p.start, p.n + 1) == total(@next, p.start, p.n)
+  total(@sum, p.start, p.n + stride) == total(@next, p.start, p.n)
     and total(@next, p.start, p.n) == @multiplier.value() * total(@sum, p.start, p.n) + rest
     and @ending.explains(rest, @divisor.value(), p)
 }
@@ -58,87 +59,92 @@ pub spec fn Ending.explains(self, rest: Int, divisor: Int, p: Point) -> Bool {
 }
 
 // True lines are enough: together they show that the value at any n in the range is a multiple.
-pub proof fn Proof.shows_a_multiple(self, p: Point) {
-  require @is_sound(p.start)
-  decreases p.n - p.start
-  claim divides(@divisor.value(), total(@sum, p.start, p.n))
+pub proof fn Proof.shows_a_multiple(self, range: Range, n: Int) {
+  spec start = range.start.value()
 
-  if p.n > p.start {
-    earlier = Point { start: p.start, n: p.n - 1 }
-    @shows_a_multiple(earlier)
-    prove @is_step_true_at(earlier)
-    if @ending is :by_lemma(lemma, _, _) { lemma.shows_a_multiple(earlier) }
+  require @is_sound(range), range.has(n)
+  decreases n - start
+
+  claim divides(@divisor.value(), total(@sum, start, n))
+
+  if n > start {
+    earlier = Point { start, n: n - range.stride() }
+    @shows_a_multiple(range, earlier.n)
+    prove @is_step_true_at(earlier, range.stride())
+    if @ending is :by_lemma(lemma, _, _) { lemma.shows_a_multiple(range, earlier.n) }
   }
 }
 
 // Returns the proof for any true claim about a sum that has some terms.
-pub fn find(sum: [Term], start: Integer, divisor: Divisor) -> Proof {
+pub fn find(sum: [Term], range: Range, divisor: Divisor) -> Proof {
   proved require not sum.is_empty()
   proved require every p: Point {
-    if p.start == start.value() { divides(divisor.value(), total(sum, p.start, p.n)) }
+    if p.is_in(range) { divides(divisor.value(), total(sum, p.start, p.n)) }
   }
 
   claim terminates
-  claim result.is_sound(start.value()) and result.divisor == divisor
+  claim result.is_sound(range) and result.divisor == divisor
   claim every p: Point { total(result.sum, p.start, p.n) == total(sum, p.start, p.n) }
 
-  proof_for(groups.from_terms(sum), start, divisor)
+  proof_for(groups.from_terms(sum), range, divisor)
 }
 
-spec fn is_always_multiple(f: [Group], start: Int, divisor: Int) -> Bool {
+spec fn is_always_multiple(f: [Group], range: Range, divisor: Int) -> Bool {
   every p: Point {
-    if p.start == start { divides(divisor, groups.total(f, p.start, p.n)) }
+    if p.is_in(range) { divides(divisor, groups.total(f, p.start, p.n)) }
   }
 }
 
-fn proof_for(f: [Group], start: Integer, divisor: Divisor) -> Proof {
-  proved require not f.is_empty(), is_always_multiple(f, start.value(), divisor.value())
+fn proof_for(f: [Group], range: Range, divisor: Divisor) -> Proof {
+  proved require not f.is_empty(), is_always_multiple(f, range, divisor.value())
   decreases (length(f), 0)
-  claim result.is_sound(start.value()) and result.divisor == divisor
+  claim result.is_sound(range) and result.divisor == divisor
   claim every p: Point {
     total(result.sum, p.start, p.n) == groups.total(f, p.start, p.n)
   }
 
   sum = groups.to_terms(f)
-  next = groups.advanced(f)
-  step = best_step(f, next, divisor)
-  proof step.leaves_multiples(f, next, start.value(), divisor.value())
-  proof step.needs_no_lemma(f, next, divisor)
+  stride = range.stride()
+  next = groups.advanced(f, stride)
+  step = best_step(f, next, stride, divisor)
+  proof step.leaves_multiples(f, next, range, divisor.value())
+  proof step.needs_no_lemma(f, next, stride, divisor)
   ending: Ending = if step.common == divisor {
     :direct(groups.to_terms(groups.divided(step.rest, divisor)))
   } else {
-    lemma_for(step.rest, start, divisor)
+    lemma_for(step.rest, range, divisor)
   }
 
   found = Proof {
     divisor,
-    first_value: terms.first_values(sum, Range(start), 1)[0],
+    first_value: terms.first_values(sum, range, 1)[0],
     sum,
     next: groups.to_terms(next),
-    multiplier: step.multiplier,
+    multiplier: step.base.pow(stride),
     rest: groups.to_terms(step.rest),
     ending,
   }
 
   prove every p: Point {
-    if p.start == start.value() { found.is_step_true_at(p) }
+    if p.start == range.start.value() { found.is_step_true_at(p, range.stride()) }
   } by {
-    later = Point { start: p.start, n: p.n + 1 }
+    later = Point { start: p.start, n: p.n + stride }
     prove total(found.sum, later.start, later.n) == groups.total(f, later.start, later.n)
   }
 
   found
 }
 
-// `common` is the greatest common divisor of the proof's divisor and the rest's coefficients. The
-// larger it is, the less is left for a lemma.
-data Step { multiplier: Integer, rest: List<Group>, common: Divisor }
+// The multiplier is `base^stride`. `common` is the greatest common divisor of the proof's divisor
+// and the rest's coefficients. The larger it is, the less is left for a lemma.
+data Step { base: Integer, rest: List<Group>, common: Divisor }
 
-spec fn Step.is_for(self, f: [Group], next: [Group], divisor: Int) -> Bool {
+spec fn Step.is_for(self, f: [Group], next: [Group], stride: Stride, divisor: Int) -> Bool {
   length(@rest) < length(f)
     and (every p: Point {
       groups.total(next, p.start, p.n)
-        == @multiplier.value() * groups.total(f, p.start, p.n) + groups.total(@rest, p.start, p.n)
+        == power(@base.value(), stride) * groups.total(f, p.start, p.n)
+          + groups.total(@rest, p.start, p.n)
     })
     and every d: Whole {
       divides(d.value, @common.value())
@@ -146,48 +152,46 @@ spec fn Step.is_for(self, f: [Group], next: [Group], divisor: Int) -> Bool {
     }
 }
 
-fn best_step(f: [Group], next: [Group], divisor: Divisor) -> Step {
-  proved require not f.is_empty(), advance_to(f, next)
-  claim result.is_for(f, next, divisor.value())
+fn best_step(f: [Group], next: [Group], stride: Stride, divisor: Divisor) -> Step {
+  proved require not f.is_empty(), advance_to(f, next, stride)
+  claim result.is_for(f, next, stride, divisor.value())
 
-  var best = step_with(f[0].base, f, next, divisor)
+  var best = step_with(f[0].base, f, next, stride, divisor)
   for group in f[1..] {
-    step = step_with(group.base, f, next, divisor)
+    step = step_with(group.base, f, next, stride, divisor)
     if step.is_better_than(best) { best = step }
   }
 
   best
 }
 
-fn step_with(multiplier: Integer, f: [Group], next: [Group], divisor: Divisor) -> Step {
-  proved require f.any(group => group.base == multiplier), advance_to(f, next)
-  claim result.is_for(f, next, divisor.value())
+fn step_with(base: Integer, f: [Group], next: [Group], stride: Stride, divisor: Divisor) -> Step {
+  proved require f.any(group => group.base == base), advance_to(f, next, stride)
+  claim result.is_for(f, next, stride, divisor.value())
 
-  rest = groups.remainder(next, multiplier, f)
+  rest = groups.remainder(next, base, stride, f)
   common = groups.gcd_with(divisor, rest)
-  Step { multiplier, rest, common }
+  Step { base, rest, common }
 }
 
 fn Step.is_better_than(self, other: Step) -> Bool {
-  if @common == other.common {
-    return notation.is_base_before(@multiplier, other.multiplier)
-  }
+  if @common == other.common { return notation.is_base_before(@base, other.base) }
 
   @common.compare(other.common) > 0
 }
 
 // Takes the common factor out of the rest, and proves that what's left is a multiple of the part of
 // the divisor that the factor lacks.
-fn lemma_for(rest: [Group], start: Integer, divisor: Divisor) -> Ending {
+fn lemma_for(rest: [Group], range: Range, divisor: Divisor) -> Ending {
   proved require not divides_coefficients(0, rest)
-  proved require is_always_multiple(rest, start.value(), divisor.value())
+  proved require is_always_multiple(rest, range, divisor.value())
   decreases (length(rest), 1)
-  claim result is :by_lemma(lemma, _, _) and lemma.is_sound(start.value())
+  claim result is :by_lemma(lemma, _, _) and lemma.is_sound(range)
   claim every p: Point {
     result.explains(groups.total(rest, p.start, p.n), divisor.value(), p)
   }
 
-  Factored { factor, g } = factored(rest, start)
+  Factored { factor, g } = factored(rest, range.start)
   bezout = divisibility.extended_gcd(factor, divisor)
   common: Divisor = copy bezout.gcd
   proof {
@@ -198,7 +202,7 @@ fn lemma_for(rest: [Group], start: Integer, divisor: Divisor) -> Ending {
   lemma_divisor: Divisor = divide(divisor, common).quotient
   share = divide(factor, common).quotient
   prove every p: Point {
-    if p.start == start.value() {
+    if p.is_in(range) {
       divides(lemma_divisor.value(), groups.total(g, p.start, p.n))
     }
   } by {
@@ -212,7 +216,7 @@ fn lemma_for(rest: [Group], start: Integer, divisor: Divisor) -> Ending {
     )
   }
 
-  :by_lemma(proof_for(g, start, lemma_divisor), factor, share)
+  :by_lemma(proof_for(g, range, lemma_divisor), factor, share)
 }
 
 // Stands for `factor * g`.

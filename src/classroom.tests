@@ -1,11 +1,12 @@
 import ./expansion
 import ./parser
+import ./range { Parity }
 
 // Writes the step as `divisor: multiplier f + rest`, and then those of its lemmas.
-fn outline(text: Str, divisor: Int, start: Int = 1) -> List<Text> {
+fn outline(text: Str, divisor: Int, start: Int = 1, parity: Parity = :either) -> List<Text> {
   from = Integer.from_int(start)
   sum = expansion.expand(parser.parse(text), from, Integer.from_int(0))
-  steps_of(find(sum, from, Integer.from_int(divisor)), from)
+  steps_of(find(sum, Range(from, parity), Integer.from_int(divisor)), from)
 }
 
 fn steps_of(found: Proof, start: Integer) -> List<Text> {
@@ -50,4 +51,15 @@ test "a lemma's first term is written without a minus sign, even if its base is 
 
   // Counted from 1, (-1)^n has the coefficient -1.
   expect outline("4 * 3^n + (-1)^n + 2n^2 - 5", 8)[0] == "8: 3f + -4((-1)^n + n^2 - n - 3)"
+}
+
+test "in steps of 2, the multiplier is the square of the base that leaves least for a lemma" {
+  expect outline("2^n + 1", 3, parity: :odd) == ["3: 4f + 3(-1)"]
+  expect outline("n^2 - 1", 8, parity: :odd) == ["8: 1f + 4(n + 1)", "2: 1f + 2(1)"]
+  expect outline("5 * 3^n + 4^n + 1", 5, parity: :odd) == ["5: 16f + 5(-7 * 3^n - 3)"]
+}
+
+test "in steps of 2, a tie goes by the bases and not by their squares" {
+  expect outline("2^n - (-3)^n", 5, parity: :odd) == ["5: 4f + 5(-(-3)^n)"]
+  expect outline("(-1)^n - (-4)^n", 3, parity: :odd) == ["3: 1f + 3(-5 * (-4)^n)"]
 }

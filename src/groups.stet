@@ -2,6 +2,7 @@
 import big { Integer, power }
 import ./divisibility { Divisor, Whole, divides }
 import ./polynomial { value_at }
+import ./range { Stride }
 import ./terms { Point, Term }
 
 // Stands for a polynomial in n times `base^(n - start)`, with `start` as in a Term.
@@ -88,52 +89,54 @@ fn Group.terms(self) -> List<Term> {
   sum
 }
 
-// Whether `next` has the same terms as this group, with the top one multiplied by the base.
-pub spec fn Group.advances_to(self, next: Group) -> Bool {
+// Whether `next` has the same terms as this group, with the top one multiplied by `base^stride`.
+pub spec fn Group.advances_to(self, next: Group, stride: Int) -> Bool {
   top = @coefficients.size - 1
+  growth = power(@base.value(), stride)
   next.base == @base
     and next.coefficients.size == @coefficients.size
-    and (top < 0 or next.coefficients[top].value() == @base.value() * @coefficients[top].value())
+    and (top < 0 or next.coefficients[top].value() == growth * @coefficients[top].value())
 }
 
-pub spec fn advance_to(groups: [Group], next: [Group]) -> Bool {
-  next.size == groups.size and every i, group in groups { group.advances_to(next[i]) }
+pub spec fn advance_to(groups: [Group], next: [Group], stride: Int) -> Bool {
+  next.size == groups.size and every i, group in groups { group.advances_to(next[i], stride) }
 }
 
-// Puts n + 1 in place of n.
-pub fn advanced(groups: [Group]) -> List<Group> {
-  claim advance_to(groups, result)
+// Puts `n + stride` in place of n.
+pub fn advanced(groups: [Group], stride: Stride) -> List<Group> {
+  claim advance_to(groups, result, stride)
   claim every p: Point {
-    total(result, p.start, p.n) == total(groups, p.start, p.n + 1)
+    total(result, p.start, p.n) == total(groups, p.start, p.n + stride)
   }
 
-  groups.map(group => group.advanced())
+  groups.map(group => group.advanced(stride))
 }
 
-fn Group.advanced(self) -> Group {
-  claim @advances_to(result)
-  claim every p: Point { result.at(p.start, p.n) == @at(p.start, p.n + 1) }
+fn Group.advanced(self, stride: Stride) -> Group {
+  claim @advances_to(result, stride)
+  claim every p: Point { result.at(p.start, p.n) == @at(p.start, p.n + stride) }
 
-  Group { base: @base, coefficients: polynomial.scaled(polynomial.advanced(@coefficients), @base) }
+  var shifted = polynomial.advanced(@coefficients)
+  if stride == 2 { shifted = polynomial.advanced(shifted) }
+  Group { base: @base, coefficients: polynomial.scaled(shifted, @base.pow(stride)) }
 }
 
-// Returns `next - multiplier * groups`. A group that cancels is dropped.
-pub fn remainder(next: [Group], multiplier: Integer, groups: [Group]) -> List<Group> {
-  proved require advance_to(groups, next)
-  claim if groups.any(group => group.base == multiplier) { length(result) < length(groups) }
+// Returns `next - base^stride * groups`. A group that cancels is dropped.
+pub fn remainder(next: [Group], base: Integer, stride: Stride, groups: [Group]) -> List<Group> {
+  proved require advance_to(groups, next, stride)
+  claim if groups.any(group => group.base == base) { length(result) < length(groups) }
   claim every p: Point {
     total(result, p.start, p.n)
-      == total(next, p.start, p.n) - multiplier.value() * total(groups, p.start, p.n)
+      == total(next, p.start, p.n) - power(base.value(), stride) * total(groups, p.start, p.n)
   }
 
+  multiplier = base.pow(stride)
   var rest = List<Group>()
   for i, group in groups {
     invariant length(rest) <= length(groups[..i])
 
-    // The multiplier's own group loses its top term, which is why the lemmas come to an end.
-    invariant if groups[..i].any(done => done.base == multiplier) {
-      length(rest) < length(groups[..i])
-    }
+    // The base's own group loses its top term, which is why the lemmas come to an end.
+    invariant if groups[..i].any(done => done.base == base) { length(rest) < length(groups[..i]) }
 
     invariant every p: Point {
       total(rest, p.start, p.n)
@@ -148,9 +151,12 @@ pub fn remainder(next: [Group], multiplier: Integer, groups: [Group]) -> List<Gr
 }
 
 fn Group.remainder(self, next: Group, multiplier: Integer) -> Group {
-  proved require @advances_to(next)
+  proved require next.base == @base and next.coefficients.size == @coefficients.size
   claim result.coefficients.size <= @coefficients.size
-  claim if @base == multiplier and not @coefficients.is_empty() {
+
+  spec top = @coefficients.size - 1
+  claim if top >= 0
+      and next.coefficients[top].value() == multiplier.value() * @coefficients[top].value() {
     result.coefficients.size < @coefficients.size
   }
 

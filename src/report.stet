@@ -200,7 +200,7 @@ fn proof_text(
   }
 
   if is_classroom and not induction.sum.is_empty() {
-    return classroom_text(subject, classroom.find(induction.sum, subject.range.start, divisor))
+    return classroom_text(subject, classroom.find(induction.sum, subject.range, divisor))
   }
 
   if induction.values.is_empty() { return cancellation(subject) }
@@ -213,7 +213,7 @@ fn proof_text(
 }
 
 fn classroom_text(subject: Subject, found: Proof) -> Text {
-  proved require found.is_sound(subject.range.start.value())
+  proved require found.is_sound(subject.range)
   proved require is_expansion(found.sum, subject.formula, subject.range.start.value(), 0)
 
   var texts = lemma_texts(subject, found)

@@ -27,6 +27,10 @@ pub spec fn total(terms: [Term], start: Int, n: Int) -> Int { terms.sum(term => 
 // A value of n, in a range that begins at `start`.
 pub spec data Point { start: Int, n: Int } where n >= start
 
+pub spec fn Point.is_in(self, range: Range) -> Bool {
+  @start == range.start.value() and range.has(@n)
+}
+
 pub fn single(take coefficient: Integer, degree: Size, take base: Integer) -> List<Term> {
   claim every p: Point {
     total(result, p.start, p.n) == coefficient.value() * unit_at(degree, base.value(), p.start, p.n)

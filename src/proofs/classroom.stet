@@ -1,31 +1,31 @@
 // Why the lemma that a step asks for is always true.
 part of classroom
 
-proof fn multiple_at(f: [Group], divisor: Int, p: Point) {
-  require is_always_multiple(f, p.start, divisor)
+proof fn multiple_at(f: [Group], range: Range, divisor: Int, p: Point) {
+  require is_always_multiple(f, range, divisor), p.is_in(range)
   claim divides(divisor, groups.total(f, p.start, p.n))
 }
 
 // The rest is the difference of two multiples.
-proof fn Step.leaves_multiples(self, f: [Group], next: [Group], start: Int, divisor: Int) {
-  require @is_for(f, next, divisor), is_always_multiple(f, start, divisor)
+proof fn Step.leaves_multiples(self, f: [Group], next: [Group], range: Range, divisor: Int) {
+  require @is_for(f, next, range.stride(), divisor), is_always_multiple(f, range, divisor)
   require every p: Point {
-    groups.total(next, p.start, p.n) == groups.total(f, p.start, p.n + 1)
+    groups.total(next, p.start, p.n) == groups.total(f, p.start, p.n + range.stride())
   }
 
-  claim is_always_multiple(@rest, start, divisor)
+  claim is_always_multiple(@rest, range, divisor)
 
   prove every p: Point {
-    if p.start == start { divides(divisor, groups.total(@rest, p.start, p.n)) }
+    if p.is_in(range) { divides(divisor, groups.total(@rest, p.start, p.n)) }
   } by {
-    // These are f(n) and f(n+1).
-    multiple_at(f, divisor, p)
-    multiple_at(f, divisor, Point { start, n: p.n + 1 })
+    // These are f(n) and f(n + stride).
+    multiple_at(f, range, divisor, p)
+    multiple_at(f, range, divisor, Point { start: p.start, n: p.n + range.stride() })
   }
 }
 
-proof fn Step.needs_no_lemma(self, f: [Group], next: [Group], divisor: Divisor) {
-  require @is_for(f, next, divisor.value())
+proof fn Step.needs_no_lemma(self, f: [Group], next: [Group], stride: Stride, divisor: Divisor) {
+  require @is_for(f, next, stride, divisor.value())
   claim if @common == divisor { divides_coefficients(divisor.value(), @rest) }
   claim if divides_coefficients(0, @rest) { @common == divisor }
 
