@@ -9,11 +9,19 @@ import ./expansion { is_expansion }
 import ./induction { Counterexample, Induction, always_divides, is_always_whole }
 import ./largest { Largest, is_gcd, is_largest }
 import ./notation
-import ./range { Range }
+import ./range { Parity, Range, Stride }
 import ./recurrence { Recurrence }
 import ./subject { Subject }
 
-fn range_of(subject: Subject) -> Text { "every n >= {subject.range.start}" }
+table kind_of_n(parity: Parity) -> Str {
+  :either => "n"
+  :odd    => "odd n"
+  :even   => "even n"
+}
+
+fn condition(range: Range) -> Text { "{kind_of_n(range.parity)} >= {range.start}" }
+
+fn range_of(subject: Subject) -> Text { "every {condition(subject.range)}" }
 
 pub fn true_claim(
   subject: Subject,
@@ -40,11 +48,12 @@ pub fn false_claim(subject: Subject, divisor: Divisor, example: Counterexample) 
   earlier = if example.earlier_values.is_empty() {
     "That is the first n in the range."
   } else {
-    "It holds for each n before that:\n{cases(subject.range, example.earlier_values, divisor)}"
+    lines = cases(subject.range, example.earlier_values, divisor)
+    "It holds for each {kind_of_n(subject.range.parity)} before that:\n{lines}"
   }
 
   paragraphs([
-    "False: {subject.text()} is not always divisible by {divisor} for n >= {subject.range.start}.",
+    "False: {subject.text()} is not always divisible by {divisor} for {condition(subject.range)}.",
     "The smallest counterexample is n = {example.n}. With f(n) = {subject.text()},\n{last_case}",
     earlier,
   ])
@@ -243,6 +252,7 @@ fn lemma_name(number: Int) -> Text { "g_{number}" }
 // `name` is what the proof's formula is called, and `lemma_number` is that of the lemma it uses.
 fn base_case_and_step(subject: Subject, name: Str, found: Proof, lemma_number: Int) -> Text {
   (start, divisor) = (subject.range.start, found.divisor)
+  next = "{name}(n+{subject.range.stride()})"
   in_f = (found.multiplier, "{name}(n)")
   in_a = (found.multiplier, "a")
   var supposed = "{name}(n) = {notation.multiple(divisor, "a")}, for a whole number a."
@@ -267,8 +277,8 @@ fn base_case_and_step(subject: Subject, name: Str, found: Proof, lemma_number: I
     {indented([division_line(name, start, found.first_value, divisor)])}
 
     Step. Suppose that {supposed} Then
-    {equalities("{name}(n+1)", forms)}
-    So {divisor} divides {name}(n+1) too. Hence {divisor} divides {name}(n) for {range_of(subject)}.
+    {equalities(next, forms)}
+    So {divisor} divides {next} too. Hence {divisor} divides {name}(n) for {range_of(subject)}.
     """
 }
 
@@ -280,15 +290,15 @@ fn equalities(left: Str, forms: [Text]) -> Text {
 
 // Terms such as `n * 0^n` are 0 throughout the range, though they don't cancel.
 fn proof_of_zero(subject: Subject, induction: Induction) -> Text {
-  order = induction.values.size
+  (order, stride) = (induction.values.size, induction.recurrence.stride)
   if order == 0 { return cancellation(subject) }
   paragraphs([
     opening(subject, notation.expansion(induction.sum, subject.range.start)),
     recurrence_section(subject, induction.recurrence),
     "Starting cases.\n{value_lines(subject.range, induction.values)}",
     """
-      Step. Suppose that {supposed_values(order)} {if order == 1 { "is" } else { "are" }} 0.
-      By the recurrence, {notation.value_name(order)} is 0 too. Hence f(n) = 0 for {range_of(subject)}.
+      Step. Suppose that {supposed_values(order, stride)} {if order == 1 { "is" } else { "are" }} 0.
+      By the recurrence, {notation.value_name(stride * order)} is 0 too. Hence f(n) = 0 for {range_of(subject)}.
       """,
   ])
 }
@@ -314,10 +324,22 @@ fn recurrence_section(subject: Subject, recurrence: Recurrence) -> Text {
     polynomial = "{notation.characteristic_factors(recurrence)} = {polynomial}"
   }
 
+  reason = if recurrence.stride == 1 {
+    """
+      Recurrence. A term n^d * b^n obeys any recurrence whose characteristic
+      polynomial has the factor (x - b)^(d+1), and a term with no power has b = 1.
+      So every term of f obeys the one whose polynomial is
+      """
+  } else {
+    """
+      Recurrence, in steps of 2. A term n^d * b^n obeys any recurrence whose
+      characteristic polynomial has the factor (x - b^2)^(d+1), and a term with no
+      power has b = 1. So every term of f obeys the one whose polynomial is
+      """
+  }
+
   """
-    Recurrence. A term n^d * b^n obeys any recurrence whose characteristic
-    polynomial has the factor (x - b)^(d+1), and a term with no power has b = 1.
-    So every term of f obeys the one whose polynomial is
+    {reason}
         {polynomial}
     That is, for {range_of(subject)},
         {notation.equation(recurrence)}
@@ -325,7 +347,7 @@ fn recurrence_section(subject: Subject, recurrence: Recurrence) -> Text {
 }
 
 fn step_section(subject: Subject, recurrence: Recurrence, divisor: Divisor) -> Text {
-  order = recurrence.weights.size
+  (order, stride) = (recurrence.weights.size, recurrence.stride)
   (are_multiples, combination) = if order == 1 {
     ("is a multiple", "a whole multiple of it")
   } else {
@@ -333,18 +355,20 @@ fn step_section(subject: Subject, recurrence: Recurrence, divisor: Divisor) -> T
   }
 
   """
-    Step. Suppose that {supposed_values(order)} {are_multiples} of {divisor}.
-    By the recurrence, {notation.value_name(order)} is {combination}, so it is
+    Step. Suppose that {supposed_values(order, stride)} {are_multiples} of {divisor}.
+    By the recurrence, {notation.value_name(stride * order)} is {combination}, so it is
     a multiple of {divisor} too. Hence {divisor} divides f(n) for {range_of(subject)}.
     """
 }
 
-fn supposed_values(order: Size) -> Text {
+fn supposed_values(order: Size, stride: Stride) -> Text {
+  second = notation.value_name(stride)
+  last = notation.value_name(stride * (order - 1))
   match order {
     1 => "f(n)"
-    2 => "f(n) and f(n+1)"
-    3 => "f(n), f(n+1) and f(n+2)"
-    else => "f(n), f(n+1), ..., {notation.value_name(order - 1)}"
+    2 => "f(n) and {second}"
+    3 => "f(n), {second} and {last}"
+    else => "f(n), {second}, ..., {last}"
   }
 }
 
