@@ -4,6 +4,7 @@ import server/scenarios { CommandResult, run_command }
 import ./classroom_model
 import ./model { Sample, SmallDivisor, Start }
 import ./proof_reader
+import ./range { Parity }
 
 fn with_tool(scene: fn()) { scenarios.run(main, autostart: false, scene) }
 
@@ -14,6 +15,8 @@ fn expect_output(arguments: Str, exit_code: Int, output: Str) {
 fn expect_refusal(arguments: Str, message: Str) {
   expect run_command(arguments) == CommandResult { exit_code: 2, stderr: "divisible: {message}\n" }
 }
+
+fn range_options(start: Int, parity: Parity) -> Text { "--from {start}{model.option_for(parity)}" }
 
 test "a true claim gets its proof" with scenarios {
   with_tool(() => expect_output("check '4^n  +\n15n - 1' --by 9", 0, """
@@ -77,11 +80,12 @@ test "what check prints is right for the model" (
   start: Start,
   divisor: SmallDivisor,
 ) with scenarios {
+  parity = each(Parity.all)
   with_tool(() => {
     text = model.text_of(sample, start)
-    run = run_command("check '{text}' --by {divisor} --from {start}")
-    expect run.exit_code == proof_reader.read_check(run.stdout, text, start, divisor)
-    match model.first_failure(sample, start, :either, divisor) {
+    run = run_command("check '{text}' --by {divisor} {range_options(start, parity)}")
+    expect run.exit_code == proof_reader.read_check(run.stdout, text, start, parity, divisor)
+    match model.first_failure(sample, start, parity, divisor) {
       some(n) => expect run.exit_code == 1 and run.stdout.contains("counterexample is n = {n}. ")
       none => expect run.exit_code == 0
     }
@@ -139,11 +143,12 @@ test "a formula that's 0 without canceling is proved to be 0" with scenarios {
 }
 
 test "what largest prints is right for the model" (sample: Sample, start: Start) with scenarios {
+  parity = each(Parity.all)
   with_tool(() => {
     text = model.text_of(sample, start)
-    run = run_command("largest '{text}' --from {start}")
-    expect run.exit_code == proof_reader.read_largest(run.stdout, text, start)
-    divisor = model.largest_divisor(sample, start, :either)
+    run = run_command("largest '{text}' {range_options(start, parity)}")
+    expect run.exit_code == proof_reader.read_largest(run.stdout, text, start, parity)
+    divisor = model.largest_divisor(sample, start, parity)
     if divisor.is_zero() {
       expect run.exit_code == 1 and run.stdout.starts_with("No largest")
     } else {
@@ -204,11 +209,12 @@ test "what solve prints is right for the model" (
   start: Start,
   divisor: SmallDivisor,
 ) with scenarios {
+  parity = each(Parity.all)
   with_tool(() => {
     text = "{model.text_of(fixed, start)} + k({model.text_of(per_k, start)})"
-    run = run_command("solve '{text}' --by {divisor} --from {start}")
-    expect run.exit_code == proof_reader.read_solve(run.stdout, text, start, divisor)
-    constants = model.constants(fixed, per_k, start, :either, divisor)
+    run = run_command("solve '{text}' --by {divisor} {range_options(start, parity)}")
+    expect run.exit_code == proof_reader.read_solve(run.stdout, text, start, parity, divisor)
+    constants = model.constants(fixed, per_k, start, parity, divisor)
     least = constants.first() else {
       expect run.exit_code == 1 and run.stdout.starts_with("No k makes")
       return
@@ -237,6 +243,9 @@ const exercises = [
   "n * 0^(n+2)",
   "(n+2) * 0^(n+2)",
   "n - n",
+  "2^(n+2) + (-2)^(n+2)",
+  "n(-3)^(n+2) + 3^(n+2) + 2^(n+4)",
+  "(n-1)(n-3)(n-5)",
 ]
 
 const exercises_with_k = [
@@ -255,12 +264,14 @@ const exercises_with_k = [
 test "each line is right in an exercise, for each small divisor" with scenarios {
   text = each(exercises)
   start = each(-2, 0, 1, 3)
+  parity = each(Parity.all)
   with_tool(() => {
-    largest_run = run_command("largest '{text}' --from {start}")
-    expect largest_run.exit_code == proof_reader.read_largest(largest_run.stdout, text, start)
+    largest_run = run_command("largest '{text}' {range_options(start, parity)}")
+    expect largest_run.exit_code
+      == proof_reader.read_largest(largest_run.stdout, text, start, parity)
     for divisor in 1..=12 {
-      run = run_command("check '{text}' --by {divisor} --from {start}")
-      expect run.exit_code == proof_reader.read_check(run.stdout, text, start, divisor)
+      run = run_command("check '{text}' --by {divisor} {range_options(start, parity)}")
+      expect run.exit_code == proof_reader.read_check(run.stdout, text, start, parity, divisor)
     }
   })
 }
@@ -268,10 +279,11 @@ test "each line is right in an exercise, for each small divisor" with scenarios 
 test "each line is right in an exercise with k, for each small divisor" with scenarios {
   text = each(exercises_with_k)
   start = each(-2, 0, 1, 3)
+  parity = each(Parity.all)
   with_tool(
     () => for divisor in [1, 2, 3, 4, 6, 8, 9, 12, 24] {
-      run = run_command("solve '{text}' --by {divisor} --from {start}")
-      expect run.exit_code == proof_reader.read_solve(run.stdout, text, start, divisor)
+      run = run_command("solve '{text}' --by {divisor} {range_options(start, parity)}")
+      expect run.exit_code == proof_reader.read_solve(run.stdout, text, start, parity, divisor)
     }
   )
 }
@@ -674,19 +686,20 @@ test "a drawn formula's classroom proof is the model's" (
   })
 }
 
-fn expect_true_classroom_lines(text: Str, start: Int) {
-  run = run_command("largest '{text}' --from {start} --classroom")
+fn expect_true_classroom_lines(text: Str, start: Int, parity: Parity) {
+  run = run_command("largest '{text}' {range_options(start, parity)} --classroom")
   if run.exit_code == 0 {
-    proof_reader.read_classroom_largest(run.stdout, text, start)
+    proof_reader.read_classroom_largest(run.stdout, text, start, parity)
   } else {
-    expect run.exit_code == proof_reader.read_largest(run.stdout, text, start)
+    expect run.exit_code == proof_reader.read_largest(run.stdout, text, start, parity)
   }
 }
 
 test "each line of an exercise's classroom proof is true" with scenarios {
   text = each(exercises)
   start = each(-2, 0, 1, 3)
-  with_tool(() => expect_true_classroom_lines(text, start))
+  parity = each(Parity.all)
+  with_tool(() => expect_true_classroom_lines(text, start, parity))
 }
 
 test "each line of a drawn formula's classroom proof is true" (
@@ -695,7 +708,8 @@ test "each line of a drawn formula's classroom proof is true" (
   start: Start,
 ) with scenarios {
   text = "{lemma_factors[factor]}({model.text_of(sample, start)})"
-  with_tool(() => expect_true_classroom_lines(text, start))
+  parity = each(Parity.all)
+  with_tool(() => expect_true_classroom_lines(text, start, parity))
 }
 
 test "a tenth lemma is numbered and lined up like the first" with scenarios {
@@ -703,7 +717,7 @@ test "a tenth lemma is numbered and lined up like the first" with scenarios {
   with_tool(() => {
     expect run_command("largest '{text}' --classroom").stdout.contains("\nLemma 10. ")
     expect_classroom_largest(text, 1)
-    expect_true_classroom_lines(text, 1)
+    expect_true_classroom_lines(text, 1, :either)
   })
 }
 
@@ -876,6 +890,41 @@ test "a classroom proof about odd n steps by 2, and so do its lemmas" with scena
           f(1) = 0
           f(3) = 8
       """)
+  })
+}
+
+test "without --from, odd n starts at 1 and even n at 2" with scenarios {
+  command = each("check n --by 2", "largest n", "solve n+k --by 2")
+  with_tool(() => {
+    expect run_command("{command} --odd").stdout.lines()[0].contains(" odd n >= 1")
+    expect run_command("{command} --even").stdout.lines()[0].contains(" even n >= 2")
+  })
+}
+
+test "a --from of the other parity starts the range at the next number" with scenarios {
+  with_tool(() => {
+    expect_output("check n --by 2 --odd --from 2", 1, """
+      False: n is not always divisible by 2 for odd n >= 3.
+
+      The smallest counterexample is n = 3. With f(n) = n,
+          f(3) = 3 = 2 * 1 + 1
+
+      That is the first n in the range.
+      """)
+    expect run_command("largest n --even --from -100000000000000000001").stdout.starts_with(
+      "The largest number that divides n for every even n >= -100000000000000000000 is 2."
+    )
+  })
+}
+
+test "an exponent has to be whole only from the first odd n or even n" with scenarios {
+  with_tool(() => {
+    expect run_command("check '2^(n-2) - 1' --by 3 --even").exit_code == 0
+    expect run_command("check '2^(n-1) - 1' --by 3 --odd --from 0").exit_code == 0
+    expect_refusal(
+      "check '2^(n-2) - 1' --by 3 --odd",
+      "an exponent is negative at the first n, which --from sets",
+    )
   })
 }
 

@@ -63,6 +63,19 @@ pub fn first_numbers(start: Int, parity: Parity, count: Size = horizon) -> List<
   numbers
 }
 
+// What a command line and an answer say for each parity, and how far apart its numbers are.
+pub fn option_for(parity: Parity) -> Text {
+  if parity is :either { "" } else { " --{parity.name}" }
+}
+
+pub fn letter_for(parity: Parity) -> Text {
+  if parity is :either { "n" } else { "{parity.name} n" }
+}
+
+pub fn gap_for(parity: Parity) -> Size {
+  if parity is :either { 1 } else { 2 }
+}
+
 pub fn first_failure(sample: [Piece], start: Int, parity: Parity, divisor: Int) -> Int? {
   first_numbers(start, parity)
     .first_where(n => not is_multiple(value_of(sample, start, n), divisor))

@@ -3,19 +3,36 @@
 import big { Integer }
 import ./formula { Formula }
 import ./model { horizon, is_multiple }
+import ./range { Parity }
 import ./textbook { formula_in }
 
-// `displayed` has the indented lines that haven't been checked yet.
-type Reader { output: Text, displayed: List<Text>, text: Text, formula: Formula, start: Int }
+// `displayed` has the indented lines that haven't been checked yet. `start` is the first n.
+type Reader {
+  output: Text,
+  displayed: List<Text>,
+  text: Text,
+  formula: Formula,
+  start: Int,
+  parity: Parity,
+}
 
-fn Reader.new(output: Str, text: Str, start: Int) -> Reader {
+fn Reader.new(output: Str, text: Str, from: Int, parity: Parity) -> Reader {
   displayed = output.lines().filter_map(line => line.strip_prefix("    ")).map(line => "{line}")
-  Reader { output, displayed, text, formula: formula_in(text), start }
+  start = model.first_numbers(from, parity, 1)[0]
+  Reader { output, displayed, text, formula: formula_in(text), start, parity }
 }
 
 fn Reader.f(self, n: Int, k: Int = 0) -> Integer { textbook.value(@formula, n, k) }
 
-fn Reader.range(self) -> Text { "every n >= {@start}" }
+fn Reader.numbers(self, count: Size = horizon) -> List<Int> {
+  model.first_numbers(@start, @parity, count)
+}
+
+fn Reader.gap(self) -> Size { model.gap_for(@parity) }
+
+fn Reader.condition(self) -> Text { "{model.letter_for(@parity)} >= {@start}" }
+
+fn Reader.range(self) -> Text { "every {@condition()}" }
 
 fn Reader.expect_sentence(self, sentence: Str) {
   expect @output.replace("\n", " ").contains(sentence)
@@ -50,23 +67,22 @@ fn coefficient(text: Str) -> Integer {
   if text is "" | "-" { number("{text}1") } else { number(text) }
 }
 
-// Returns how far past n a value is, from what follows `f(n` in `f(n)` or `f(n+2)`.
-fn steps_in(text: Str) -> Int {
-  if text == ")" {
-    0
-  } else {
-    text.trim_suffix(")").to_int() else panic("not a step: {text}")
-  }
+// Returns how many steps past n a value is, from what follows `f(n` in `f(n)` or `f(n+2)`.
+fn Reader.steps_in(self, text: Str) -> Int {
+  if text == ")" { return 0 }
+  distance = text.trim_suffix(")").to_int() else panic("not a step: {text}")
+  expect distance % @gap() == 0
+  distance / @gap()
 }
 
 // Reads `6f(n+2) - f(n)` as its weights, each with its steps past n.
-fn weights_in(sum: Str) -> List<(Integer, Int)> {
+fn Reader.weights_in(self, sum: Str) -> List<(Integer, Int)> {
   if sum == "0" { return [] }
   var weights = List<(Integer, Int)>()
   signed = sum.replace(" - ", " + -")
   for part in signed.split_text(" + ") {
     (weight, some(steps)) = part.cut_text("f(n") else panic("not a value of f: {part}")
-    weights.push((coefficient(weight), steps_in(steps)))
+    weights.push((coefficient(weight), @steps_in(steps)))
   }
 
   weights
@@ -84,15 +100,18 @@ fn Reader.expect_recurrence(edit self) -> Int {
   polynomial = if is_canceled { "1" } else { @take_line() }
   equation = if is_canceled { ") = 0" } else { @take_line("f(n") }
   (left, some(right)) = equation.cut_text(" = ") else panic("not an equation: {equation}")
-  order = steps_in(left)
-  weights = weights_in(right)
+  order = @steps_in(left)
+  weights = @weights_in(right)
   expect weights.all(((_, steps)) => 0 <= steps < order)
-  if not is_canceled { @expect_sentence("That is, for {@range()},") }
+  if not is_canceled {
+    @expect_sentence(if @gap() == 1 { "Recurrence. " } else { "Recurrence, in steps of 2. " })
+    @expect_sentence("That is, for {@range()},")
+  }
 
   for k in some_constants {
-    values = List.filled_by(horizon + order, i => @f(@start + i, k))
-    for i in 0..horizon {
-      expect textbook.value(expansion, @start + i, k) == values[i]
+    values = @numbers(horizon + order).map(n => @f(n, k))
+    for i, n in @numbers() {
+      expect textbook.value(expansion, n, k) == values[i]
       var sum = Integer.from_int(0)
       for (weight, steps) in weights { sum = sum.add(weight.mul(values[i + steps])) }
       expect sum == values[i + order]
@@ -121,9 +140,9 @@ fn expect_polynomial(line: Str, weights: [(Integer, Int)], order: Int) {
 // Expects a step that supposes as many values as the recurrence needs.
 fn Reader.expect_step(self, order: Int, divisor: Integer) {
   if order == 0 { return }
-  last = if order == 1 { "f(n) is a multiple" } else { "f(n+{order - 1}) are multiples" }
+  last = if order == 1 { "f(n) is a multiple" } else { "f(n+{@gap() * (order - 1)}) are multiples" }
   @expect_sentence("Step. Suppose that f(n)")
-  @expect_sentence("{last} of {divisor}. By the recurrence, f(n+{order}) is ")
+  @expect_sentence("{last} of {divisor}. By the recurrence, f(n+{@gap() * order}) is ")
   @expect_sentence("a multiple of {divisor} too. Hence {divisor} divides f(n) for {@range()}.")
 }
 
@@ -138,33 +157,37 @@ fn Reader.expect_division(edit self, n: Int, divisor: Integer) -> Integer {
 
 fn Reader.expect_proof(edit self, divisor: Integer) {
   order = @expect_recurrence()
-  for n in @start..@start + order { expect @expect_division(n, divisor).is_zero() }
+  for n in @numbers(order) { expect @expect_division(n, divisor).is_zero() }
   @expect_step(order, divisor)
 }
 
 fn Reader.expect_proof_of_zero(edit self) {
   order = @expect_recurrence()
-  for n in @start..@start + order { expect @take_line("f({n}) = ") == "0" }
+  for n in @numbers(order) { expect @take_line("f({n}) = ") == "0" }
   if order == 0 { return }
-  last = if order == 1 { "f(n) is" } else { "f(n+{order - 1}) are" }
+  last = if order == 1 { "f(n) is" } else { "f(n+{@gap() * (order - 1)}) are" }
   @expect_sentence("Step. Suppose that f(n)")
   @expect_sentence(
-    "{last} 0. By the recurrence, f(n+{order}) is 0 too. Hence f(n) = 0 for {@range()}."
+    "{last} 0. By the recurrence, f(n+{@gap() * order}) is 0 too. Hence f(n) = 0 for {@range()}."
   )
 }
 
 // Checks what `check` printed, and returns the exit code that should go with it.
-pub fn read_check(output: Str, text: Str, start: Int, divisor: Int) -> Int {
-  var reader = Reader(output, text, start)
+pub fn read_check(output: Str, text: Str, from: Int, parity: Parity, divisor: Int) -> Int {
+  var reader = Reader(output, text, from, parity)
   by = Integer.from_int(divisor)
-  failure =
-    List.filled_by(horizon, i => start + i).first_where(n => not is_multiple(reader.f(n), divisor))
+  failure = reader.numbers().first_where(n => not is_multiple(reader.f(n), divisor))
   if failure is some(n) {
-    expect output.lines()[0] == "False: {text} is not always divisible by {by} for n >= {start}."
+    expect output.lines()[0]
+      == "False: {text} is not always divisible by {by} for {reader.condition()}."
     reader.expect_sentence("The smallest counterexample is n = {n}. With f(n) = {text},")
     expect not reader.expect_division(n, by).is_zero()
-    expect output.contains("That is the first n in the range.") == (n == start)
-    for earlier in start..n { expect reader.expect_division(earlier, by).is_zero() }
+    expect output.contains("That is the first n in the range.") == (n == reader.start)
+    expect output.contains("It holds for each {model.letter_for(parity)} before that:")
+      == (n > reader.start)
+    for earlier in reader.numbers().filter(other => other < n) {
+      expect reader.expect_division(earlier, by).is_zero()
+    }
   } else {
     expect output.lines()[0] == "True: {text} is divisible by {by} for {reader.range()}."
     reader.expect_proof(by)
@@ -175,9 +198,9 @@ pub fn read_check(output: Str, text: Str, start: Int, divisor: Int) -> Int {
 }
 
 // Checks what `largest` printed, and returns the exit code that should go with it.
-pub fn read_largest(output: Str, text: Str, start: Int) -> Int {
-  var reader = Reader(output, text, start), gcd = big.Nat.zero()
-  for n in start..start + horizon { gcd = gcd.gcd(reader.f(n).magnitude) }
+pub fn read_largest(output: Str, text: Str, from: Int, parity: Parity) -> Int {
+  var reader = Reader(output, text, from, parity), gcd = big.Nat.zero()
+  for n in reader.numbers() { gcd = gcd.gcd(reader.f(n).magnitude) }
   if gcd.is_zero() {
     expect output.lines()[0]
       == "No largest: {text} is 0 for {reader.range()}, so every number divides it."
@@ -203,7 +226,7 @@ fn members(remainders: [Int], divisor: Int) -> Text {
 // Expects each starting case to be a multiple, for all the constants `least + step * j`.
 fn Reader.expect_proof_with_k(edit self, divisor: Int, least: Int, step: Int) {
   order = @expect_recurrence()
-  for n in @start..@start + order {
+  for n in @numbers(order) {
     forms = @take_line("f({n}) = ").split_text(" = ").map(form => "{form}")
     cofactor =
       forms[forms.size - 1].strip_prefix("{divisor} * ") else panic("not a multiple: {forms}")
@@ -223,7 +246,7 @@ data Narrowing { n: Int, left: List<Int> }
 
 fn Reader.narrowings(self, divisor: Int) -> List<Narrowing> {
   var found = List<Narrowing>(), left = List.filled_by(divisor, k => k)
-  for n in @start..@start + horizon {
+  for n in @numbers() {
     count = left.size
     left.retain(k => is_multiple(@f(n, k), divisor))
     if left.size < count { found.push(Narrowing { n, left }) }
@@ -240,8 +263,8 @@ fn Reader.expect_narrowing(edit self, narrowing: Narrowing, divisor: Int) {
 }
 
 // Checks what `solve` printed, and returns the exit code that should go with it.
-pub fn read_solve(output: Str, text: Str, start: Int, divisor: Int) -> Int {
-  var reader = Reader(output, text, start)
+pub fn read_solve(output: Str, text: Str, from: Int, parity: Parity, divisor: Int) -> Int {
+  var reader = Reader(output, text, from, parity)
   statement = "{text} divisible by {divisor} for {reader.range()}."
   narrowings = reader.narrowings(divisor)
   constants: List<Int> = narrowings.last()?.left else List.filled_by(divisor, k => k)
@@ -283,7 +306,7 @@ fn Reader.expect_induction(edit self, name: Str, lemma: Fact?) -> Fact {
   expect worked_out(base_case, 0) == first
   fact = Fact { name, formula, divisor: number(base_case.cut_text(" * ").0) }
 
-  var forms: List<Text> = [@take_line("{name}(n+1) = ")]
+  var forms: List<Text> = [@take_line("{name}(n+{@gap()}) = ")]
   while @displayed.first() is some(line) and line.starts_with(" ") {
     forms.push(@take_line("{" ".repeat(name.size)}      = "))
   }
@@ -292,11 +315,11 @@ fn Reader.expect_induction(edit self, name: Str, lemma: Fact?) -> Fact {
   bracket = forms[forms.size - 1].strip_prefix("{fact.divisor}") else panic("no divisor: {forms}")
   expect printed_formula(bracket.replace("a", "k").replace("b", "k"))
     == printed_formula(bracket[1..bracket.size - 1].replace("a", "k").replace("b", "k"))
-  for n in @start..@start + horizon {
+  for n in @numbers() {
     for form in forms {
       var text = fact.put_in(form, "a", n)
       if lemma is some(used) { text = used.put_in(text, "b", n) }
-      expect textbook.value(printed_formula(text), n) == textbook.value(formula, n + 1)
+      expect textbook.value(printed_formula(text), n) == textbook.value(formula, n + @gap())
     }
   }
 
@@ -305,8 +328,8 @@ fn Reader.expect_induction(edit self, name: Str, lemma: Fact?) -> Fact {
 }
 
 // Checks that the classroom proof from `largest` is a proof, whichever rules it was chosen by.
-pub fn read_classroom_largest(output: Str, text: Str, start: Int) {
-  var reader = Reader(output, text, start), lemma: Fact? = none
+pub fn read_classroom_largest(output: Str, text: Str, from: Int, parity: Parity) {
+  var reader = Reader(output, text, from, parity), lemma: Fact? = none
   for i in 1..=output.lines().count(line => line.starts_with("Lemma ")) {
     fact = reader.expect_induction("g_{i}", lemma)
     reader.expect_sentence("Lemma {i}. {fact.divisor} divides g_{i}(n) for {reader.range()}, ")
@@ -314,11 +337,11 @@ pub fn read_classroom_largest(output: Str, text: Str, start: Int) {
   }
 
   main_fact = reader.expect_induction("f", lemma)
-  for n in start..start + horizon { expect textbook.value(main_fact.formula, n) == reader.f(n) }
+  for n in reader.numbers() { expect textbook.value(main_fact.formula, n) == reader.f(n) }
   expect output.lines()[0].ends_with(" is {main_fact.divisor}.")
 
   var gcd = big.Nat.zero()
-  for n in start..start + reader.displayed.size {
+  for n in reader.numbers(reader.displayed.size) {
     expect gcd != main_fact.divisor.magnitude and reader.take_line() == "f({n}) = {reader.f(n)}"
     gcd = gcd.gcd(reader.f(n).magnitude)
   }
