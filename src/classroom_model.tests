@@ -2,11 +2,17 @@
 // on text, and shares only the reading, multiplying out and writing of a sum with the program.
 import big { Integer }
 import ./expansion
+import ./model
 import ./notation
 import ./parser
+import ./range { Parity }
 import ./terms { Term }
 
-type Writer { start: Integer, paragraphs: List<Text> = [], lemma_count: Int = 0 }
+type Writer { start: Integer, parity: Parity, paragraphs: List<Text> = [], lemma_count: Int = 0 }
+
+fn Writer.new(from: Int, parity: Parity) -> Writer {
+  Writer { start: Integer.from_int(model.first_numbers(from, parity, 1)[0]), parity }
+}
 
 fn Writer.expand(self, text: Str) -> List<Term> {
   expansion.expand(parser.parse(text), @start, Integer.from_int(0))
@@ -47,7 +53,8 @@ fn Writer.choose(self, f: Str, next: Str, d: Integer) -> Choice {
   var bases = @expand(f).map(term => term.base)
   bases.sort_with((a, b) => a.compare(b) > 0)
   bases.sort_by(base => base.to_int() == 1)
-  var choices = bases.map(m => {
+  var choices = bases.map(base => {
+    m = if @parity is :either { base } else { base.mul(base) }
     r = @expand("({next}) - ({m})({f})")
     var c = Integer.from_int(0)
     for term in r { c = gcd(c, term.coefficient) }
@@ -60,14 +67,15 @@ fn Writer.choose(self, f: Str, next: Str, d: Integer) -> Choice {
 
 // Adds the proof that `d` divides `f`, after its lemmas. It's a lemma itself if `typed` is none.
 fn Writer.add_proof(edit self, f: Str, d: Integer, typed: Str?) {
-  next = @written(@expand(f.replace("n", "(n+1)")))
+  later = "(n+{model.gap_for(@parity)})"
+  next = @written(@expand(f.replace("n", later)))
   Choice { m, r, c, e } = @choose(f, next, d)
   has_minus = e.to_int() != 1 and @written(sum_over(r, c)).starts_with("-")
   signed_c = if has_minus { c.neg() } else { c }
   if e.to_int() != 1 { @add_proof(@written(sum_over(r, signed_c)), e, none) }
 
   used = @lemma_count
-  range = "every n >= {@start}"
+  range = "every {model.letter_for(@parity)} >= {@start}"
   name = if typed is none { "g_{used + 1}" } else { "f" }
   if typed is some(text) {
     @paragraphs.push("Proof, by induction on n. Let f(n) = {text}. Multiplied out,\n    f(n) = {f}")
@@ -89,7 +97,7 @@ fn Writer.add_proof(edit self, f: Str, d: Integer, typed: Str?) {
     step.add("\nBy Lemma {used}, g_{used}(n) = {e}b, for a whole number b.")
   }
 
-  step.add(" Then\n    {name}(n+1) = {next}{again}{plus(times(m, "{name}(n)"), @written(r))}")
+  step.add(" Then\n    {name}{later} = {next}{again}{plus(times(m, "{name}(n)"), @written(r))}")
   if used > 0 {
     step.add("{again}{plus(times(m, "{name}(n)"), times(signed_c, "g_{used}(n)"))}")
     step.add("{again}{d}({plus(times(m, "a"), times(over(signed_c.mul(e), d), "b"))})")
@@ -97,13 +105,13 @@ fn Writer.add_proof(edit self, f: Str, d: Integer, typed: Str?) {
     step.add("{again}{d}({plus(times(m, "a"), @written(sum_over(r, d)))})")
   }
 
-  step.add("\nSo {d} divides {name}(n+1) too. Hence {d} divides {name}(n) for {range}.")
+  step.add("\nSo {d} divides {name}{later} too. Hence {d} divides {name}(n) for {range}.")
   @paragraphs.push(step)
 }
 
 // Returns the proof of a true claim, or none if the formula's terms all cancel.
-pub fn proof_of(typed: Str, start: Int, divisor: Integer) -> Text? {
-  var writer = Writer { start: Integer.from_int(start) }
+pub fn proof_of(typed: Str, from: Int, parity: Parity, divisor: Integer) -> Text? {
+  var writer = Writer(from, parity)
   f = writer.written(writer.expand(typed))
   if f == "0" { return none }
   writer.add_proof(f, divisor, typed)
@@ -111,15 +119,15 @@ pub fn proof_of(typed: Str, start: Int, divisor: Integer) -> Text? {
 }
 
 // Returns the last paragraph of the answer to `largest`.
-pub fn no_larger(typed: Str, start: Int, divisor: Integer) -> Text {
-  writer = Writer { start: Integer.from_int(start) }
+pub fn no_larger(typed: Str, from: Int, parity: Parity, divisor: Integer) -> Text {
+  writer = Writer(from, parity)
   var text = "No larger number does, since {divisor} is the greatest common divisor of"
-  var n = start, common = Integer.from_int(0)
+  var n = copy writer.start, common = Integer.from_int(0)
   while common != divisor {
     value = writer.expand(typed.replace("n", "({n})"))
     text.add("\n    f({n}) = {writer.written(value)}")
     for term in value { common = gcd(common, term.coefficient) }
-    n += 1
+    n = n.add_int(model.gap_for(parity))
   }
 
   text

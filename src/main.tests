@@ -631,28 +631,29 @@ test "the help shows --classroom" with scenarios {
 }
 
 // Expects the model's classroom proof under the usual first line, or else the usual answer.
-fn expect_classroom_check(text: Str, start: Int, divisor: Int) {
-  arguments = "check '{text}' --by {divisor} --from {start}"
+fn expect_classroom_check(text: Str, start: Int, parity: Parity, divisor: Int) {
+  arguments = "check '{text}' --by {divisor} {range_options(start, parity)}"
   plain = run_command(arguments)
   var expected = copy plain
   if plain.exit_code == 0
-      and classroom_model.proof_of(text, start, Integer.from_int(divisor)) is some(written) {
+      and classroom_model.proof_of(text, start, parity, Integer.from_int(divisor))
+        is some(written) {
     expected.stdout = "{plain.stdout.lines()[0]}\n\n{written}\n"
   }
 
   expect run_command("{arguments} --classroom") == expected
 }
 
-fn expect_classroom_largest(text: Str, start: Int) {
-  arguments = "largest '{text}' --from {start}"
+fn expect_classroom_largest(text: Str, start: Int, parity: Parity) {
+  arguments = "largest '{text}' {range_options(start, parity)}"
   plain = run_command(arguments)
   var expected = copy plain
   if plain.exit_code == 0 {
     first_line = plain.stdout.lines()[0]
     divisor = Integer.parse_decimal(first_line.trim_suffix(".").cut_last(' ').1 else "")
       else panic("no divisor: {first_line}")
-    written = classroom_model.proof_of(text, start, divisor) else panic("its terms cancel")
-    no_larger = classroom_model.no_larger(text, start, divisor)
+    written = classroom_model.proof_of(text, start, parity, divisor) else panic("its terms cancel")
+    no_larger = classroom_model.no_larger(text, start, parity, divisor)
     expected.stdout = "{first_line}\n\n{written}\n\n{no_larger}\n"
   }
 
@@ -662,9 +663,10 @@ fn expect_classroom_largest(text: Str, start: Int) {
 test "an exercise's classroom proof is the model's, for each small divisor" with scenarios {
   text = each(exercises)
   start = each(-2, 0, 1, 3)
+  parity = each(Parity.all)
   with_tool(() => {
-    expect_classroom_largest(text, start)
-    for divisor in 1..=12 { expect_classroom_check(text, start, divisor) }
+    expect_classroom_largest(text, start, parity)
+    for divisor in 1..=12 { expect_classroom_check(text, start, parity, divisor) }
   })
 }
 
@@ -680,9 +682,10 @@ test "a drawn formula's classroom proof is the model's" (
   divisor: SmallDivisor,
 ) with scenarios {
   text = "{lemma_factors[factor]}({model.text_of(sample, start)})"
+  parity = each(Parity.all)
   with_tool(() => {
-    expect_classroom_largest(text, start)
-    expect_classroom_check(text, start, divisor)
+    expect_classroom_largest(text, start, parity)
+    expect_classroom_check(text, start, parity, divisor)
   })
 }
 
@@ -716,7 +719,7 @@ test "a tenth lemma is numbered and lined up like the first" with scenarios {
   text = List.filled_by(12, i => "(n+{i})").join("")
   with_tool(() => {
     expect run_command("largest '{text}' --classroom").stdout.contains("\nLemma 10. ")
-    expect_classroom_largest(text, 1)
+    expect_classroom_largest(text, 1, :either)
     expect_true_classroom_lines(text, 1, :either)
   })
 }
