@@ -114,10 +114,16 @@ pub fn advanced(groups: [Group], stride: Stride) -> List<Group> {
 
 fn Group.advanced(self, stride: Stride) -> Group {
   claim @advances_to(result, stride)
-  claim every p: Point { result.at(p.start, p.n) == @at(p.start, p.n + stride) }
+  claim every p: Point { result.at(p.start, p.n) == @at(p.start, p.n + stride) } by {
+    big.exponents_add(@base.value(), p.n - p.start, stride)
+  }
 
   var shifted = polynomial.advanced(@coefficients)
   if stride == 2 { shifted = polynomial.advanced(shifted) }
+  prove every n: Whole {
+    value_at(shifted, n.value) == value_at(@coefficients, n.value + stride)
+  }
+
   Group { base: @base, coefficients: polynomial.scaled(shifted, @base.pow(stride)) }
 }
 

@@ -2,6 +2,7 @@
 part proofs/recurrence
 
 import big { Integer, power }
+import ./divisibility { Whole }
 import ./expansion { is_expansion }
 import ./formula { Formula }
 import ./range { Stride }
@@ -59,12 +60,21 @@ pub fn Recurrence.for_terms(sum: [Term], stride: Stride = 1) -> Recurrence {
   for i, term in sum {
     invariant covers(roots, stride, sum[..i])
 
-    needed = term.base.pow(stride)
-    missing = term.degree + 1 - roots.count(root => root == needed)
-    if missing > 0 { roots.grow_by(missing, needed) }
+    repeat_root(edit roots, term.base.pow(stride), term.degree)
   }
 
   with_roots(roots, stride)
+}
+
+// Adds as few copies of `root` as it takes for there to be more than `degree` of them.
+fn repeat_root(edit roots: List<Integer>, root: Integer, degree: Size) {
+  claim multiplicity(roots, root.value()) > degree
+  claim every x: Whole {
+    multiplicity(roots, x.value) >= multiplicity(old roots, x.value)
+  }
+
+  missing = degree + 1 - roots.count(other => other == root)
+  if missing > 0 { roots.grow_by(missing, root) }
 }
 
 fn with_roots(take roots: List<Integer>, stride: Stride) -> Recurrence {
