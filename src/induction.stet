@@ -62,6 +62,17 @@ pub fn decide(formula: Formula, range: Range, divisor: Divisor) -> Verdict {
     }
   }
 
+  // A counterexample is never of the wrong parity, and going up in twos skips no smaller one.
+  claim every n: Whole {
+    if succeeds and result is :refuted(example) {
+      is_earlier = range.has(n.value) and n.value < example.n.value()
+      range.has(example.n.value())
+        and (not is_earlier or divides(divisor.value(), formula.at(n.value, 0)))
+    }
+  } by {
+    prove if range.has(n.value) { range.at(range.position_of(n.value)) == n.value }
+  }
+
   claim if succeeds {
     match result {
       :always(induction) => induction.is_for(formula, range, 0)
