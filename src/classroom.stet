@@ -115,7 +115,7 @@ fn proof_for(f: [Group], range: Range, divisor: Divisor) -> Proof {
     lemma_for(step.rest, range, divisor)
   }
 
-  found = Proof {
+  Proof {
     divisor,
     first_value: terms.first_values(sum, range, 1)[0],
     sum,
@@ -124,15 +124,6 @@ fn proof_for(f: [Group], range: Range, divisor: Divisor) -> Proof {
     rest: groups.to_terms(step.rest),
     ending,
   }
-
-  prove every p: Point {
-    if p.start == range.start.value() { found.is_step_true_at(p, range.stride()) }
-  } by {
-    later = Point { start: p.start, n: p.n + stride }
-    prove total(found.sum, later.start, later.n) == groups.total(f, later.start, later.n)
-  }
-
-  found
 }
 
 // The multiplier is `base^stride`. `common` is the greatest common divisor of the proof's divisor

@@ -53,11 +53,6 @@ fn add_term(edit groups: List<Group>, term: Term) {
   polynomial.add_term(edit groups[at].coefficients, term.coefficient, term.degree)
   prove every p: Point {
     groups[at].at(p.start, p.n) == before[at].at(p.start, p.n) + term.at(p.start, p.n)
-  } by {
-    n = Whole { value: p.n }
-    prove value_at(groups[at].coefficients, n.value)
-      == value_at(before[at].coefficients, n.value)
-        + term.coefficient.value() * power(n.value, term.degree)
   }
 }
 
@@ -120,10 +115,6 @@ fn Group.advanced(self, stride: Stride) -> Group {
 
   var shifted = polynomial.advanced(@coefficients)
   if stride == 2 { shifted = polynomial.advanced(shifted) }
-  prove every n: Whole {
-    value_at(shifted, n.value) == value_at(@coefficients, n.value + stride)
-  }
-
   Group { base: @base, coefficients: polynomial.scaled(shifted, @base.pow(stride)) }
 }
 

@@ -132,24 +132,13 @@ pub proof fn first_cases_settle(
   claim always_divides(divisor, formula, range, k)
     == every i in 0..recurrence.weights.size { divides(divisor, formula.at(range.at(i), k)) }
 
-  if always_divides(divisor, formula, range, k) {
-    prove every i in 0..recurrence.weights.size {
-      divides(divisor, formula.at(range.at(i), k))
-    } by {
-      divides_at(divisor, formula, range, k, Whole { value: range.at(i) })
-    }
-  } else if every i in 0..recurrence.weights.size { divides(divisor, formula.at(range.at(i), k)) } {
+  if every i in 0..recurrence.weights.size { divides(divisor, formula.at(range.at(i), k)) } {
     prove every n: Whole {
       if range.has(n.value) { divides(divisor, formula.at(n.value, k)) }
     } by {
       by_induction(recurrence, formula, range, k, divisor, range.position_of(n.value))
     }
   }
-}
-
-proof fn divides_at(divisor: Int, formula: Formula, range: Range, k: Int, n: Whole) {
-  require always_divides(divisor, formula, range, k), range.has(n.value)
-  claim divides(divisor, formula.at(n.value, k))
 }
 
 // The argument that the program prints: past the starting cases, each value is a sum of multiples

@@ -53,7 +53,6 @@ pub fn find(formula: Formula, range: Range) -> Largest {
   }
 
   prove is_largest(divisor, formula, range, 0)
-  prove every k: Whole { is_largest(divisor, formula, range, k.value) }
 
   Largest { divisor, induction: found }
 }

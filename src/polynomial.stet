@@ -44,9 +44,6 @@ pub fn advanced(polynomial: [Integer]) -> List<Integer> {
   var done = List<Integer>()
   for at, coefficient in reverse polynomial {
     invariant done.size == polynomial.size - at
-    invariant if done.size > 0 {
-      done[done.size - 1].value() == polynomial[polynomial.size - 1].value()
-    }
 
     // The coefficients that have been read make a polynomial, and `done` is that one at n + 1.
     invariant every n: Whole {

@@ -18,8 +18,10 @@ proof fn Step.leaves_multiples(self, f: [Group], next: [Group], range: Range, di
   prove every p: Point {
     if p.is_in(range) { divides(divisor, groups.total(@rest, p.start, p.n)) }
   } by {
-    // These are f(n) and f(n + stride).
+    // This is f(n).
     multiple_at(f, range, divisor, p)
+
+    // This is f(n + stride), whose n is in the range too.
     multiple_at(f, range, divisor, Point { start: p.start, n: p.n + range.stride() })
   }
 }
