@@ -52,6 +52,22 @@ grep -qF '= 8(5a - b)' out
 "$PROGRAM" largest "$long_sum" --classroom > out
 grep -qF '= 65000(a + 1)' out
 
+# The largest of those again, over odd n or even n.
+"$PROGRAM" check 'n^1729 - n' --by 1729 --odd > out
+test "$(grep -c '^    f([0-9]*[13579]) = .* = 1729 \* ' out)" = 1730
+
+"$PROGRAM" solve 'n^561 + kn' --by 561 --even > out
+grep -qF 'exactly k = 561j + 560,' out
+
+"$PROGRAM" largest '6^n - 1' --from 100000 --even > out
+grep -qF 'for every even n >= 100000 is 35.' out
+
+"$PROGRAM" largest "$long_sum" --even --classroom > out
+grep -qF '= 130000(a + 1)' out
+
+"$PROGRAM" largest "$(seq 0 2 598 | sed 's/.*/(n+&)/' | tr -d '\n')" --even --classroom > out
+test "$(grep -c '^Lemma [0-9]*\. .* for every even n >= 2, where$' out)" = 299
+
 # No machine has room for this recurrence, so the first request for memory fails.
 code=0
 "$PROGRAM" check 'n^(2^56)' --by 2 > out 2> err || code=$?

@@ -33,6 +33,9 @@ expect_text out 'exactly k = 9j + 8,'
 expect_exit 0 "$PROGRAM" check '7^n - 1' --by 6 --classroom
 expect_text out '= 7f(n) + 6'
 
+expect_exit 0 "$PROGRAM" check '2^n + 1' --by 3 --odd
+expect_text out 'f(n+4) = 5f(n+2) - 4f(n)'
+
 expect_exit 2 "$PROGRAM" check 'n!' --by 2
 expect_text err 'factorial'
 
