@@ -41,6 +41,40 @@ The exit code is 0 if the claim is true or the number was found. It's 1 if the c
 constant works, or there's no largest divisor because every value is 0. It's 2 if the question is
 refused, and 101 if the answer couldn't be written, as on a full disk.
 
+## Odd n or even n
+Add `--odd` or `--even` to `check`, `largest` or `solve` to ask about those n only. The two together
+are refused.
+
+    out/divisible check "n^2 - 1" --by 8 --odd     # true for n = 1, 3, 5 and so on
+    out/divisible largest "2^n - 1" --even         # 3
+    out/divisible solve "3^n + k" --by 4 --odd     # k = 4j + 1
+    out/divisible check "2^n + 1" --by 3 --odd     # true, with the proof below
+
+```text
+True: 2^n + 1 is divisible by 3 for every odd n >= 1.
+
+Proof, by induction on n. Let f(n) = 2^n + 1. Multiplied out,
+    f(n) = 2^n + 1
+
+Recurrence, in steps of 2. A term n^d * b^n obeys any recurrence whose
+characteristic polynomial has the factor (x - b^2)^(d+1), and a term with no
+power has b = 1. So every term of f obeys the one whose polynomial is
+    (x - 4)(x - 1) = x^2 - 5x + 4
+That is, for every odd n >= 1,
+    f(n+4) = 5f(n+2) - 4f(n)
+
+Starting cases.
+    f(1) = 3 = 3 * 1
+    f(3) = 9 = 3 * 3
+
+Step. Suppose that f(n) and f(n+2) are multiples of 3.
+By the recurrence, f(n+4) is a sum of whole multiples of them, so it is
+a multiple of 3 too. Hence 3 divides f(n) for every odd n >= 1.
+```
+
+The first n is 1 for `--odd` and 2 for `--even`, unless `--from` sets it. If `--from` gives a number
+of the other kind, the range starts at the next one, so `--odd --from 0` is about every odd n >= 1.
+
 ## Classroom proofs
 Add `--classroom` to `check` or `largest` to get the proof that a pupil would write, by induction
 from one base case.
@@ -66,7 +100,8 @@ So 6 divides f(n+1) too. Hence 6 divides f(n) for every n >= 1.
 The step writes f(n+1) as a multiple of f(n), and a rest. If the divisor doesn't divide each of the
 rest's coefficients, a lemma is proved first in the same way, and it may need a lemma of its own.
 `largest "n^5 - n" --classroom` has two, and ends with just enough values to show that no larger
-number works. NOTES.md has the rules that choose the multiple and the lemmas.
+number works. NOTES.md has the rules that choose the multiple and the lemmas. With `--odd` or
+`--even`, the step and its lemmas go from n to n+2.
 
 A false claim, a formula whose terms all cancel and "No largest" are answered as they are without
 the option. `solve` refuses it: put a number in place of k, and use `check`.
@@ -97,9 +132,9 @@ formula such as `9^9^9` or `n^100000000` will run until you stop it or memory ru
 
 ## What's proved
 These are proved of the code, for every formula that it answers and every n in the range, however
-large:
+large, with or without `--odd` or `--even`:
 - A claim is called true exactly when the divisor divides every value.
-- A counterexample isn't divisible, and every value before it in the range is.
+- A counterexample is in the range and isn't divisible, and every value before it in the range is.
 - The multiplied-out form equals the formula. The recurrence is exact, and comes with the right
   value for each starting case that it needs. Its polynomial has the factors that each term needs.
 - The largest divisor divides every value, and no larger number does. There's none exactly when
@@ -119,7 +154,8 @@ And these are proved of `--classroom`:
 - All that's proved above of verdicts, counterexamples and largest divisors holds with the option too.
 
 And these are proved of the command, once its options have been read:
-- The answer is about the formula, the range and the divisor that were asked for.
+- The answer is about the formula, the range and the divisor that were asked for. With `--odd` or
+  `--even`, that range has exactly the odd or the even numbers that aren't below `--from`.
 - It prints that answer and nothing else. It exits with 0 or 1, as described above, only once the
   answer has been written, and with 101 if writing it failed. If it refuses the question, it prints
   nothing on standard output and exits with 2.
@@ -139,12 +175,13 @@ inside a library, and they'd still hold if a valid formula were refused. These a
   for, raised exponents, square brackets, `\cdot` and `\times`. The parser is compared with a second
   reader, on every text of up to six of the plain symbols, on every mix of up to five raised and
   plain ones, and on drawn formulas with few brackets, left-out and pasted signs, and any spacing.
-- **Wording the answer.** The tests read answers back, and check the verdict and every displayed
-  line against values that they work out from the typed formula.
+- **Wording the answer.** That includes saying "odd" or "even", and the n that each listed value is
+  labeled with. The tests read answers back, and check the verdict and every displayed line against
+  values that they work out from the typed formula.
 - **Choosing and laying out a classroom proof.** That includes which base is the multiplier, a lemma's
   factor and its sign, printing each lemma before it's used, and listing no more values than are
   needed. Answers are compared word for word with a slow model of the rules, and read back as above.
 - **Accepting the formulas described above,** and giving the right reason and place for a refusal.
 - **Having enough stack,** for formulas of up to 128 KB, which is the longest argument that Linux
-  usually allows. One of twice that length can run out. Classroom proofs are tested with up to 298
+  usually allows. One of twice that length can run out. Classroom proofs are tested with up to 299
   lemmas.
