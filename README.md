@@ -131,53 +131,56 @@ Arithmetic is exact, at any size that fits in memory, and there's no limit on th
 formula such as `9^9^9` or `n^100000000` will run until you stop it or memory runs out.
 
 ## What's proved
-These are proved of the code, for every formula that it answers and every n in the range, however
-large, with or without `--odd` or `--even`:
+The proofs start once the formula and the options have been read, and end at the numbers that are
+handed over to be worded. Reading and wording are only tested, as the last list below says.
+
+These are proved for every formula that the command answers and every n in the range, however large,
+with or without `--odd` or `--even`:
 - A claim is called true exactly when the divisor divides every value.
 - A counterexample is in the range and isn't divisible, and every value before it in the range is.
 - The multiplied-out form equals the formula. The recurrence is exact, and comes with the right
   value for each starting case that it needs. Its polynomial has the factors that each term needs.
 - The largest divisor divides every value, and no larger number does. There's none exactly when
   every value is 0.
-- The constants that `solve` finds are exactly those that make the claim true. Those that it has
-  left after each starting value are exactly those that the values so far allow. If no k works, that
-  list ends at a value that leaves none.
+- The constants that `solve` finds are exactly those that make the claim true. Each starting value
+  rules out just the constants that fail there, and if no k works, one of them rules out the last.
 - No exponent is negative in the range, and `check` and `largest` answer only where k makes no
   difference.
 
 And these are proved of `--classroom`:
-- Working out a classroom proof comes to an end for every true claim whose terms don't all cancel,
-  however many lemmas it needs. The proof is about the formula, the range and the divisor.
+- Every true claim gets its proof, however many lemmas it needs, unless all its terms cancel. The
+  proof is about the same formula, range and divisor as the claim.
 - In the proof and in each lemma, the base case is a true multiple, and each line of the step is
   true for every n in the range, with a whole number in the bracket. Together they show the claim.
 - The values that `largest` lists are the first ones, and their greatest common divisor is the answer.
 - All that's proved above of verdicts, counterexamples and largest divisors holds with the option too.
 
-And these are proved of the command, once its options have been read:
-- The answer is about the formula, the range and the divisor that were asked for. With `--odd` or
-  `--even`, that range has exactly the odd or the even numbers that aren't below `--from`.
-- It prints that answer and nothing else. It exits with 0 or 1, as described above, only once the
+And these are proved of the command:
+- The answer is about the formula, the range and the divisor that were read.
+- A range of odd n or even n has exactly those numbers, from its lower limit on. That `--odd`,
+  `--even` and `--from` pick the right range is only tested.
+- It prints the answer and nothing else. It exits with 0 or 1, as described above, only once the
   answer has been written, and with 101 if writing it failed. If it refuses the question, it prints
   nothing on standard output and exits with 2.
 - Working out the answer comes to an end, though that may take any time, or use up the memory.
 - No index or arithmetic in the command's own code goes out of range, and each starting case that
   `solve` writes as a multiple of the divisor divides exactly.
 
-And these are proved of the first step in reading a formula, which puts plain signs in place of
+One part of reading a formula is proved too. It's the first step, which puts plain signs in place of
 pasted dashes, dots, spaces and italic letters:
 - It turns each character into exactly one, and leaves ASCII as it is.
-- The formula is read the same, or refused too, if it's typed with those plain signs instead.
+- Typing those plain signs yourself gives the same formula, or a refusal in both cases.
 
-The proofs about the answer start from the options and the parsed formula, and end at the numbers
-that are handed over to be worded. They don't rule out running out of memory or stack, or a crash
-inside a library, and they'd still hold if a valid formula were refused. These are only tested:
+The proofs don't rule out running out of memory or stack, or a crash inside a library, and they'd
+still hold if a valid formula were refused. These are only tested:
 - **Reading the formula and the options.** That includes which plain sign each pasted one stands
   for, raised exponents, square brackets, `\cdot` and `\times`. The parser is compared with a second
   reader, on every text of up to six of the plain symbols, on every mix of up to five raised and
   plain ones, and on drawn formulas with few brackets, left-out and pasted signs, and any spacing.
-- **Wording the answer.** That includes saying "odd" or "even", and the n that each listed value is
-  labeled with. The tests read answers back, and check the verdict and every displayed line against
-  values that they work out from the typed formula.
+- **Wording the answer.** That includes saying "odd" or "even", the n that each listed value is
+  labeled with, and the arithmetic that tidies a printed term, such as `4 * 4^(n - 1)` into `4^n`.
+  The tests read answers back, and check the verdict and every displayed line against values that
+  they work out from the typed formula.
 - **Choosing and laying out a classroom proof.** That includes which base is the multiplier, a lemma's
   factor and its sign, printing each lemma before it's used, and listing no more values than are
   needed. Answers are compared word for word with a slow model of the rules, and read back as above.
