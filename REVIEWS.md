@@ -45,3 +45,40 @@ code has neither, and README.md now lists both jobs as only tested.
   on the commands get their range from those same two helpers.
 - With a wrong quotient in `coefficient_of_plain_power`, that proof said "Multiplied out,
   f(n) = 2 * 4^n - 1". The coefficients that are printed are worked out after the proofs end.
+
+## 2027-01-09, at d9cbf7d
+A second review, of what the one above didn't try. It found one small bug, and no wrong answer.
+
+### Bug: a stray raised bracket is reported in the wrong place if a space follows it
+- **Input:** `check "2ⁿ⁺¹⁾ + 3²ⁿ⁻¹" --by 7`, which is a pasted `2⁽ⁿ⁺¹⁾ + 3²ⁿ⁻¹` that lost its `⁽`.
+- **Right answer:** "column 5 of the formula: this raised bracket closes no raised one". The bracket
+  is the fifth character, and NOTES.md says that a mistake is reported with its column, counting the
+  characters that were typed. Without the spaces, `2ⁿ⁺¹⁾+3²ⁿ⁻¹` does get column 5.
+- **What it did:** It said "column 6", which is a space. Each further space moves the column on by
+  one. With a line break and two spaces after the bracket, it says "line 2, column 2", though the
+  bracket is on line 1. The reason and the exit code 2 are right.
+
+### What was tried
+- 20,000 drawn questions with large numbers, judged in Python, with every displayed equation checked
+  at two values of n. Coefficients, bases, divisors and `--from` were next to 2^63, 2^64, 10^19 and
+  the like, and some had thousands of digits. They mixed all three commands and every option.
+- The same questions to the release build that README.md describes, and those without `--odd` or
+  `--even` to the build from before that ticket (951537e). Output and exit codes were identical.
+- 40,000 worksheet formulas with one or two signs added, lost or changed, each with and without drawn
+  spaces and line breaks. Spacing changed no answer and no reason. It moved the place of a mistake in
+  236, all with the refusal above. Each accepted one got the same proof with `^( )` for its raised runs.
+- About 110 ways of giving the options, the help and control characters, such as `--by 010`,
+  `--from -0`, `--odd=false`, `--`, and options before the formula.
+- A 1.6 MB proof written to a terminal, a pipe that doesn't block, a reader that waits 35 seconds and
+  a file that reaches its size limit. Also signals while it works and writes, other locales, and the
+  longest formulas with a stack limit of 1 MB.
+- About thirty large questions of other shapes, for their time: many bases, and a late `--from`.
+
+### For the owner to decide
+The four points above are still open. This one goes with the first, and README.md allows it too.
+
+5. **Many different bases can take minutes, with no warning.**
+   `check "(2^n+1)^2027 - 2^n - 1" --by 2027` had printed nothing when it was stopped after 400
+   seconds. It's true by Fermat's little theorem, but its proof would be far too long to read. The sum
+   `1^n + 2^n + … + 2026^n`, written out, takes 33 seconds with `largest --odd`, and was stopped after
+   75 with `--classroom` too. A sum of 200 such powers takes 0.2 seconds with both options.
