@@ -1,11 +1,5 @@
 # Notes
 
-## Open questions about the spec
-- What should `--odd --from 2` or `--even --from 1` do? The ticket says that n goes up in twos from
-  the number after `--from`, but an answer about 2, 4, 6 that says "odd" would break rules 1, 2, 4
-  and 5. For now the range starts at the next number, so `--odd --from 2` is answered just as
-  `--odd --from 3` is. It could be refused instead.
-
 ## Rules that must always hold
 1. A claim that I'm told is true holds for every n in my range, however large.
 2. A false claim gets its smallest counterexample in my range.
@@ -18,8 +12,8 @@
    with the place and the reason.
 9. Every line of a classroom proof is true for every n in my range, each bracket is a whole number
    there, and each lemma is proved before it's used.
-10. With `--classroom`, every true claim gets its proof, and the option never changes a verdict, a
-    counterexample or a largest divisor.
+10. With `--classroom`, every true claim gets a whole proof, and the option never changes a verdict,
+    a counterexample, a largest divisor or an exit code.
 11. When I give `--odd` or `--even`, the answer's first line says whether it's about odd n or even n,
     and my range has only those.
 
@@ -38,7 +32,9 @@
 - The constant `k` is one whole number, and the formula is linear in it. `k^n`, `2^k` and `k*k` are
   refused.
 - There are no fractions, so `n(n+1)/2` is refused.
-- There's no limit on the work. A huge question runs until it's stopped or memory runs out.
+- Apart from a classroom proof's 20 lemmas, there's no limit on the work. A huge question runs until
+  it's stopped or memory runs out.
+- A negative exponent is refused, even on 1 or -1.
 - `0^0` is 1, so `0^n` is 1 at n = 0.
 - `-2^n` is `-(2^n)`, `2^3^2` is `2^(3^2)`, and `2^n+1` is `(2^n) + 1`.
 - The minus sign U+2212, the en dash U+2013 and the hyphens U+2010 and U+2011 are `-`.
@@ -76,6 +72,8 @@
 - `--classroom` on `check` and `largest` keeps the answer's first line, and gives induction from one
   base case, at the first n. A false claim, a formula whose terms all cancel, "No largest", a refusal
   and the exit code are the same as without it.
+- A claim gets its classroom proof if that needs 20 lemmas or fewer. Otherwise the whole answer is the
+  one without `--classroom`, with a paragraph after its first line that says why.
 - To prove that D divides f(n), a classroom step writes f(n+1) = m f(n) + r(n). With each power
   counted from the first n, c is the greatest common divisor of r's coefficients, or 0 if r is 0, and
   E is D / gcd(D, c).
@@ -87,13 +85,13 @@
 - Otherwise r(n) = c g(n), and the step uses the lemma that E divides g(n), with the line
   m f(n) + c g(n) before its last. c has the sign that leaves g's first term, as it's written, without
   a minus sign.
-- A lemma is proved over the same range by the same rules, to any depth, and is printed before the
-  proof that uses it. Lemmas are numbered from 1 as they're printed, and name `g_1`, `g_2` and so on.
+- A lemma is proved over the same range by the same rules, and is printed before the proof that uses
+  it. Lemmas are numbered from 1 as they're printed, and name `g_1`, `g_2` and so on.
 - A classroom sum is written as the "Multiplied out" line is, with its parts in f(n), g(n), a and b
   first. Coefficients of 1 and parts that are 0 are left out, and an empty sum is `0`. A line is
   printed even if it repeats the one above.
 - With the divisor 1, a classroom step supposes that `f(n) = a`, and its last line is still `1(…)`.
-- `largest --classroom` ends with the values from the first n, and stops as soon as their greatest
-  common divisor is the answer.
+- After a classroom proof, `largest` ends with the values from the first n, and stops as soon as their
+  greatest common divisor is the answer.
 - `solve` refuses `--classroom` before it reads the formula, and says to put a number in place of k
   and use `check`.
