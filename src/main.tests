@@ -715,12 +715,40 @@ test "each line of a drawn formula's classroom proof is true" (
   with_tool(() => expect_true_classroom_lines(text, start, parity))
 }
 
+// Writes `n(n+1)(n+2)…`, which needs about one lemma for each factor.
+fn rising_product(factor_count: Size) -> Text {
+  List.filled_by(factor_count, i => if i == 0 { "n" } else { "(n+{i})" }).join("")
+}
+
 test "a tenth lemma is numbered and lined up like the first" with scenarios {
-  text = List.filled_by(12, i => "(n+{i})").join("")
+  text = rising_product(12)
   with_tool(() => {
     expect run_command("largest '{text}' --classroom").stdout.contains("\nLemma 10. ")
     expect_classroom_largest(text, 1, :either)
     expect_true_classroom_lines(text, 1, :either)
+  })
+}
+
+test "a classroom proof can have 20 lemmas" with scenarios {
+  text = rising_product(22)
+  with_tool(() => {
+    run = run_command("check '{text}' --by 524288 --classroom")
+    expect run.stdout.lines().count(line => line.starts_with("Lemma ")) == 20
+    expect_classroom_check(text, 1, :either, 524288)
+  })
+}
+
+test "a claim that needs 21 lemmas gets the usual proof, and is told why" with scenarios {
+  text = rising_product(23)
+  with_tool(() => {
+    (_, usual_proof) = run_command("largest '{text}'").stdout.cut_text("\n\n")
+    expect_output("largest '{text}' --classroom", 0, """
+      The largest number that divides {text} for every n >= 1 is 25852016738884976640000.
+
+      A classroom proof would need more than 20 lemmas, so here is the usual proof.
+
+      {(usual_proof else "").trim_end()}
+      """)
   })
 }
 
