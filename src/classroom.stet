@@ -9,6 +9,9 @@ import ./notation
 import ./range { Range, Stride }
 import ./terms { Point, Term, total }
 
+// No pupil could use a proof that has more.
+pub const max_lemmas = 20
+
 // A proof that `divisor` divides f(n), which is `sum`, for every n in the range. Its step writes
 // f(n + stride), which is `next`, as `multiplier * f(n) + rest`.
 pub data Proof {
@@ -28,6 +31,10 @@ pub type Ending =
   // The rest is `factor` times the lemma's sum, and `factor` times the lemma's divisor is `share`
   // times this proof's.
   | by_lemma(lemma: Proof, factor: Integer, share: Integer)
+
+pub spec fn Proof.lemma_count(self) -> Int {
+  if @ending is :by_lemma(lemma, _, _) { 1 + lemma.lemma_count() } else { 0 }
+}
 
 // Whether each line of the proof, and of its lemmas, is true for every n in the range.
 pub spec fn Proof.is_sound(self, range: Range) -> Bool {

@@ -109,17 +109,28 @@ fn Writer.add_proof(edit self, f: Str, d: Integer, typed: Str?) {
   @paragraphs.push(step)
 }
 
-// Returns the proof of a true claim, or none if the formula's terms all cancel.
-pub fn proof_of(typed: Str, from: Int, parity: Parity, divisor: Integer) -> Text? {
+// Returns the answer to a true claim, given the `usual` one that it gets without the option.
+pub fn answer(usual: Str, typed: Str, from: Int, parity: Parity, divisor: Integer) -> Text {
   var writer = Writer(from, parity)
   f = writer.written(writer.expand(typed))
-  if f == "0" { return none }
+  if f == "0" { return "{usual}" }
   writer.add_proof(f, divisor, typed)
-  writer.paragraphs.join("\n\n")
+
+  (first_line, some(usual_proof)) = usual.cut_text("\n\n") else panic("no proof: {usual}")
+  if writer.lemma_count > 20 {
+    notice = "A classroom proof would need more than 20 lemmas, so here is the usual proof."
+    return "{first_line}\n\n{notice}\n\n{usual_proof}"
+  }
+
+  if first_line.starts_with("The largest") {
+    writer.paragraphs.push(no_larger(typed, from, parity, divisor))
+  }
+
+  "{first_line}\n\n{writer.paragraphs.join("\n\n")}\n"
 }
 
 // Returns the last paragraph of the answer to `largest`.
-pub fn no_larger(typed: Str, from: Int, parity: Parity, divisor: Integer) -> Text {
+fn no_larger(typed: Str, from: Int, parity: Parity, divisor: Integer) -> Text {
   writer = Writer(from, parity)
   var text = "No larger number does, since {divisor} is the greatest common divisor of"
   var n = copy writer.start, common = Integer.from_int(0)

@@ -630,15 +630,14 @@ test "the help shows --classroom" with scenarios {
   with_tool(() => expect run_command("{command}--help").stdout.contains("--classroom"))
 }
 
-// Expects the model's classroom proof under the usual first line, or else the usual answer.
+// Expects the model's answer to a true claim, and the usual one to any other.
 fn expect_classroom_check(text: Str, start: Int, parity: Parity, divisor: Int) {
   arguments = "check '{text}' --by {divisor} {range_options(start, parity)}"
   plain = run_command(arguments)
   var expected = copy plain
-  if plain.exit_code == 0
-      and classroom_model.proof_of(text, start, parity, Integer.from_int(divisor))
-        is some(written) {
-    expected.stdout = "{plain.stdout.lines()[0]}\n\n{written}\n"
+  if plain.exit_code == 0 {
+    by = Integer.from_int(divisor)
+    expected.stdout = classroom_model.answer(plain.stdout, text, start, parity, by)
   }
 
   expect run_command("{arguments} --classroom") == expected
@@ -652,9 +651,7 @@ fn expect_classroom_largest(text: Str, start: Int, parity: Parity) {
     first_line = plain.stdout.lines()[0]
     divisor = Integer.parse_decimal(first_line.trim_suffix(".").cut_last(' ').1 else "")
       else panic("no divisor: {first_line}")
-    written = classroom_model.proof_of(text, start, parity, divisor) else panic("its terms cancel")
-    no_larger = classroom_model.no_larger(text, start, parity, divisor)
-    expected.stdout = "{first_line}\n\n{written}\n\n{no_larger}\n"
+    expected.stdout = classroom_model.answer(plain.stdout, text, start, parity, divisor)
   }
 
   expect run_command("{arguments} --classroom") == expected
@@ -749,6 +746,17 @@ test "a claim that needs 21 lemmas gets the usual proof, and is told why" with s
 
       {(usual_proof else "").trim_end()}
       """)
+  })
+}
+
+test "on either side of 20 lemmas, the answer is the model's, in any range" with scenarios {
+  set_time_limit(120s)
+  text = "{rising_product(each(22..=24))}{each("", "(-3)^(n+2)")}"
+  start = each(-2, 1)
+  parity = each(Parity.all)
+  with_tool(() => {
+    expect_classroom_largest(text, start, parity)
+    for divisor in [1 << 19, 1 << 22] { expect_classroom_check(text, start, parity, divisor) }
   })
 }
 

@@ -223,6 +223,7 @@ fn proof_text(
 
 fn classroom_text(subject: Subject, found: Proof) -> Text {
   proved require found.is_sound(subject.range)
+  proved require found.lemma_count() <= classroom.max_lemmas
   proved require is_expansion(found.sum, subject.formula, subject.range.start.value(), 0)
 
   var texts = lemma_texts(subject, found)
