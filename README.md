@@ -106,8 +106,13 @@ number works. NOTES.md has the rules that choose the multiple and the lemmas. Wi
 A false claim, a formula whose terms all cancel and "No largest" are answered as they are without
 the option. `solve` refuses it: put a number in place of k, and use `check`.
 
-A classroom proof can be far longer than the usual one. `check "n^1729 - n" --by 1729` has 18 lemmas,
-and prints 113 MB in about 4 seconds. `largest "n^1009 - n"` has 336, and prints 850 MB in about 20.
+A classroom proof has 20 lemmas at most. A claim that needs more, such as `largest "n^2017 - n"`, gets
+the answer that it would without the option, with this after its first line:
+
+    A classroom proof would need more than 20 lemmas, so here is the usual proof.
+
+Within that limit, a classroom proof can still be far longer than the usual one.
+`check "n^1729 - n" --by 1729` has 18 lemmas, and prints 113 MB in a few seconds.
 
 ## Formulas
 Put the formula in quotes. It can have whole numbers, `n`, brackets, `+`, `-`, `*` and `^`, and a
@@ -148,9 +153,10 @@ with or without `--odd` or `--even`:
   difference.
 
 And these are proved of `--classroom`:
-- Every true claim gets its proof, however many lemmas it needs, unless all its terms cancel. The
-  proof is about the same formula, range and divisor as the claim.
-- In the proof and in each lemma, the base case is a true multiple, and each line of the step is
+- Every true claim gets a whole proof: a classroom one with 20 lemmas at most, or else the usual one.
+  It's about the same formula, range and divisor as the claim. That it's the classroom one whenever
+  20 lemmas will do is only tested.
+- In a classroom proof and in each lemma, the base case is a true multiple, and each line of the step is
   true for every n in the range, with a whole number in the bracket. Together they show the claim.
 - The values that `largest` lists are the first ones, and their greatest common divisor is the answer.
 - All that's proved above of verdicts, counterexamples and largest divisors holds with the option too.
@@ -186,5 +192,4 @@ still hold if a valid formula were refused. These are only tested:
   needed. Answers are compared word for word with a slow model of the rules, and read back as above.
 - **Accepting the formulas described above,** and giving the right reason and place for a refusal.
 - **Having enough stack,** for formulas of up to 128 KB, which is the longest argument that Linux
-  usually allows. One of twice that length can run out. Classroom proofs are tested with up to 299
-  lemmas.
+  usually allows. One of twice that length can run out.

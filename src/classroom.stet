@@ -82,18 +82,27 @@ pub proof fn Proof.shows_a_multiple(self, range: Range, n: Int) {
   }
 }
 
-// Returns the proof for any true claim about a sum that has some terms.
-pub fn find(sum: [Term], range: Range, divisor: Divisor) -> Proof {
+// Returns the proof for a true claim about a sum that has some terms, or none if it would need more
+// than `max_lemmas`.
+pub fn find(sum: [Term], range: Range, divisor: Divisor) -> Proof? {
   proved require not sum.is_empty()
   proved require every p: Point {
     if p.is_in(range) { divides(divisor.value(), total(sum, p.start, p.n)) }
   }
 
   claim terminates
-  claim result.is_sound(range) and result.divisor == divisor
-  claim every p: Point { total(result.sum, p.start, p.n) == total(sum, p.start, p.n) }
+  claim if result is some(found) {
+    found.is_sound(range) and found.divisor == divisor and found.lemma_count() <= max_lemmas
+  }
 
-  proof_for(groups.from_terms(sum), range, divisor)
+  claim every p: Point {
+    if result is some(found) { total(found.sum, p.start, p.n) == total(sum, p.start, p.n) }
+  }
+
+  // Each lemma is shorter than the proof that needs it, so a short sum always gets its proof.
+  claim if result is none { length(groups.from_terms(sum)) > max_lemmas }
+
+  proof_for(groups.from_terms(sum), range, divisor, max_lemmas)
 }
 
 spec fn is_always_multiple(f: [Group], range: Range, divisor: Int) -> Bool {
@@ -102,15 +111,21 @@ spec fn is_always_multiple(f: [Group], range: Range, divisor: Int) -> Bool {
   }
 }
 
-fn proof_for(f: [Group], range: Range, divisor: Divisor) -> Proof {
+fn proof_for(f: [Group], range: Range, divisor: Divisor, lemmas_left: Size) -> Proof? {
   proved require not f.is_empty(), is_always_multiple(f, range, divisor.value())
   decreases (length(f), 0)
-  claim result.is_sound(range) and result.divisor == divisor
-  claim every p: Point {
-    total(result.sum, p.start, p.n) == groups.total(f, p.start, p.n)
+  claim match result {
+    some(found) =>
+      found.is_sound(range) and found.divisor == divisor and found.lemma_count() <= lemmas_left
+    none => length(f) > lemmas_left
   }
 
-  sum = groups.to_terms(f)
+  claim every p: Point {
+    if result is some(found) {
+      total(found.sum, p.start, p.n) == groups.total(f, p.start, p.n)
+    }
+  }
+
   stride = range.stride()
   next = groups.advanced(f, stride)
   step = best_step(f, next, stride, divisor)
@@ -119,9 +134,10 @@ fn proof_for(f: [Group], range: Range, divisor: Divisor) -> Proof {
   ending: Ending = if step.common == divisor {
     :direct(groups.to_terms(groups.divided(step.rest, divisor)))
   } else {
-    lemma_for(step.rest, range, divisor)
+    try lemma_for(step.rest, range, divisor, lemmas_left)
   }
 
+  sum = groups.to_terms(f)
   Proof {
     divisor,
     first_value: terms.first_values(sum, range, 1)[0],
@@ -180,15 +196,24 @@ fn Step.is_better_than(self, other: Step) -> Bool {
 
 // Takes the common factor out of the rest, and proves that what's left is a multiple of the part of
 // the divisor that the factor lacks.
-fn lemma_for(rest: [Group], range: Range, divisor: Divisor) -> Ending {
+fn lemma_for(rest: [Group], range: Range, divisor: Divisor, lemmas_left: Size) -> Ending? {
   proved require not divides_coefficients(0, rest)
   proved require is_always_multiple(rest, range, divisor.value())
   decreases (length(rest), 1)
-  claim result is :by_lemma(lemma, _, _) and lemma.is_sound(range)
-  claim every p: Point {
-    result.explains(groups.total(rest, p.start, p.n), divisor.value(), p)
+  claim match result {
+    some(ending) => ending is :by_lemma(lemma, _, _)
+      and lemma.is_sound(range)
+      and lemma.lemma_count() < lemmas_left
+    none => length(rest) >= lemmas_left
   }
 
+  claim every p: Point {
+    if result is some(ending) {
+      ending.explains(groups.total(rest, p.start, p.n), divisor.value(), p)
+    }
+  }
+
+  if lemmas_left == 0 { return none }
   Factored { factor, g } = factored(rest, range.start)
   bezout = divisibility.extended_gcd(factor, divisor)
   common: Divisor = copy bezout.gcd
@@ -214,7 +239,7 @@ fn lemma_for(rest: [Group], range: Range, divisor: Divisor) -> Ending {
     )
   }
 
-  :by_lemma(proof_for(g, range, lemma_divisor), factor, share)
+  :by_lemma(try proof_for(g, range, lemma_divisor, lemmas_left - 1), factor, share)
 }
 
 // Stands for `factor * g`.

@@ -6,7 +6,8 @@ import ./range { Parity }
 fn outline(text: Str, divisor: Int, start: Int = 1, parity: Parity = :either) -> List<Text> {
   from = Integer.from_int(start)
   sum = expansion.expand(parser.parse(text), from, Integer.from_int(0))
-  steps_of(find(sum, Range(from, parity), Integer.from_int(divisor)), from)
+  found = find(sum, Range(from, parity), Integer.from_int(divisor)) else panic("too many lemmas")
+  steps_of(found, from)
 }
 
 fn steps_of(found: Proof, start: Integer) -> List<Text> {

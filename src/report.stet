@@ -1,7 +1,7 @@
 // Words each answer and its proof. Nothing is decided here: whoever asks for a text has to prove
 // that what it says is true of the subject that it quotes.
 import big { Integer }
-import ./classroom { Proof }
+import ./classroom { Proof, max_lemmas }
 import ./congruence { Linear, Progression }
 import ./constant { Family, Solution, allows, are_constants }
 import ./divisibility { Divisor, Whole, divides }
@@ -35,7 +35,7 @@ pub fn true_claim(
 
   paragraphs([
     "True: {subject.text()} is divisible by {divisor} for {range_of(subject)}.",
-    proof_text(subject, divisor, induction, is_classroom),
+    proof_text(subject, divisor, induction, is_classroom).text,
   ])
 }
 
@@ -70,10 +70,11 @@ pub fn largest_divisor(subject: Subject, largest: Largest, is_classroom: Bool) -
     proof_of_zero(subject, largest.induction),
   ])
 
+  written = proof_text(subject, divisor, largest.induction, is_classroom)
   paragraphs([
     "The largest number that divides {subject.text()} for {range_of(subject)} is {divisor}.",
-    proof_text(subject, divisor, largest.induction, is_classroom),
-    no_larger(subject, divisor, largest.induction.values, is_classroom),
+    written.text,
+    no_larger(subject, divisor, largest.induction.values, written.is_classroom),
   ])
 }
 
@@ -195,22 +196,45 @@ fn exact_quotient(number: Integer, divisor: Divisor) -> Integer {
   divisibility.divide(number, divisor).quotient
 }
 
+// `is_classroom` is false for the usual proof, even if a classroom one was asked for.
+data ProofText { text: Text, is_classroom: Bool = false }
+
 fn proof_text(
   subject: Subject,
   divisor: Divisor,
   induction: Induction,
   is_classroom: Bool,
-) -> Text {
+) -> ProofText {
   proved require always_divides(divisor.value(), subject.formula, subject.range, 0)
   proved require induction.is_for(subject.formula, subject.range, 0)
   claim before classroom_text(_, found) { found.divisor == divisor }
+  claim before usual_proof(_, shown_divisor, _) { shown_divisor == divisor }
   claim if is_classroom and not induction.sum.is_empty() {
-    any classroom_text(_, _) returned words { words == result }
+    result.is_classroom or classroom.find returned none
   }
 
-  if is_classroom and not induction.sum.is_empty() {
-    return classroom_text(subject, classroom.find(induction.sum, subject.range, divisor))
+  // Either way, the proof is given whole.
+  claim if result.is_classroom {
+    any classroom_text(_, _) returned words { words == result.text }
+  } else {
+    any usual_proof(_, _, _) returned words { result.text.ends_with(words) }
   }
+
+  if not is_classroom or induction.sum.is_empty() {
+    return ProofText { text: usual_proof(subject, divisor, induction) }
+  }
+
+  if classroom.find(induction.sum, subject.range, divisor) is some(found) {
+    return ProofText { text: classroom_text(subject, found), is_classroom: true }
+  }
+
+  notice = "A classroom proof would need more than {max_lemmas} lemmas, so here is the usual proof."
+  ProofText { text: "{notice}\n\n{usual_proof(subject, divisor, induction)}" }
+}
+
+fn usual_proof(subject: Subject, divisor: Divisor, induction: Induction) -> Text {
+  proved require always_divides(divisor.value(), subject.formula, subject.range, 0)
+  proved require induction.is_for(subject.formula, subject.range, 0)
 
   if induction.values.is_empty() { return cancellation(subject) }
   paragraphs([
@@ -223,7 +247,7 @@ fn proof_text(
 
 fn classroom_text(subject: Subject, found: Proof) -> Text {
   proved require found.is_sound(subject.range)
-  proved require found.lemma_count() <= classroom.max_lemmas
+  proved require found.lemma_count() <= max_lemmas
   proved require is_expansion(found.sum, subject.formula, subject.range.start.value(), 0)
 
   var texts = lemma_texts(subject, found)

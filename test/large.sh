@@ -37,14 +37,10 @@ code=0
 test "$code" = 2
 grep -qF 'column 42006 of the formula: the raised exponent is unfinished' err
 
-# Classroom proofs: one of high degree, one with 298 lemmas, and one whose values are very long.
+# Classroom proofs: one of high degree, and one whose values are very long.
 "$PROGRAM" check 'n^561 - n' --by 561 --classroom > out
 test "$(grep -c '^Lemma ' out)" = 16
 tail -n 1 out | grep -qF 'Hence 561 divides f(n) for every n >= 1.'
-
-"$PROGRAM" largest "$(seq 0 299 | sed 's/.*/(n+&)/' | tr -d '\n')" --classroom > out
-test "$(grep -c '^Lemma ' out)" = 298
-grep -q '^By Lemma 298, g_298(n) = ' out
 
 "$PROGRAM" largest '5^n + 2 * 3^(n-1) + 1' --from 100000 --classroom > out
 grep -qF '= 8(5a - b)' out
@@ -65,8 +61,17 @@ grep -qF 'for every even n >= 100000 is 35.' out
 "$PROGRAM" largest "$long_sum" --even --classroom > out
 grep -qF '= 130000(a + 1)' out
 
-"$PROGRAM" largest "$(seq 0 2 598 | sed 's/.*/(n+&)/' | tr -d '\n')" --even --classroom > out
-test "$(grep -c '^Lemma [0-9]*\. .* for every even n >= 2, where$' out)" = 299
+# These would need hundreds of lemmas, and the last would take minutes and gigabytes.
+expect_usual_proof() {
+  notice='A classroom proof would need more than 20 lemmas, so here is the usual proof.'
+  "$PROGRAM" "$@" > usual
+  timeout 60 "$PROGRAM" "$@" --classroom > out
+  { head -n 2 usual; printf '%s\n\n' "$notice"; tail -n +3 usual; } | cmp - out
+}
+
+expect_usual_proof largest "$(seq 0 299 | sed 's/.*/(n+&)/' | tr -d '\n')"
+expect_usual_proof largest "$(seq 0 2 598 | sed 's/.*/(n+&)/' | tr -d '\n')" --even
+expect_usual_proof largest 'n^2017 - n'
 
 # No machine has room for this recurrence, so the first request for memory fails.
 code=0
