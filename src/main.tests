@@ -75,6 +75,19 @@ test "a false claim gets its smallest counterexample" with scenarios {
   })
 }
 
+test "a false claim of high degree doesn't wait for a recurrence" with scenarios {
+  value = Integer.from_int(2).pow(20000).sub_int(2)
+  with_tool(() => expect_output("check 'n^20000 - n' --by 7", 1, """
+    False: n^20000 - n is not always divisible by 7 for n >= 1.
+
+    The smallest counterexample is n = 2. With f(n) = n^20000 - n,
+        f(2) = {value} = 7 * {divisibility.divide(value, Integer.from_int(7)).quotient} + 2
+
+    It holds for each n before that:
+        f(1) = 0 = 7 * 0
+    """))
+}
+
 test "what check prints is right for the model" (
   sample: Sample,
   start: Start,

@@ -73,6 +73,21 @@ expect_usual_proof largest "$(seq 0 299 | sed 's/.*/(n+&)/' | tr -d '\n')"
 expect_usual_proof largest "$(seq 0 2 598 | sed 's/.*/(n+&)/' | tr -d '\n')" --even
 expect_usual_proof largest 'n^2017 - n'
 
+# These fail by their second n, and their recurrences would take from many seconds to many minutes.
+expect_no() {
+  words=$1
+  shift
+  code=0
+  timeout 30 "$PROGRAM" "$@" > out || code=$?
+  test "$code" = 1
+  grep -qF "$words" out
+}
+
+expect_no 'counterexample is n = 2.' check 'n^20000 - n' --by 7
+expect_no 'counterexample is n = 1.' check '(n+1)^2027 - n^2027 - 1' --by 4
+expect_no 'counterexample is n = 1.' check '(2^n+1)^2027 - 2^n - 1' --by 7 --odd --classroom
+grep -q '^False: (2^n+1)^2027 - 2^n - 1 is not always divisible by 7 for odd n >= 1.$' out
+
 # No machine has room for this recurrence, so the first request for memory fails.
 code=0
 "$PROGRAM" check 'n^(2^56)' --by 2 > out 2> err || code=$?
