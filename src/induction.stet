@@ -80,6 +80,12 @@ pub fn decide(formula: Formula, range: Range, divisor: Divisor) -> Verdict {
     }
   }
 
+  // A false claim waits for no recurrence, and for no value after its counterexample.
+  claim if succeeds and result is :refuted(example) {
+    Recurrence.for_terms never called
+      and terms.value_after.calls.size <= example.earlier_values.size + 1
+  }
+
   induction = set_up(formula, range)
   proof induction.settles(formula, range, 0, divisor.value())
   for i, value in induction.values {
