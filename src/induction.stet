@@ -4,7 +4,7 @@ import ./divisibility { Divisor, Whole, divides }
 import ./expansion { is_expansion }
 import ./formula { Formula }
 import ./range { Range }
-import ./recurrence { Recurrence, covers }
+import ./recurrence { Recurrence, covers, order_for }
 import ./terms { Point, Term, total }
 
 // All that a proof shows: the formula multiplied out, its recurrence and its starting values.
@@ -86,18 +86,29 @@ pub fn decide(formula: Formula, range: Range, divisor: Divisor) -> Verdict {
       and terms.value_after.calls.size <= example.earlier_values.size + 1
   }
 
-  induction = set_up(formula, range)
-  proof induction.settles(formula, range, 0, divisor.value())
-  for i, value in induction.values {
+  sum = expansion.expand(formula, range.start, Integer.from_int(0))
+  order = order_for(sum, range.stride())
+  var values = List<Integer>()
+  while values.size < order {
+    decreases order - values.size
+    invariant values.size <= order and terms.value_after.calls.size == values.size
+    invariant are_first_values(values, formula, range, 0)
+    invariant every value in values { divides(divisor.value(), value.value()) }
+
+    n = range.nth(values.size)
+    value = terms.value_after(sum, range.start, range.stride() * values.size)
+    proof expansion.value_at(sum, formula, 0, Point { start: range.start.value(), n: n.value() })
     if not divisibility.is_multiple(value, divisor) {
-      return :refuted(Counterexample {
-        n: range.nth(i),
-        value,
-        earlier_values: copy induction.values[..i],
-      })
+      return :refuted(Counterexample { n, value, earlier_values: values })
     }
+
+    values.push(value)
   }
 
+  recurrence = Recurrence.for_terms(sum, range.stride())
+  proof recurrence.is_obeyed_from(formula, range.start.value(), 0, sum)
+  induction = Induction { sum, recurrence, values }
+  proof induction.settles(formula, range, 0, divisor.value())
   :always(induction)
 }
 

@@ -2,7 +2,6 @@
 part proofs/recurrence
 
 import big { Integer, power }
-import ./divisibility { Whole }
 import ./expansion { is_expansion }
 import ./formula { Formula }
 import ./range { Stride }
@@ -55,26 +54,61 @@ spec fn multiplicity(roots: [Integer], number: Int) -> Int {
 // Returns a recurrence that these terms obey, whatever their coefficients are.
 pub fn Recurrence.for_terms(sum: [Term], stride: Stride = 1) -> Recurrence {
   claim result.stride == stride and covers(result.roots, stride, sum)
+  claim result.weights.size == order_for(sum, stride)
 
+  factors = factors_for(sum, stride)
   var roots = List<Integer>()
-  for i, term in sum {
-    invariant covers(roots, stride, sum[..i])
+  for i, factor in factors {
+    invariant roots.size == factors[..i].sum(done => done.degree + 1)
+    invariant every done in factors[..i] { multiplicity(roots, done.root.value()) > done.degree }
 
-    repeat_root(edit roots, term.base.pow(stride), term.degree)
+    roots.grow_by(factor.degree + 1, factor.root)
   }
 
   with_roots(roots, stride)
 }
 
-// Adds as few copies of `root` as it takes for there to be more than `degree` of them.
-fn repeat_root(edit roots: List<Integer>, root: Integer, degree: Size) {
-  claim multiplicity(roots, root.value()) > degree
-  claim every x: Whole {
-    multiplicity(roots, x.value) >= multiplicity(old roots, x.value)
+// How many starting values that recurrence needs. It's quick to find, however large it is.
+pub fn order_for(sum: [Term], stride: Stride) -> i128 {
+  claim result == factors_for(sum, stride).sum(factor => factor.degree + 1)
+
+  factors = factors_for(sum, stride)
+  var order: i128 = 0
+  for i, factor in factors {
+    invariant order == factors[..i].sum(done => done.degree + 1)
+    invariant 0 <= order <= i * (1 << 57)
+
+    order += factor.degree + 1
   }
 
-  missing = degree + 1 - roots.count(other => other == root)
-  if missing > 0 { roots.grow_by(missing, root) }
+  order
+}
+
+// Stands for `(x - root)^(degree + 1)`, in the characteristic polynomial.
+data Factor { root: Integer, degree: Size }
+
+// Returns one factor for each root, with the highest degree of the terms that have that root.
+fn factors_for(sum: [Term], stride: Stride) -> List<Factor> {
+  claim every term in sum { has_factor_for(result, term, stride) }
+
+  var factors = List<Factor>()
+  for i, term in sum {
+    invariant every done in sum[..i] { has_factor_for(factors, done, stride) }
+
+    root = term.base.pow(stride)
+    match factors.find_where(factor => factor.root == root) {
+      some(at) => factors[at].degree = max(factors[at].degree, term.degree)
+      none => factors.push(Factor { root, degree: term.degree })
+    }
+  }
+
+  factors
+}
+
+spec fn has_factor_for(factors: [Factor], term: Term, stride: Int) -> Bool {
+  any factor in factors {
+    factor.root.value() == power(term.base.value(), stride) and factor.degree >= term.degree
+  }
 }
 
 fn with_roots(take roots: List<Integer>, stride: Stride) -> Recurrence {

@@ -45,3 +45,14 @@ test "the model's values obey the recurrence" (sample: Sample, start: Start) {
     expect sum == model.value_of(sample, start, n + stride * weights.size)
   }
 }
+
+test "an order is found even if it doesn't fit in 64 bits" {
+  sum = List.filled_by(200, i => Term {
+    coefficient: Integer.from_int(1),
+    degree: 1 << 56,
+    base: Integer.from_int(i - 100),
+  })
+
+  root_count: i128 = (1 << 56) + 1
+  expect order_for(sum, 1) == 200 * root_count and order_for(sum, 2) == 101 * root_count
+}

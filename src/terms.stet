@@ -135,7 +135,8 @@ pub fn first_values(terms: [Term], range: Range, count: Size) -> List<Integer> {
   List.filled_by(count, i => value_after(terms, range.start, range.stride() * i))
 }
 
-fn value_after(terms: [Term], start: Integer, steps: Size) -> Integer {
+// Returns the sum's value at `start + steps`.
+pub fn value_after(terms: [Term], start: Integer, steps: Size) -> Integer {
   claim result.value() == total(terms, start.value(), start.value() + steps)
 
   n = start.add_int(steps)

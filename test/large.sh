@@ -88,8 +88,11 @@ expect_no 'counterexample is n = 1.' check '(n+1)^2027 - n^2027 - 1' --by 4
 expect_no 'counterexample is n = 1.' check '(2^n+1)^2027 - 2^n - 1' --by 7 --odd --classroom
 grep -q '^False: (2^n+1)^2027 - 2^n - 1 is not always divisible by 7 for odd n >= 1.$' out
 
-# No machine has room for this recurrence, so the first request for memory fails.
+# No machine has room for this recurrence. A false claim doesn't need it, but largest does, and its
+# first request for memory fails.
+expect_no 'counterexample is n = 1.' check 'n^(2^56)' --by 2
+
 code=0
-"$PROGRAM" check 'n^(2^56)' --by 2 > out 2> err || code=$?
+"$PROGRAM" largest 'n^(2^56)' > out 2> err || code=$?
 test "$code" = 102
 test ! -s out
