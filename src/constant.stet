@@ -87,6 +87,12 @@ pub fn solve(formula: Formula, range: Range, divisor: Divisor) -> Solution {
     if succeeds { result.family.is_for(formula, range, k.value) }
   }
 
+  // If no constant works, that waits for no recurrence, and for no value after the one that shows
+  // it.
+  claim if succeeds and result.constants is none {
+    Recurrence.for_terms never called and terms.value_after.calls.size <= 2 * result.candidates.size
+  }
+
   family = set_up(formula, range)
   prove every k: Whole {
     always_divides(divisor.value(), formula, range, k.value)

@@ -87,6 +87,7 @@ expect_no 'counterexample is n = 2.' check 'n^20000 - n' --by 7
 expect_no 'counterexample is n = 1.' check '(n+1)^2027 - n^2027 - 1' --by 4
 expect_no 'counterexample is n = 1.' check '(2^n+1)^2027 - 2^n - 1' --by 7 --odd --classroom
 grep -q '^False: (2^n+1)^2027 - 2^n - 1 is not always divisible by 7 for odd n >= 1.$' out
+expect_no 'which leaves no k' solve 'n^20000 - n + 7k' --by 7
 
 # No machine has room for this recurrence. A false claim doesn't need it, but largest does, and its
 # first request for memory fails.
