@@ -133,8 +133,8 @@ with its code, such as `U+200B`, since it may be invisible.
 Arithmetic is exact, at any size that fits in memory, and there's no limit on the work.
 `n^1729 - n` takes under a second, and `(n+1)^1729 - n^1729 - 1`, which has far more terms, about
 20. A false claim waits only for the formula to be multiplied out, and for its values up to the
-counterexample. A formula such as `9^9^9` or `n^100000000` can run until you stop it or memory runs
-out.
+counterexample, and "No k" likewise. A formula such as `9^9^9` or `n^100000000` can run until you
+stop it or memory runs out.
 
 ## What's proved
 The proofs start once the formula and the options have been read, and end at the numbers that are
@@ -144,7 +144,8 @@ These are proved for every formula that the command answers and every n in the r
 with or without `--odd` or `--even`:
 - A claim is called true exactly when the divisor divides every value.
 - A counterexample is in the range and isn't divisible, and every value before it in the range is.
-- For a false claim, no recurrence is built, and no value after the counterexample is worked out.
+- For a false claim or "No k", no recurrence is built, and no more values are worked out than it
+  takes to settle the question.
 - The multiplied-out form equals the formula. The recurrence is exact, and comes with the right
   value for each starting case that it needs. Its polynomial has the factors that each term needs.
 - The largest divisor divides every value, and no larger number does. There's none exactly when

@@ -6,9 +6,9 @@ import ./congruence { Linear, Progression }
 import ./divisibility { Divisor, Whole, divides }
 import ./expansion { is_expansion }
 import ./formula { Formula, Letters }
-import ./induction { always_divides }
+import ./induction { always_divides, is_always_whole }
 import ./range { Range }
-import ./recurrence { Recurrence, covers }
+import ./recurrence { Recurrence, covers, order_for }
 import ./terms { Point, Term, total }
 
 pub data NotLinear {}
@@ -39,9 +39,34 @@ pub spec fn Family.expands_at(self, formula: Formula, k: Int, p: Point) -> Bool 
     and formula.at(p.n, k) == total(@fixed, p.start, p.n) + total(@per_k, p.start, p.n) * k
 }
 
-// `candidates[i]` has the constants that the first i starting values allow. The list stops early at
-// a value that allows none of them. `constants` is then none, and is otherwise the last candidate.
-pub data Solution { family: Family, candidates: List<Progression>, constants: Progression? }
+// `candidates[i]` has the constants that the first i starting values allow. The list ends with the
+// constants that work, or stops early at a value that allows none of them.
+pub data Solution { candidates: List<Progression>, outcome: Outcome }
+
+pub type Outcome =
+  | solved(constants: Progression, family: Family)
+  // The starting values, as far as the one that leaves no k.
+  | impossible(values: List<Linear>)
+
+pub fn Solution.constants(self) -> Progression? {
+  if @outcome is :solved(constants, _) { constants } else { none }
+}
+
+pub fn Solution.values(self) -> [Linear] {
+  match @outcome {
+    :solved(_, family) => family.values
+    :impossible(values) => values
+  }
+}
+
+// Whether, for this k, the values are the formula's first ones, and any induction is right.
+pub spec fn Solution.is_for(self, formula: Formula, range: Range, k: Int) -> Bool {
+  match @outcome {
+    :solved(_, family) => family.is_for(formula, range, k)
+    :impossible(values) => is_always_whole(formula, range.start.value(), k)
+      and every i, value in values { value.at(k) == formula.at(range.at(i), k) }
+  }
+}
 
 pub spec fn allows(values: [Linear], divisor: Int, k: Int) -> Bool {
   every value in values { divides(divisor, value.at(k)) }
@@ -63,8 +88,8 @@ pub spec fn are_constants(
 // Whether the candidates are right, and end either with the constants or just before the starting
 // value that leaves no k.
 pub spec fn Solution.is_narrowed(self, divisor: Int) -> Bool {
-  values = @family.values
-  ends_rightly = match @constants {
+  values = @values()
+  ends_rightly = match @constants() {
     some(found) => @candidates.size == values.size + 1 and @candidates[values.size] == found
     none => 1 <= @candidates.size <= values.size
       and every k: Whole { not allows(values[..@candidates.size], divisor, k.value) }
@@ -79,21 +104,67 @@ pub spec fn Solution.is_narrowed(self, divisor: Int) -> Bool {
 
 pub fn solve(formula: Formula, range: Range, divisor: Divisor) -> Solution {
   claim if succeeds {
-    are_constants(result.constants, divisor.value(), formula, range)
+    are_constants(result.constants(), divisor.value(), formula, range)
   }
 
   claim if succeeds { result.is_narrowed(divisor.value()) }
   claim every k: Whole {
-    if succeeds { result.family.is_for(formula, range, k.value) }
+    if succeeds { result.is_for(formula, range, k.value) }
   }
 
-  // If no constant works, that waits for no recurrence, and for no value after the one that shows
-  // it.
-  claim if succeeds and result.constants is none {
-    Recurrence.for_terms never called and terms.value_after.calls.size <= 2 * result.candidates.size
+  // "No k" waits for no recurrence, and for no value after the one that shows it.
+  claim if succeeds and result.outcome is :impossible(_) {
+    Recurrence.for_terms never called and Parts.value_after.calls.size <= result.candidates.size
   }
 
-  family = set_up(formula, range)
+  // The two parts aren't collected, since terms that cancel for one k don't for another.
+  parts = split(formula, range.start)
+  both = parts.fixed + parts.per_k
+  order = order_for(both, range.stride())
+  var values = List<Linear>()
+  var allowed = Progression.everything(), candidates: List<Progression> = [allowed]
+  while values.size < order {
+    decreases order - values.size
+    invariant values.size <= order and Parts.value_after.calls.size == values.size
+    invariant parts.begin_with(values, range)
+    invariant allowed.is_reduced() and candidates.size == values.size + 1
+    invariant candidates[values.size] == allowed
+    invariant every k: Whole {
+      every i, candidate in candidates {
+        candidate.is_reduced()
+          and candidate.has(k.value) == allows(values[..i], divisor.value(), k.value)
+      }
+    }
+
+    value = parts.value_after(range.start, range.stride() * values.size)
+    values.push(copy value)
+    allowed = allowed.narrowed(value, divisor) else {
+      prove every k: Whole {
+        is_always_whole(formula, range.start.value(), k.value)
+          and (every i, shown in values { shown.at(k.value) == formula.at(range.at(i), k.value) })
+          and not always_divides(divisor.value(), formula, range, k.value)
+      } by {
+        parts.rule_out(values, formula, range, k.value, divisor.value())
+      }
+
+      return Solution { candidates, outcome: :impossible(values) }
+    }
+
+    candidates.push(copy allowed)
+  }
+
+  // The recurrence holds for k = 0 and for k = 1, and so for every k.
+  recurrence = Recurrence.for_terms(both, range.stride())
+  proof {
+    recurrence.is_obeyed_from(formula, range.start.value(), 0, parts.fixed)
+    recurrence.is_obeyed_from(formula, range.start.value(), 1, both)
+  }
+
+  family = Family { fixed: parts.fixed, per_k: parts.per_k, recurrence, values }
+  prove every k: Whole { family.is_for(formula, range, k.value) } by {
+    family.serves(formula, range, k.value)
+  }
+
   prove every k: Whole {
     always_divides(divisor.value(), formula, range, k.value)
       == allows(family.values, divisor.value(), k.value)
@@ -101,51 +172,37 @@ pub fn solve(formula: Formula, range: Range, divisor: Divisor) -> Solution {
     family.settles(formula, range, k.value, divisor.value())
   }
 
-  var allowed = Progression.everything(), candidates: List<Progression> = [allowed]
-  for i, value in family.values {
-    invariant allowed.is_reduced() and candidates.size == i + 1
-
-    invariant every k: Whole {
-      allowed.has(k.value) == allows(family.values[..i], divisor.value(), k.value)
-    }
-
-    allowed = allowed.narrowed(value, divisor)
-      else return Solution { family, candidates, constants: none }
-    candidates.push(copy allowed)
-  }
-
-  Solution { family, candidates, constants: allowed }
+  Solution { candidates, outcome: :solved(allowed, family) }
 }
 
-fn set_up(formula: Formula, range: Range) -> Family {
-  claim every k: Whole {
-    if succeeds { result.is_for(formula, range, k.value) }
+// Stands for `fixed + per_k * k`.
+data Parts { fixed: List<Term>, per_k: List<Term> }
+
+spec fn Parts.are_of(self, formula: Formula, start: Int) -> Bool {
+  is_linear(formula)
+    and is_expansion(@fixed, formula, start, 0)
+    and is_expansion(@fixed + @per_k, formula, start, 1)
+}
+
+spec fn Parts.begin_with(self, values: [Linear], range: Range) -> Bool {
+  every i, value in values {
+    value.fixed.value() == total(@fixed, range.start.value(), range.at(i))
+      and value.per_k.value() == total(@per_k, range.start.value(), range.at(i))
   }
+}
+
+fn split(formula: Formula, start: Integer) -> Parts {
+  claim if succeeds { result.are_of(formula, start.value()) }
 
   if not formula.is_linear_in_k() { fail NotLinear {} }
-  fixed = expansion.expand(formula, range.start, Integer.from_int(0))
-  per_k =
-    terms.add(expansion.expand(formula, range.start, Integer.from_int(1)), terms.negate(fixed))
+  fixed = expansion.expand(formula, start, Integer.from_int(0))
+  per_k = terms.add(expansion.expand(formula, start, Integer.from_int(1)), terms.negate(fixed))
+  Parts { fixed, per_k }
+}
 
-  // The two parts aren't collected, since terms that cancel for one k don't for another.
-  both = fixed + per_k
-  prove is_expansion(both, formula, range.start.value(), 1)
-  recurrence = Recurrence.for_terms(both, range.stride())
-
-  // The recurrence holds for k = 0 and for k = 1, and so for every k.
-  proof {
-    recurrence.is_obeyed_from(formula, range.start.value(), 0, fixed)
-    recurrence.is_obeyed_from(formula, range.start.value(), 1, both)
+fn Parts.value_after(self, start: Integer, steps: Size) -> Linear {
+  Linear {
+    fixed: terms.value_after(@fixed, start, steps),
+    per_k: terms.value_after(@per_k, start, steps),
   }
-
-  order = recurrence.weights.size
-  fixed_values = terms.first_values(fixed, range, order)
-  values_per_k = terms.first_values(per_k, range, order)
-  values = List.filled_by(order, i => Linear { fixed: fixed_values[i], per_k: values_per_k[i] })
-  family = Family { fixed, per_k, recurrence, values }
-  prove every k: Whole { family.is_for(formula, range, k.value) } by {
-    family.serves(formula, range, k.value)
-  }
-
-  family
 }

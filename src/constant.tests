@@ -4,7 +4,7 @@ import ./range { Parity }
 // Returns the least constant and the step to the next.
 fn constants_for(text: Str, divisor: Int, parity: Parity = :either) -> (Int, Int)? {
   range = Range(Integer.from_int(1), parity)
-  constants = try solve(parser.parse(text), range, Integer.from_int(divisor)).constants
+  constants = try solve(parser.parse(text), range, Integer.from_int(divisor)).constants()
   (try constants.least.to_int(), try constants.step.to_int())
 }
 

@@ -163,14 +163,14 @@ fn solve(text: Str, options: ClaimOptions) -> Answer {
   subject = Subject.read(text, range)
   if not subject.formula.mentions(:k) { fail Misuse.missing_constant }
   solution = constant.solve(subject.formula, subject.range, options.divisor)
-  prove if solution.constants is some(found) {
+  prove if solution.constants() is some(found) {
     least = Whole { value: found.least.value() }
     always_divides(options.divisor.value(), subject.formula, range, least.value)
   }
 
   Answer {
     text: report.constants(subject, options.divisor, solution),
-    is_found: solution.constants is not none,
+    is_found: solution.constants() is not none,
   }
 }
 

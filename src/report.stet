@@ -93,18 +93,21 @@ fn no_larger(subject: Subject, divisor: Divisor, values: [Integer], is_classroom
 }
 
 pub fn constants(subject: Subject, divisor: Divisor, solution: Solution) -> Text {
-  proved require are_constants(solution.constants, divisor.value(), subject.formula, subject.range)
+  proved require are_constants(
+    solution.constants(),
+    divisor.value(),
+    subject.formula,
+    subject.range,
+  )
   proved require solution.is_narrowed(divisor.value())
-  proved require every k: Whole {
-    solution.family.is_for(subject.formula, subject.range, k.value)
-  }
+  proved require every k: Whole { solution.is_for(subject.formula, subject.range, k.value) }
 
   statement = "{subject.text()} divisible by {divisor} for {range_of(subject)}"
   needs = "these values have to be multiples of {divisor}:\n{narrowing(subject, solution)}"
-  found = solution.constants
+  :solved(found, family) = solution.outcome
     else return paragraphs(["No k makes {statement}.", "With f(n) = {subject.text()}, {needs}"])
 
-  proof_for_all = family_proof(subject, divisor, solution.family, found)
+  proof_for_all = family_proof(subject, divisor, family, found)
   if is_everything(found) {
     return paragraphs(["Every whole number k makes {statement}.", proof_for_all])
   }
@@ -128,7 +131,7 @@ fn members(constants: Progression) -> Text {
 // Lists the starting values that rule out some constant, each with the constants that are left.
 fn narrowing(subject: Subject, solution: Solution) -> Text {
   var lines = List<Text>()
-  for i, value in solution.family.values {
+  for i, value in solution.values() {
     equation = "f({subject.range.nth(i)}) = {notation.linear(value, "k")}"
     left = solution.candidates.get(i + 1) else {
       lines.push("{equation}, which leaves no k")

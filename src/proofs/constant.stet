@@ -88,3 +88,28 @@ proof fn Family.settles(self, formula: Formula, range: Range, k: Int, divisor: I
 
   induction.first_cases_settle(@recurrence, formula, range, k, divisor)
 }
+
+// A constant that fails at one of the first values fails for the range.
+proof fn Parts.rule_out(
+  self,
+  values: [Linear],
+  formula: Formula,
+  range: Range,
+  k: Int,
+  divisor: Int,
+) {
+  spec start = range.start.value()
+
+  require @are_of(formula, start), @begin_with(values, range), not allows(values, divisor, k)
+
+  claim is_always_whole(formula, start, k)
+  claim every i, value in values { value.at(k) == formula.at(range.at(i), k) }
+  claim not always_divides(divisor, formula, range, k)
+
+  prove every i, value in values { value.at(k) == formula.at(range.at(i), k) } by {
+    p = Point { start, n: range.at(i) }
+    expansion.value_at(@fixed, formula, 0, p)
+    expansion.value_at(@fixed + @per_k, formula, 1, p)
+    linear_at(formula, Letters { n: p.n, k })
+  }
+}
