@@ -366,8 +366,18 @@ test "an option takes up to 5,000 digits, and the formula any number of them" wi
   longest = "9".repeat(5000)
   with_tool(() => {
     expect run_command("check {longest}{longest}n --by {longest} --from -{longest}").exit_code == 0
-    expect_refusal("check n --by 9{longest}", "--by must be a whole number (see --help)")
-    expect_refusal("largest n --from 9{longest}", "--from must be a whole number (see --help)")
+    expect_refusal("check n --by 9{longest}", "--by can have up to 5,000 digits")
+    expect_refusal("largest n --from 9{longest}", "--from can have up to 5,000 digits")
+  })
+}
+
+test "an option that the command doesn't have is named" with scenarios {
+  with_tool(() => {
+    expect_refusal(
+      "check '7^n - 1' --by 6 --clasroom",
+      "check has no option --clasroom (see --help)",
+    )
+    expect_refusal("largest 'n^3 - n' --by 6", "largest has no option --by (see --help)")
   })
 }
 
