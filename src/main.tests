@@ -381,6 +381,86 @@ test "an option that the command doesn't have is named" with scenarios {
   })
 }
 
+// Each command, with the arguments that may follow it. Some have other mistakes too.
+const command_lines = [
+  "check n --by 2",
+  "check --from=0 --by 2 --odd --classroom -n",
+  "check --by 2",
+  "check n",
+  "check n --by 0",
+  "largest",
+  "largest --even --from 3 -- --n^3+n",
+  "largest n --odd --even",
+  "solve n+k --by 2",
+  "solve n/k --by x",
+]
+
+test "an unknown option is named wherever it stands, whatever else is wrong" with scenarios {
+  words = each(command_lines).words().list()
+  command = words[0]
+  names = ["--x", "--nx", "--kind", "--N", "--od", "--odds", "--by6", "--dry-run", "--чёт", "--by"]
+  with_tool(
+    () => for name in names.filter(name => name != "--by" or command == "largest") {
+      for at in 0..=words.size {
+        for value in ["", "=6", " 6"] {
+          expect_refusal(
+            "{words[..at].join(" ")} {name}{value} {words[at..].join(" ")}",
+            "{command} has no option {name} (see --help)",
+          )
+        }
+      }
+    }
+  )
+}
+
+test "dashes before a number, a bracket, or only n and k still start a formula" with scenarios {
+  formula = each("-n", "--n^3+n", "--nn", "--𝑛", "--nⁿ⁻ⁿ", "--2n", "--(n)", "---n", `--n\cdotn`)
+  with_tool(() => {
+    expect run_command("largest '{formula}'").exit_code == 0
+    expect run_command("solve '--kn+{formula}' --by 1").exit_code == 0
+
+    // Nor is it taken for an option when something else is wrong.
+    expect_refusal("check '{formula}'", "--by is needed (see --help)")
+    expect_refusal(
+      "largest '{formula}+x'",
+      "column {formula.char_count() + 2} of the formula: the only letters are n, and k for an unknown constant",
+    )
+  })
+}
+
+test "no option that a command's help lists is called unknown" with scenarios {
+  command = each("check", "largest", "solve")
+  with_tool(() => {
+    help = run_command("{command} --help")
+    expect run_command("{command} --clasroom --help") == help
+    for name in help.stdout.words().filter(word => word.starts_with("--")) {
+      expect not run_command("{name} {command}").stderr.contains("has no option")
+      expect not run_command("{command} n n -- {name}").stderr.contains("has no option")
+    }
+  })
+}
+
+test "a number that's too long is told its limit, and any other text isn't" with scenarios {
+  (command, option) = each(
+    ("check n", "--by"),
+    ("solve n+k", "--by"),
+    ("check n --by 2", "--from"),
+    ("solve n+k --by 2", "--from"),
+    ("largest n", "--from"),
+  )
+  with_tool(
+    () => for separator in [" ", "="] {
+      for sign in ["", "+", "-"] {
+        for digits in ["9".repeat(5001), "{"0".repeat(5000)}1", "1".repeat(20_000)] {
+          arguments = "{command} {option}{separator}{sign}{digits}"
+          expect_refusal(arguments, "{option} can have up to 5,000 digits")
+          expect_refusal("{arguments}x", "{option} must be a whole number (see --help)")
+        }
+      }
+    }
+  )
+}
+
 // Expects the answer to the plain formula, word for word, but quoting the pasted one.
 fn expect_same_answer(command: Str, pasted: Str, plain: Str, exit_code: Int) {
   expected = run_command("{command} '{plain}'")
