@@ -61,7 +61,12 @@
 - An exponent at the first n, the number that multiplies n in it, or a degree is refused above 2^56,
   even if the base is 0, 1 or -1. Below that, a question that needs more memory than there is ends
   with exit code 102, unless the system kills it first.
-- `--by` and `--from` take up to 5,000 digits, as the library's reader of big numbers does.
+- `--by` and `--from` take up to 5,000 digits, as the library's reader of big numbers does. A longer
+  number is refused with the option's name and that limit.
+- An argument is an option if it starts with two dashes and a run of letters that aren't all n or k.
+  So `-n` and `--n^3+n` are formulas. If the command doesn't have the option, the reason says so and
+  names it, up to any `=`. That holds wherever it stands, even after `--`, and comes before any other
+  reason. `--help` after the command still prints the help.
 - If an option is given twice, the last one counts.
 - A mistake in a formula is reported with its column, and with its line if that isn't the first.
   Both count the characters that were typed.

@@ -6,6 +6,7 @@ import cli
 import io
 import scan
 import system { Stdout }
+import unicode
 import ./constant { NotLinear }
 import ./divisibility { Divisor, Whole }
 import ./expansion { Unsupported }
@@ -14,6 +15,7 @@ import ./largest
 import ./parser
 import ./range { Range }
 import ./report
+import ./signs
 import ./subject { Subject }
 import ./terms { TooLarge }
 
@@ -217,6 +219,47 @@ fn place_of(error: scan.ParseError) -> Text {
   if error.line == 1 { "column {error.column}" } else { "line {error.line}, column {error.column}" }
 }
 
+// Returns a reason that names the first option that the command doesn't have, if there is one. The
+// library takes such an argument for a formula, since a formula may start with dashes too.
+fn unknown_option(arguments: [Text]) -> Text? {
+  command = try arguments.first_where(argument => argument is "check" | "largest" | "solve")
+  option = try arguments.first_where(argument => is_option(argument) and lacks(command, argument))
+  "{command} has no option {option.cut('=').0} (see --help)"
+}
+
+// Whether two dashes are followed by a word that no formula could have, unlike `--n^3+n` or `--𝑛ⁿ`.
+fn is_option(argument: Str) -> Bool {
+  plain_text = signs.plain_text(argument.strip_prefix("--") else return false)
+  var input = scan.new(plain_text)
+  word = input.eat_chars_while(unicode.is_letter)
+  word.chars.any(letter => letter is not 'n' | 'k' | 'ⁿ')
+}
+
+fn lacks(command: Str, option: Str) -> Bool {
+  {
+    if command == "largest" {
+      _ = cli.parse<RangeOptions>("divisible", [option])
+    } else {
+      _ = cli.parse<ClaimOptions>("divisible", [option])
+    }
+  } catch e {
+    return e.reason is :unknown_option
+  }
+
+  false
+}
+
+// Returns the reason if an option's value was refused only for its length. The library says of that
+// too that it isn't a whole number.
+fn long_number(error: cli.Error, arguments: [Text]) -> Text? {
+  if error.reason is not :invalid { return none }
+  argument = try arguments.get(try error.position)
+  value = argument.strip_prefix("{error.name}=") else argument
+  if Integer.parse_decimal(value) is not none { return none }
+  _ = try Integer.parse_decimal(value, system.no_limit)
+  "{error.name} can have up to {big.max_decimal_digits.with_commas()} digits"
+}
+
 // The code that the runtime uses for lost output, which it reports only if main returns 0.
 const lost_output: u8 = 101
 
@@ -240,8 +283,14 @@ fn main() -> u8 {
     after Console.print(_) returned _ { Stdout.flush returned :done }
   }
 
-  command = cli.read<Command>("divisible") catch e { return cli.report(e) }
+  arguments: List<Text> = Env.args().map(argument => "{argument}")
+  command = cli.read<Command>("divisible") catch e {
+    reason = unknown_option(arguments) else long_number(e, arguments)
+    return if reason is some(words) { refuse(words) } else { cli.report(e) }
+  }
+
   found = answer(command) catch e {
+    if unknown_option(arguments) is some(reason) { return refuse(reason) }
     return match e {
       scan.ParseError(error) => refuse("{place_of(error)} of the formula: {error.message}")
       TooDeep(_) => refuse("the formula is nested too deeply")
