@@ -328,6 +328,19 @@ test "a question that can't be answered is refused, with the reason" with scenar
   })
 }
 
+test "pasted LaTeX is refused with its command" with scenarios {
+  with_tool(() => {
+    expect_refusal(
+      `check '\left(2n+7\right)3^n + 9' --by 36`,
+      `column 1 of the formula: a formula can't have '\left', since only \cdot and \times are read`,
+    )
+    expect_refusal(
+      `largest '3\,n'`,
+      `column 2 of the formula: a formula can't have '\,', since only \cdot and \times are read`,
+    )
+  })
+}
+
 test "a mistake past the first line is reported with its line" with scenarios {
   with_tool(
     () => expect_refusal(
