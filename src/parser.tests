@@ -373,3 +373,60 @@ test "an invisible character is named, wherever it's put in a formula" (seed: u6
       == "{at + 1}: a formula can't have the character U+200B"
   }
 }
+
+// Returns the first few characters of a formula, for each place that's outside a `\cdot` or
+// `\times`.
+fn beginnings(text: Str) -> List<Text> {
+  List
+    .filled_by(text.char_count() + 1, count => "{text.first_chars(count)}")
+    .filter(before => not is_inside_command(text, before.size))
+}
+
+fn is_inside_command(text: Str, at: Int) -> Bool {
+  (_, some(letters)) = text[..at].cut_last('\\') else return false
+  ["cdot", "times"].any(name => name.starts_with(letters) and name != letters)
+}
+
+// Each command, with something after it that isn't part of it.
+const latex_commands = [
+  (`\left`, "("),
+  (`\Big`, "2"),
+  (`\cdo`, " t"),
+  (`\quad`, "𝑛"),
+  (`\,`, "n"),
+  (`\ `, "x"),
+  (`\\`, "cdot"),
+  (`\{`, ""),
+  (`\2`, "3"),
+  (`\−`, ""),
+  (`\²`, ""),
+]
+
+test "a LaTeX command is quoted as it was typed, wherever it's put in a formula" (seed: u64) {
+  var rng = random.new(seed)
+  text = typed(edit rng, drawn_formula(edit rng, 3))
+  if refusal(text) != "accepted" { return }
+  for before in beginnings(text) {
+    // If a number is cut off from its exponent, as in `n2`, that's the first mistake.
+    if refusal(before).ends_with("expected an operator before this number") { continue }
+    column = before.char_count() + 1
+    only = `only \cdot and \times are read`
+    expect refusal("{before}\\") == "{column}: a formula can't have '\\', since {only}"
+    for (command, after) in latex_commands {
+      expect refusal("{before}{command}{after}{text[before.size..]}")
+        == "{column}: a formula can't have '{command}', since {only}"
+    }
+  }
+}
+
+test "a \\cdot or \\times with no factor before it is quoted too" {
+  command = each(`\cdot`, `\times`)
+  rest = "before '{command}' (only \\cdot and \\times are read, each as a *)"
+  expect refusal("n + {command} 2") == "5: expected a number, n, k or an opening bracket {rest}"
+  expect refusal("2ⁿ⁺{command} 3") == "4: the raised exponent is unfinished {rest}"
+}
+
+test "an unknown character after a backslash is still refused with its code" {
+  expect refusal(`n\é`) == "3: a formula can't have the character U+00E9"
+  expect refusal("\\left\u{200b}(n)") == "6: a formula can't have the character U+200B"
+}
