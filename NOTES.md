@@ -71,6 +71,10 @@
 - A mistake in a formula is reported with its column, and with its line if that isn't the first.
   Both count the characters that were typed.
 - A refusal for an unknown character outside ASCII gives its code, such as `U+200B`.
+- Any other mistake at a backslash quotes the command as it was typed, and says that only `\cdot` and
+  `\times` are read. The command is the backslash and the ASCII letters after it, or else the one
+  character after it, if any. A misplaced `\cdot` or `\times` keeps the reason that `*` would get too.
+- After a factor, `\cdots` is `\cdot` and then `s`, just as `\cdotn` is `*n`. So it's refused at the `s`.
 - An answer quotes the formula as it was typed, with each run of spaces as one plain space, and none
   at either end.
 - If the reader of the output stops early, as `head` does, the command ends quietly with 141.

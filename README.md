@@ -128,7 +128,8 @@ A formula can be pasted from a worksheet, a web page or LaTeX: `n³ – n`, `2�
 `3\cdot 5^{2n+1}`, `[4ⁿ + 15𝑛 − 1]`, `n^2 3^n`. The answer quotes it as you typed it. A raised
 exponent ends where the raised characters do, so `3²ⁿ` is `3^(2n)` and `3²n` is `9n`. NOTES.md lists
 the signs that are read. Any other character is refused with its column, and if it's outside ASCII,
-with its code, such as `U+200B`, since it may be invisible.
+with its code, such as `U+200B`, since it may be invisible. Of LaTeX's commands only `\cdot` and
+`\times` are read, so one such as `\left` or `\,` is refused, and the reason quotes it.
 
 Arithmetic is exact, at any size that fits in memory, and there's no limit on the work.
 `n^1729 - n` takes under a second, and `(n+1)^1729 - n^1729 - 1`, which has far more terms, about

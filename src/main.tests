@@ -338,6 +338,10 @@ test "pasted LaTeX is refused with its command" with scenarios {
       `largest '3\,n'`,
       `column 2 of the formula: a formula can't have '\,', since only \cdot and \times are read`,
     )
+    expect_refusal(
+      "largest '𝑛² +\r\n\n 𝑛\\!'",
+      `line 3, column 3 of the formula: a formula can't have '\!', since only \cdot and \times are read`,
+    )
   })
 }
 

@@ -7,10 +7,42 @@ import ./signs
 
 const digits = ascii_set("0123456789")
 const lowercase_letters = ascii_set("abcdefghijklmnopqrstuvwxyz")
+const ascii_letters = ascii_set_where(c => c.is_letter())
 
 // Fails with a `scan.ParseError`, or with TooDeep if the nesting would overflow the stack.
 pub fn parse(text: Str) -> Formula {
-  plain_text = signs.plain_text(text)
+  parse_plain(signs.plain_text(text)) catch scan.ParseError(error) {
+    command = latex_command_at(text, error.line, error.column) else fail error
+    fail scan.ParseError { ..error, message: latex_reason(command, error.message) }
+  }
+}
+
+// If a backslash was typed at this place, returns it with the letters or else the character after
+// it.
+fn latex_command_at(text: Str, line: Int, column: Int) -> Str? {
+  var input = scan.new(text)
+  for _ in 1..line {
+    _ = input.eat_until('\n')
+    _ = input.next()
+  }
+
+  for _ in 1..column { _ = input.next() }
+  start = input.offset()
+  if not input.eat(`\`) { return none }
+  if input.eat_while(ascii_letters).is_empty() { _ = input.next() }
+  input.text_since(start)
+}
+
+fn latex_reason(command: Str, usual_reason: Str) -> Text {
+  only = `only \cdot and \times are read`
+  if command is `\cdot` | `\times` {
+    "{usual_reason} before '{command}' ({only}, each as a *)"
+  } else {
+    "a formula can't have '{command}', since {only}"
+  }
+}
+
+fn parse_plain(plain_text: Str) -> Formula {
   var input = scan.new(plain_text)
   formula = parse_sum(edit input)
   if input.skip_to_token() is not none { fail unexpected(input, "an operator") }
