@@ -528,6 +528,14 @@ test "raised exponents get the answers and refusals of those on the line" with s
   })
 }
 
+test "a stray raised bracket is reported at its own place" with scenarios {
+  reason = "column 5 of the formula: this raised bracket closes no raised one"
+  with_tool(() => {
+    expect_refusal("check '2ⁿ⁺¹⁾ + 3²ⁿ⁻¹' --by 7", reason)
+    expect_refusal("check '2ⁿ⁺¹⁾\n  + 3²ⁿ⁻¹' --by 7", reason)
+  })
+}
+
 test "a formula can leave out a * after either kind of exponent" with scenarios {
   with_tool(() => expect_output("check '[3²n + n^2 3^n]' --by 4", 1, """
     False: [3²n + n^2 3^n] is not always divisible by 4 for n >= 1.
