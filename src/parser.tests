@@ -430,3 +430,26 @@ test "an unknown character after a backslash is still refused with its code" {
   expect refusal(`n\é`) == "3: a formula can't have the character U+00E9"
   expect refusal("\\left\u{200b}(n)") == "6: a formula can't have the character U+200B"
 }
+
+// Returns the reason for a refusal, and all that was typed from its place on.
+fn blame(text: Str) -> (Text, Text)? {
+  _ = parse(text) catch e {
+    scan.ParseError(error) = e else return none
+    rest = text.split('\n').list()[error.line - 1..].join("\n")
+    return (error.message, "{rest[rest.first_chars(error.column - 1).size..]}")
+  }
+
+  none
+}
+
+test "spacing never moves the place of a mistake off its sign, in any short text" {
+  set_time_limit(120s)
+  gap = each(" ", "\u{a0}\t\u{c}", "\r\n  ")
+  spaced = ["ⁿ", "⁺", "⁽", "⁾", "n", "^", "(", ")", "!"].map(sign => "{sign}{gap}")
+  alphabet: List<Str> = spaced.map(sign => sign[..])
+  for_each_text(alphabet, each("", "2"), 5, text => {
+    expected = blame(text.replace(gap, ""))
+      .map(((reason, rest)) => (reason, rest.chars.map(sign => "{sign}{gap}").join("")))
+    expect blame(text) == expected
+  })
+}
