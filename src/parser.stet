@@ -155,7 +155,8 @@ fn parse_raised_exponent(edit input: Scanner) -> Formula {
   }
 
   if not lowered.is_at_end() {
-    before = run.first_chars(lowered.offset() - 2)
+    // The bracket is the last sign that was read, but any spaces after it have been skipped too.
+    before = run.first_chars(lowered.text_since(0).trim_end().size - 2)
     fail input.error_at(start + before.size, "this raised bracket closes no raised one")
   }
 
