@@ -37,6 +37,16 @@ code=0
 test "$code" = 2
 grep -qF 'column 42006 of the formula: the raised exponent is unfinished' err
 
+code=0
+"$PROGRAM" largest "$pasted_sum\\left" > out 2> err || code=$?
+test "$code" = 2
+grep -qF "column 54000 of the formula: a formula can't have '\\left'" err
+
+code=0
+"$PROGRAM" check n --by "$(yes 9 | head -n 131000 | tr -d '\n')" > out 2> err || code=$?
+test "$code" = 2
+grep -qF -- '--by can have up to 5,000 digits' err
+
 # Classroom proofs: one of high degree, and one whose values are very long.
 "$PROGRAM" check 'n^561 - n' --by 561 --classroom > out
 test "$(grep -c '^Lemma ' out)" = 16
