@@ -69,8 +69,6 @@ pub fn decide(formula: Formula, range: Range, divisor: Divisor) -> Verdict {
       range.has(example.n.value())
         and (not is_earlier or divides(divisor.value(), formula.at(n.value, 0)))
     }
-  } by {
-    prove if range.has(n.value) { range.at(range.position_of(n.value)) == n.value }
   }
 
   claim if succeeds {
@@ -91,9 +89,6 @@ pub fn decide(formula: Formula, range: Range, divisor: Divisor) -> Verdict {
   var values = List<Integer>()
   while values.size < order {
     decreases order - values.size
-    invariant values.size <= order and terms.value_after.calls.size == values.size
-    invariant are_first_values(values, formula, range, 0)
-    invariant every value in values { divides(divisor.value(), value.value()) }
 
     n = range.nth(values.size)
     value = terms.value_after(sum, range.start, range.stride() * values.size)

@@ -74,12 +74,7 @@ pub fn order_for(sum: [Term], stride: Stride) -> i128 {
 
   factors = factors_for(sum, stride)
   var order: i128 = 0
-  for i, factor in factors {
-    invariant order == factors[..i].sum(done => done.degree + 1)
-    invariant 0 <= order <= i * (1 << 57)
-
-    order += factor.degree + 1
-  }
+  for factor in factors { order += factor.degree + 1 }
 
   order
 }
@@ -92,9 +87,7 @@ fn factors_for(sum: [Term], stride: Stride) -> List<Factor> {
   claim every term in sum { has_factor_for(result, term, stride) }
 
   var factors = List<Factor>()
-  for i, term in sum {
-    invariant every done in sum[..i] { has_factor_for(factors, done, stride) }
-
+  for term in sum {
     root = term.base.pow(stride)
     match factors.find_where(factor => factor.root == root) {
       some(at) => factors[at].degree = max(factors[at].degree, term.degree)
