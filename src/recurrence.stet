@@ -70,13 +70,7 @@ pub fn Recurrence.for_terms(sum: [Term], stride: Stride = 1) -> Recurrence {
 
 // How many starting values that recurrence needs. It's quick to find, however large it is.
 pub fn order_for(sum: [Term], stride: Stride) -> i128 {
-  claim result == factors_for(sum, stride).sum(factor => factor.degree + 1)
-
-  factors = factors_for(sum, stride)
-  var order: i128 = 0
-  for factor in factors { order += factor.degree + 1 }
-
-  order
+  factors_for(sum, stride).sum(factor => i128(factor.degree) + 1)
 }
 
 // Stands for `(x - root)^(degree + 1)`, in the characteristic polynomial.
