@@ -114,18 +114,19 @@ pub fn solve(formula: Formula, range: Range, divisor: Divisor) -> Solution {
 
   // "No k" waits for no recurrence, and for no value after the one that shows it.
   claim if succeeds and result.outcome is :impossible(_) {
-    Recurrence.for_terms never called and Parts.value_after.calls.size <= result.candidates.size
+    Recurrence.for_terms never called and terms.value_after.calls.size <= 2 * result.candidates.size
   }
 
-  // The two parts aren't collected, since terms that cancel for one k don't for another.
   parts = split(formula, range.start)
+
+  // The two parts aren't collected, since terms that cancel for one k don't for another.
   both = parts.fixed + parts.per_k
   order = order_for(both, range.stride())
   var values = List<Linear>()
   var allowed = Progression.everything(), candidates: List<Progression> = [allowed]
   while values.size < order {
     decreases order - values.size
-    invariant values.size <= order and Parts.value_after.calls.size == values.size
+    invariant values.size <= order and terms.value_after.calls.size == 2 * values.size
     invariant parts.begin_with(values, range)
     invariant allowed.is_reduced() and candidates.size == values.size + 1
     invariant candidates[values.size] == allowed
