@@ -133,9 +133,9 @@ with its code, such as `U+200B`, since it may be invisible. Of LaTeX's commands 
 
 Arithmetic is exact, at any size that fits in memory, and there's no limit on the work.
 `n^1729 - n` takes under a second, and `(n+1)^1729 - n^1729 - 1`, which has far more terms, about
-20. A false claim waits only for the formula to be multiplied out, and for its values up to the
-counterexample, and "No k" likewise. A formula such as `9^9^9` or `n^100000000` can run until you
-stop it or memory runs out.
+20. A false claim, or "No k", waits only for the formula to be multiplied out, and for its values up
+to the one that fails. A formula such as `9^9^9` or `n^100000000` can run until you stop it or memory
+runs out.
 
 ## What's proved
 The proofs start once the formula and the options have been read, and end at the numbers that are
@@ -145,8 +145,8 @@ These are proved for every formula that the command answers and every n in the r
 with or without `--odd` or `--even`:
 - A claim is called true exactly when the divisor divides every value.
 - A counterexample is in the range and isn't divisible, and every value before it in the range is.
-- For a false claim or "No k", no recurrence is built, and no more values are worked out than it
-  takes to settle the question.
+- Finding that a claim is false, or that no k works, builds no recurrence, and works out no value
+  after the one that shows it.
 - The multiplied-out form equals the formula. The recurrence is exact, and comes with the right
   value for each starting case that it needs. Its polynomial has the factors that each term needs.
 - The largest divisor divides every value, and no larger number does. There's none exactly when
@@ -160,7 +160,7 @@ And these are proved of `--classroom`:
 - Every true claim gets a whole proof: a classroom one with 20 lemmas at most, or else the usual one.
   It's about the same formula, range and divisor as the claim. That it's the classroom one whenever
   20 lemmas will do is only tested.
-- In a classroom proof and in each lemma, the base case is a true multiple, and each line of the step is
+- In a classroom proof and each lemma, the base case is a true multiple, and each line of the step is
   true for every n in the range, with a whole number in the bracket. Together they show the claim.
 - The values that `largest` lists are the first ones, and their greatest common divisor is the answer.
 - All that's proved above of verdicts, counterexamples and largest divisors holds with the option too.
@@ -195,5 +195,6 @@ still hold if a valid formula were refused. These are only tested:
   factor and its sign, printing each lemma before it's used, and listing no more values than are
   needed. Answers are compared word for word with a slow model of the rules, and read back as above.
 - **Accepting the formulas described above,** and giving the right reason and place for a refusal.
+  That includes naming an unknown option, and quoting a LaTeX command.
 - **Having enough stack,** for formulas of up to 128 KB, which is the longest argument that Linux
   usually allows. One of twice that length can run out.
