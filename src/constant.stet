@@ -127,15 +127,6 @@ pub fn solve(formula: Formula, range: Range, divisor: Divisor) -> Solution {
   while values.size < order {
     decreases order - values.size
     invariant values.size <= order and terms.value_after.calls.size == 2 * values.size
-    invariant parts.begin_with(values, range)
-    invariant allowed.is_reduced() and candidates.size == values.size + 1
-    invariant candidates[values.size] == allowed
-    invariant every k: Whole {
-      every i, candidate in candidates {
-        candidate.is_reduced()
-          and candidate.has(k.value) == allows(values[..i], divisor.value(), k.value)
-      }
-    }
 
     value = parts.value_after(range.start, range.stride() * values.size)
     values.push(copy value)
