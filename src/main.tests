@@ -216,6 +216,71 @@ test "there may be no constant, or every one may do" with scenarios {
   })
 }
 
+test "no k is left once two values disagree" with scenarios {
+  with_tool(() => expect_output("solve '2^n + k' --by 7", 1, """
+    No k makes 2^n + k divisible by 7 for every n >= 1.
+
+    With f(n) = 2^n + k, these values have to be multiples of 7:
+        f(1) = k + 2, which leaves k = 7j + 5
+        f(2) = k + 4, which leaves no k
+    """))
+}
+
+test "it may take several values to narrow the constants down" with scenarios {
+  with_tool(() => expect_output("solve 'k(n+1) + n^3 + 1' --by 6", 0, """
+    k = 5 makes k(n+1) + n^3 + 1 divisible by 6 for every n >= 1.
+    The constants that do are exactly k = 6j + 5, for any whole number j.
+
+    Proof, by induction on n. Let f(n) = k(n+1) + n^3 + 1. Multiplied out,
+        f(n) = n^3 + 1 + k(n + 1)
+
+    Recurrence. A term n^d * b^n obeys any recurrence whose characteristic
+    polynomial has the factor (x - b)^(d+1), and a term with no power has b = 1.
+    So every term of f obeys the one whose polynomial is
+        (x - 1)^4 = x^4 - 4x^3 + 6x^2 - 4x + 1
+    That is, for every n >= 1,
+        f(n+4) = 4f(n+3) - 6f(n+2) + 4f(n+1) - f(n)
+
+    Starting cases, with k = 6j + 5.
+        f(1) = 2k + 2 = 12j + 12 = 6 * (2j + 2)
+        f(2) = 3k + 9 = 18j + 24 = 6 * (3j + 4)
+        f(3) = 4k + 28 = 24j + 48 = 6 * (4j + 8)
+        f(4) = 5k + 65 = 30j + 90 = 6 * (5j + 15)
+
+    Step. Suppose that f(n), f(n+1), ..., f(n+3) are multiples of 6.
+    By the recurrence, f(n+4) is a sum of whole multiples of them, so it is
+    a multiple of 6 too. Hence 6 divides f(n) for every n >= 1.
+
+    No other k works, since these values have to be multiples of 6:
+        f(1) = 2k + 2, which leaves k = 3j + 2
+        f(2) = 3k + 9, which leaves k = 6j + 5
+    """))
+}
+
+test "if every k works, the starting cases are written in k" with scenarios {
+  with_tool(() => expect_output("solve 'k(7^n - 1)' --by 3 --from 0", 0, """
+    Every whole number k makes k(7^n - 1) divisible by 3 for every n >= 0.
+
+    Proof, by induction on n. Let f(n) = k(7^n - 1). Multiplied out,
+        f(n) = k(7^n - 1)
+
+    Recurrence. A term n^d * b^n obeys any recurrence whose characteristic
+    polynomial has the factor (x - b)^(d+1), and a term with no power has b = 1.
+    So every term of f obeys the one whose polynomial is
+        (x - 7)(x - 1) = x^2 - 8x + 7
+    That is, for every n >= 0,
+        f(n+2) = 8f(n+1) - 7f(n)
+
+    Starting cases.
+        f(0) = 0 = 3 * 0
+        f(1) = 6k = 3 * 2k
+
+    Step. Suppose that f(n) and f(n+1) are multiples of 3.
+    By the recurrence, f(n+2) is a sum of whole multiples of them, so it is
+    a multiple of 3 too. Hence 3 divides f(n) for every n >= 0.
+    """))
+}
+
 test "what solve prints is right for the model" (
   fixed: Sample,
   per_k: Sample,
@@ -345,6 +410,15 @@ test "pasted LaTeX is refused with its command" with scenarios {
   })
 }
 
+test "a misplaced \\cdot is reported with its line and column" with scenarios {
+  with_tool(
+    () => expect_refusal(
+      "largest 'n³ +\n \\cdot 2'",
+      `line 2, column 2 of the formula: expected a number, n, k or an opening bracket before '\cdot' (only \cdot and \times are read, each as a *)`,
+    )
+  )
+}
+
 test "a mistake past the first line is reported with its line" with scenarios {
   with_tool(
     () => expect_refusal(
@@ -385,6 +459,7 @@ test "an option takes up to 5,000 digits, and the formula any number of them" wi
     expect run_command("check {longest}{longest}n --by {longest} --from -{longest}").exit_code == 0
     expect_refusal("check n --by 9{longest}", "--by can have up to 5,000 digits")
     expect_refusal("largest n --from 9{longest}", "--from can have up to 5,000 digits")
+    expect_refusal("largest n --from=9{longest}", "--from can have up to 5,000 digits")
   })
 }
 
@@ -442,6 +517,50 @@ test "dashes before a number, a bracket, or only n and k still start a formula" 
       "largest '{formula}+x'",
       "column {formula.char_count() + 2} of the formula: the only letters are n, and k for an unknown constant",
     )
+  })
+}
+
+test "the help lists each command, and each command's options" with scenarios {
+  with_tool(() => {
+    expect_output("--help", 0, """
+      usage: divisible COMMAND
+      Settles whether a formula in n, such as "4^n + 15n - 1", is always divisible by a number.
+      With --classroom, check and largest print the proof that a pupil would write.
+      With --odd or --even, the question is about those n only.
+        check FORMULA    prove the claim, or find its smallest counterexample
+        largest FORMULA  find the largest number that divides every value
+        solve FORMULA    find each constant k that makes the claim true
+        -h, --help
+      """)
+    expect_output("check --help", 0, """
+      usage: divisible check [options] FORMULA
+      prove the claim, or find its smallest counterexample
+        --by DIVISOR  the number that should divide every value (required)
+        --from N      the first n in the range (1 by default)
+        --odd         ask about odd n only
+        --even        ask about even n only (from 2 by default)
+        --classroom   print the proof that a pupil would write (not with solve)
+        -h, --help
+      """)
+    expect_output("largest --help", 0, """
+      usage: divisible largest [options] FORMULA
+      find the largest number that divides every value
+        --from N     the first n in the range (1 by default)
+        --odd        ask about odd n only
+        --even       ask about even n only (from 2 by default)
+        --classroom  print the proof that a pupil would write
+        -h, --help
+      """)
+    expect_output("solve --help", 0, """
+      usage: divisible solve [options] FORMULA
+      find each constant k that makes the claim true
+        --by DIVISOR  the number that should divide every value (required)
+        --from N      the first n in the range (1 by default)
+        --odd         ask about odd n only
+        --even        ask about even n only (from 2 by default)
+        --classroom   print the proof that a pupil would write (not with solve)
+        -h, --help
+      """)
   })
 }
 
@@ -743,6 +862,16 @@ test "--classroom changes only the proof of a true claim whose terms don't cance
   })
 }
 
+test "terms that cancel need no classroom proof" with scenarios {
+  with_tool(() => expect_output("check '9^n - 3^(2n)' --by 5 --classroom", 0, """
+    True: 9^n - 3^(2n) is divisible by 5 for every n >= 1.
+
+    Proof. Let f(n) = 9^n - 3^(2n). Multiplied out, all its terms cancel, so
+        f(n) = 0
+    This recurrence needs no starting cases, and 0 is a multiple of every number.
+    """))
+}
+
 test "solve refuses --classroom, and says what to do" with scenarios {
   formula = each("4^n + 15n + k", "n", "2n +")
   with_tool(
@@ -951,6 +1080,41 @@ test "a false claim about odd n lists the odd n before its counterexample" with 
           f(9) = 80 = 16 * 5
       """)
   })
+}
+
+test "a counterexample's earlier odd n may be negative" with scenarios {
+  with_tool(() => expect_output("check '--n^2-1' --by 16 --odd --from -2", 1, """
+    False: --n^2-1 is not always divisible by 16 for odd n >= -1.
+
+    The smallest counterexample is n = 3. With f(n) = --n^2-1,
+        f(3) = 8 = 16 * 0 + 8
+
+    It holds for each odd n before that:
+        f(-1) = 0 = 16 * 0
+        f(1) = 0 = 16 * 0
+    """))
+}
+
+test "a formula that's 0 only for odd n is proved so by its recurrence" with scenarios {
+  with_tool(() => expect_output("largest '2^n + (-2)^n' --odd --classroom", 1, """
+    No largest: 2^n + (-2)^n is 0 for every odd n >= 1, so every number divides it.
+
+    Proof, by induction on n. Let f(n) = 2^n + (-2)^n. Multiplied out,
+        f(n) = 2^n + (-2)^n
+
+    Recurrence, in steps of 2. A term n^d * b^n obeys any recurrence whose
+    characteristic polynomial has the factor (x - b^2)^(d+1), and a term with no
+    power has b = 1. So every term of f obeys the one whose polynomial is
+        x - 4
+    That is, for every odd n >= 1,
+        f(n+2) = 4f(n)
+
+    Starting cases.
+        f(1) = 0
+
+    Step. Suppose that f(n) is 0.
+    By the recurrence, f(n+2) is 0 too. Hence f(n) = 0 for every odd n >= 1.
+    """))
 }
 
 test "largest and solve take odd n or even n too" with scenarios {

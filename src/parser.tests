@@ -431,6 +431,11 @@ test "an unknown character after a backslash is still refused with its code" {
   expect refusal("\\left\u{200b}(n)") == "6: a formula can't have the character U+200B"
 }
 
+test "an unknown character is blamed after small letters, and the command after a capital" {
+  expect refusal(`\bigé`) == "5: a formula can't have the character U+00E9"
+  expect refusal(`\Bigé`) == `1: a formula can't have '\Big', since only \cdot and \times are read`
+}
+
 // Returns the reason for a refusal, and all that was typed from its place on.
 fn blame(text: Str) -> (Text, Text)? {
   _ = parse(text) catch e {
