@@ -7,199 +7,12 @@ import io
 import scan
 import system { Stdout }
 import unicode
+import ./answers { answer }
+import ./command_line { ClaimOptions, Command, Misuse, RangeOptions }
 import ./constant { NotLinear }
-import ./divisibility { Divisor, Whole }
 import ./expansion { Unsupported }
-import ./induction { always_divides }
-import ./largest
-import ./parser
-import ./range { Range }
-import ./report
 import ./signs
-import ./subject { Subject }
 import ./terms { TooLarge }
-
-// Settles whether a formula in n, such as "4^n + 15n - 1", is always divisible by a number.
-// With --classroom, check and largest print the proof that a pupil would write.
-// With --odd or --even, the question is about those n only.
-type Command =
-  // prove the claim, or find its smallest counterexample
-  | check(formula: cli.AnyText, ClaimOptions)
-  // find the largest number that divides every value
-  | largest(formula: cli.AnyText, RangeOptions)
-  // find each constant k that makes the claim true
-  | solve(formula: cli.AnyText, ClaimOptions)
-
-data ClaimOptions {
-  divisor: Divisor,  // the number that should divide every value
-  start: Integer = Integer.from_int(1),  // the first n in the range
-  is_odd: Bool,  // ask about odd n only
-  is_even: Bool,  // ask about even n only (from 2 by default)
-  is_classroom: Bool,  // print the proof that a pupil would write (not with solve)
-}
-
-data RangeOptions {
-  start: Integer = Integer.from_int(1),  // the first n in the range
-  is_odd: Bool,                          // ask about odd n only
-  is_even: Bool,                         // ask about even n only (from 2 by default)
-  is_classroom: Bool,                    // print the proof that a pupil would write
-}
-
-Command is cli.Cli
-
-RangeOptions is cli.Cli {
-  start as "--from N", is_odd as "--odd", is_even as "--even", is_classroom as "--classroom"
-}
-
-ClaimOptions is cli.Cli {
-  divisor as "--by DIVISOR",
-  start as "--from N",
-  is_odd as "--odd",
-  is_even as "--even",
-  is_classroom as "--classroom"
-}
-
-// `is_found` is false if the claim is refuted, or if what was asked for doesn't exist.
-data Answer { text: Text, is_found: Bool }
-
-type Misuse = unexpected_constant | missing_constant | classroom_with_solve | odd_and_even
-
-fn ClaimOptions.range(self) -> Range { asked_range(@start, @is_odd, @is_even) }
-
-fn RangeOptions.range(self) -> Range { asked_range(@start, @is_odd, @is_even) }
-
-fn asked_range(least: Integer, is_odd: Bool, is_even: Bool) -> Range {
-  claim fails == (is_odd and is_even)
-  claim every n: Whole {
-    if succeeds {
-      is_left_out = if n.value % 2 == 0 { is_odd } else { is_even }
-      result.has(n.value) == (n.value >= least.value() and not is_left_out)
-    }
-  }
-
-  if is_odd and is_even { fail Misuse.odd_and_even }
-  Range(least, if is_odd { :odd } else if is_even { :even } else { :either })
-}
-
-// Here and below, the claims tie the answer to the text, the range and the divisor that were asked
-// for. The report's functions require the rest: that what they say is true of their subject.
-fn check(text: Str, options: ClaimOptions) -> Answer {
-  claim every k: Whole {
-    if succeeds {
-      result.is_found
-        == always_divides(options.divisor.value(), parser.parse(text), options.range(), k.value)
-    }
-  }
-
-  claim if succeeds and result.is_found {
-    any report.true_claim(subject, divisor, _, is_classroom) returned words {
-      words == result.text
-        and subject.is_about(text, options.range())
-        and divisor == options.divisor
-        and is_classroom == options.is_classroom
-    }
-  }
-
-  claim if succeeds and not result.is_found {
-    any report.false_claim(subject, divisor, _) returned words {
-      words == result.text
-        and subject.is_about(text, options.range())
-        and divisor == options.divisor
-    }
-  }
-
-  subject = read_without_constant(text, options.range())
-  match induction.decide(subject.formula, subject.range, options.divisor) {
-    :always(induction) => Answer {
-      text: report.true_claim(subject, options.divisor, induction, options.is_classroom),
-      is_found: true,
-    }
-    :refuted(example) => Answer {
-      text: report.false_claim(subject, options.divisor, example),
-      is_found: false,
-    }
-  }
-}
-
-fn find_largest(text: Str, options: RangeOptions) -> Answer {
-  // Only 0 is a multiple of 0.
-  claim every k: Whole {
-    if succeeds {
-      result.is_found != always_divides(0, parser.parse(text), options.range(), k.value)
-    }
-  }
-
-  claim if succeeds {
-    any report.largest_divisor(subject, _, is_classroom) returned words {
-      words == result.text
-        and subject.is_about(text, options.range())
-        and is_classroom == options.is_classroom
-    }
-  }
-
-  subject = read_without_constant(text, options.range())
-  found = largest.find(subject.formula, subject.range)
-  Answer {
-    text: report.largest_divisor(subject, found, options.is_classroom),
-    is_found: found.divisor is not none,
-  }
-}
-
-fn solve(text: Str, options: ClaimOptions) -> Answer {
-  claim if succeeds {
-    result.is_found == any k: Whole {
-      always_divides(options.divisor.value(), parser.parse(text), options.range(), k.value)
-    }
-  }
-
-  claim if succeeds {
-    any report.constants(subject, divisor, _) returned words {
-      words == result.text
-        and subject.is_about(text, options.range())
-        and divisor == options.divisor
-    }
-  }
-
-  range = options.range()
-  if options.is_classroom { fail Misuse.classroom_with_solve }
-  subject = Subject.read(text, range)
-  if not subject.formula.mentions(:k) { fail Misuse.missing_constant }
-  solution = constant.solve(subject.formula, subject.range, options.divisor)
-  prove if solution.constants() is some(found) {
-    least = Whole { value: found.least.value() }
-    always_divides(options.divisor.value(), subject.formula, range, least.value)
-  }
-
-  Answer {
-    text: report.constants(subject, options.divisor, solution),
-    is_found: solution.constants() is not none,
-  }
-}
-
-fn read_without_constant(text: Str, range: Range) -> Subject {
-  claim if succeeds { result.formula.ignores_k() }
-
-  subject = Subject.read(text, range)
-  if subject.formula.mentions(:k) { fail Misuse.unexpected_constant }
-  subject
-}
-
-fn answer(command: Command) -> Answer {
-  claim terminates
-  claim if succeeds {
-    result == match command {
-      :check(formula, options) => check(formula.text(), options)
-      :largest(formula, options) => find_largest(formula.text(), options)
-      :solve(formula, options) => solve(formula.text(), options)
-    }
-  }
-
-  match command {
-    :check(formula, options) => check(formula.text(), options)
-    :largest(formula, options) => find_largest(formula.text(), options)
-    :solve(formula, options) => solve(formula.text(), options)
-  }
-}
 
 table unsupported_message(reason: Unsupported) -> Str {
   :n_in_base_and_exponent => "only a whole number can be raised to a power that has n in it"

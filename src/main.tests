@@ -2,6 +2,7 @@
 import big { Integer }
 import server/scenarios { CommandResult, run_command }
 import ./classroom_model
+import ./divisibility
 import ./model { Sample, SmallDivisor, Start }
 import ./proof_reader
 import ./range { Parity }
