@@ -1,5 +1,5 @@
 // Answers each command: reads its formula, settles the question, and has the result worded.
-import ./command_line { ClaimOptions, Command, Misuse, RangeOptions }
+import ./command_line { ClaimOptions, Command, LargestOptions, Misuse }
 import ./constant
 import ./divisibility { Whole }
 import ./induction { always_divides }
@@ -34,15 +34,19 @@ pub fn answer(command: Command) -> Answer {
 fn check(text: Str, options: ClaimOptions) -> Answer {
   claim every k: Whole {
     if succeeds {
-      result.is_found
-        == always_divides(options.divisor.value(), parser.parse(text), options.range(), k.value)
+      result.is_found == always_divides(
+        options.divisor.value(),
+        parser.parse(text),
+        options.which_n.range(),
+        k.value,
+      )
     }
   }
 
   claim if succeeds and result.is_found {
     any report.true_claim(subject, divisor, _, is_classroom) returned words {
       words == result.text
-        and subject.is_about(text, options.range())
+        and subject.is_about(text, options.which_n.range())
         and divisor == options.divisor
         and is_classroom == options.is_classroom
     }
@@ -51,12 +55,12 @@ fn check(text: Str, options: ClaimOptions) -> Answer {
   claim if succeeds and not result.is_found {
     any report.false_claim(subject, divisor, _) returned words {
       words == result.text
-        and subject.is_about(text, options.range())
+        and subject.is_about(text, options.which_n.range())
         and divisor == options.divisor
     }
   }
 
-  subject = read_without_constant(text, options.range())
+  subject = read_without_constant(text, options.which_n.range())
   match induction.decide(subject.formula, subject.range, options.divisor) {
     :always(induction) => Answer {
       text: report.true_claim(subject, options.divisor, induction, options.is_classroom),
@@ -69,23 +73,23 @@ fn check(text: Str, options: ClaimOptions) -> Answer {
   }
 }
 
-fn find_largest(text: Str, options: RangeOptions) -> Answer {
+fn find_largest(text: Str, options: LargestOptions) -> Answer {
   // Only 0 is a multiple of 0.
   claim every k: Whole {
     if succeeds {
-      result.is_found != always_divides(0, parser.parse(text), options.range(), k.value)
+      result.is_found != always_divides(0, parser.parse(text), options.which_n.range(), k.value)
     }
   }
 
   claim if succeeds {
     any report.largest_divisor(subject, _, is_classroom) returned words {
       words == result.text
-        and subject.is_about(text, options.range())
+        and subject.is_about(text, options.which_n.range())
         and is_classroom == options.is_classroom
     }
   }
 
-  subject = read_without_constant(text, options.range())
+  subject = read_without_constant(text, options.which_n.range())
   found = largest.find(subject.formula, subject.range)
   Answer {
     text: report.largest_divisor(subject, found, options.is_classroom),
@@ -96,19 +100,19 @@ fn find_largest(text: Str, options: RangeOptions) -> Answer {
 fn solve(text: Str, options: ClaimOptions) -> Answer {
   claim if succeeds {
     result.is_found == any k: Whole {
-      always_divides(options.divisor.value(), parser.parse(text), options.range(), k.value)
+      always_divides(options.divisor.value(), parser.parse(text), options.which_n.range(), k.value)
     }
   }
 
   claim if succeeds {
     any report.constants(subject, divisor, _) returned words {
       words == result.text
-        and subject.is_about(text, options.range())
+        and subject.is_about(text, options.which_n.range())
         and divisor == options.divisor
     }
   }
 
-  range = options.range()
+  range = options.which_n.range()
   if options.is_classroom { fail Misuse.classroom_with_solve }
   subject = Subject.read(text, range)
   if not subject.formula.mentions(:k) { fail Misuse.missing_constant }

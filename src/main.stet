@@ -8,7 +8,7 @@ import scan
 import system { Stdout }
 import unicode
 import ./answers { answer }
-import ./command_line { ClaimOptions, Command, Misuse, RangeOptions }
+import ./command_line { ClaimOptions, Command, LargestOptions, Misuse }
 import ./constant { NotLinear }
 import ./expansion { Unsupported }
 import ./signs
@@ -51,7 +51,7 @@ fn is_option(argument: Str) -> Bool {
 fn lacks(command: Str, option: Str) -> Bool {
   {
     if command == "largest" {
-      _ = cli.parse<RangeOptions>("divisible", [option])
+      _ = cli.parse<LargestOptions>("divisible", [option])
     } else {
       _ = cli.parse<ClaimOptions>("divisible", [option])
     }
