@@ -16,28 +16,24 @@ pub fn of_claim(subject: Subject, divisor: Divisor, induction: Induction) -> Tex
   proved require always_divides(divisor.value(), subject.formula, subject.range, 0)
   proved require induction.is_for(subject.formula, subject.range, 0)
 
-  if induction.values.is_empty() { return cancellation(subject) }
-  paragraphs([
-    opening(subject, notation.expansion(induction.sum, subject.range.start)),
-    recurrence_section(subject, induction.recurrence),
+  lay_out(
+    subject,
+    :multiple_of(divisor),
+    notation.expansion(induction.sum, subject.range.start),
+    induction.recurrence,
     "Starting cases.\n{cases(subject.range, induction.values, divisor)}",
-    step_section(subject, induction.recurrence, divisor),
-  ])
+  )
 }
 
 // Terms such as `n * 0^n` are 0 throughout the range, though they don't cancel.
 pub fn of_zero(subject: Subject, induction: Induction) -> Text {
-  (order, stride) = (induction.values.size, induction.recurrence.stride)
-  if order == 0 { return cancellation(subject) }
-  paragraphs([
-    opening(subject, notation.expansion(induction.sum, subject.range.start)),
-    recurrence_section(subject, induction.recurrence),
+  lay_out(
+    subject,
+    :zero,
+    notation.expansion(induction.sum, subject.range.start),
+    induction.recurrence,
     "Starting cases.\n{value_lines(subject.range, induction.values)}",
-    """
-      Step. Suppose that {supposed_values(order, stride)} {if order == 1 { "is" } else { "are" }} 0.
-      By the recurrence, {notation.value_name(stride * order)} is 0 too. Hence f(n) = 0 for {range_of(subject)}.
-      """,
-  ])
+  )
 }
 
 pub fn of_family(subject: Subject, divisor: Divisor, family: Family, found: Progression) -> Text {
@@ -45,7 +41,6 @@ pub fn of_family(subject: Subject, divisor: Divisor, family: Family, found: Prog
     if found.has(k.value) { allows(family.values, divisor.value(), k.value) }
   }
 
-  if family.values.is_empty() { return cancellation(subject) }
   heading = if is_everything(found) {
     "Starting cases."
   } else {
@@ -56,12 +51,13 @@ pub fn of_family(subject: Subject, divisor: Divisor, family: Family, found: Prog
     "f({subject.range.nth(i)}) = {factored(family.values[i], found, divisor)}"
   })
 
-  paragraphs([
-    opening(subject, notation.expansion_with_k(family.fixed, family.per_k, subject.range.start)),
-    recurrence_section(subject, family.recurrence),
+  lay_out(
+    subject,
+    :multiple_of(divisor),
+    notation.expansion_with_k(family.fixed, family.per_k, subject.range.start),
+    family.recurrence,
     "{heading}\n{indented(lines)}",
-    step_section(subject, family.recurrence, divisor),
-  ])
+  )
 }
 
 // Shows that a value is a multiple for all these constants, as in `k + 19 = 9j + 27 = 9 * (j + 3)`.
@@ -93,6 +89,25 @@ fn exact_quotient(number: Integer, divisor: Divisor) -> Integer {
   proved require divides(divisor.value(), number.value())
 
   divisibility.divide(number, divisor).quotient
+}
+
+// What a proof shows every value to be.
+type Goal = multiple_of(Divisor) | zero
+
+fn lay_out(
+  subject: Subject,
+  goal: Goal,
+  expansion: Str,
+  recurrence: Recurrence,
+  take starting_cases: Text,
+) -> Text {
+  if recurrence.weights.is_empty() { return cancellation(subject) }
+  paragraphs([
+    opening(subject, expansion),
+    recurrence_section(subject, recurrence),
+    starting_cases,
+    step_section(subject, recurrence, goal),
+  ])
 }
 
 fn cancellation(subject: Subject) -> Text {
@@ -131,19 +146,27 @@ fn recurrence_section(subject: Subject, recurrence: Recurrence) -> Text {
     """
 }
 
-fn step_section(subject: Subject, recurrence: Recurrence, divisor: Divisor) -> Text {
-  (order, stride) = (recurrence.weights.size, recurrence.stride)
-  (are_multiples, combination) = if order == 1 {
-    ("is a multiple", "a whole multiple of it")
+fn step_section(subject: Subject, recurrence: Recurrence, goal: Goal) -> Text {
+  order = recurrence.weights.size
+  supposed = supposed_values(order, recurrence.stride)
+  next = notation.value_name(recurrence.stride * order)
+  (are, multiples, combination) = if order == 1 {
+    ("is", "a multiple", "a whole multiple of it")
   } else {
-    ("are multiples", "a sum of whole multiples of them")
+    ("are", "multiples", "a sum of whole multiples of them")
   }
 
-  """
-    Step. Suppose that {supposed_values(order, stride)} {are_multiples} of {divisor}.
-    By the recurrence, {notation.value_name(stride * order)} is {combination}, so it is
-    a multiple of {divisor} too. Hence {divisor} divides f(n) for {range_of(subject)}.
-    """
+  match goal {
+    :multiple_of(divisor) => """
+      Step. Suppose that {supposed} {are} {multiples} of {divisor}.
+      By the recurrence, {next} is {combination}, so it is
+      a multiple of {divisor} too. Hence {divisor} divides f(n) for {range_of(subject)}.
+      """
+    :zero => """
+      Step. Suppose that {supposed} {are} 0.
+      By the recurrence, {next} is 0 too. Hence f(n) = 0 for {range_of(subject)}.
+      """
+  }
 }
 
 fn supposed_values(order: Size, stride: Stride) -> Text {
