@@ -5,6 +5,7 @@ import ./divisibility { Whole }
 import ./induction { always_divides }
 import ./largest
 import ./parser
+import ./proof_choice
 import ./range { Range }
 import ./report
 import ./subject { Subject }
@@ -44,11 +45,13 @@ fn check(text: Str, options: ClaimOptions) -> Answer {
   }
 
   claim if succeeds and result.is_found {
-    any report.true_claim(subject, divisor, _, is_classroom) returned words {
+    any report.true_claim(subject, divisor, _, choice) returned words {
       words == result.text
         and subject.is_about(text, options.which_n.range())
         and divisor == options.divisor
-        and is_classroom == options.is_classroom
+        and any proof_choice.choose(_, _, _, wants_classroom) returned chosen {
+          chosen == choice and wants_classroom == options.is_classroom
+        }
     }
   }
 
@@ -62,9 +65,12 @@ fn check(text: Str, options: ClaimOptions) -> Answer {
 
   subject = read_without_constant(text, options.which_n.range())
   match induction.decide(subject.formula, subject.range, options.divisor) {
-    :always(induction) => Answer {
-      text: report.true_claim(subject, options.divisor, induction, options.is_classroom),
-      is_found: true,
+    :always(induction) => {
+      choice = proof_choice.choose(subject, options.divisor, induction, options.is_classroom)
+      Answer {
+        text: report.true_claim(subject, options.divisor, induction, choice),
+        is_found: true,
+      }
     }
     :refuted(example) => Answer {
       text: report.false_claim(subject, options.divisor, example),
@@ -81,20 +87,29 @@ fn find_largest(text: Str, options: LargestOptions) -> Answer {
     }
   }
 
-  claim if succeeds {
-    any report.largest_divisor(subject, _, is_classroom) returned words {
+  claim if succeeds and result.is_found {
+    any report.largest_divisor(subject, _, _, choice) returned words {
       words == result.text
         and subject.is_about(text, options.which_n.range())
-        and is_classroom == options.is_classroom
+        and any proof_choice.choose(_, _, _, wants_classroom) returned chosen {
+          chosen == choice and wants_classroom == options.is_classroom
+        }
+    }
+  }
+
+  claim if succeeds and not result.is_found {
+    any report.no_largest(subject, _) returned words {
+      words == result.text and subject.is_about(text, options.which_n.range())
     }
   }
 
   subject = read_without_constant(text, options.which_n.range())
   found = largest.find(subject.formula, subject.range)
-  Answer {
-    text: report.largest_divisor(subject, found, options.is_classroom),
-    is_found: found.divisor is not none,
-  }
+  divisor = found.divisor
+    else return Answer { text: report.no_largest(subject, found.induction), is_found: false }
+
+  choice = proof_choice.choose(subject, divisor, found.induction, options.is_classroom)
+  Answer { text: report.largest_divisor(subject, divisor, found.induction, choice), is_found: true }
 }
 
 fn solve(text: Str, options: ClaimOptions) -> Answer {

@@ -1,13 +1,14 @@
-// Words each answer and its proof. Nothing is decided here: whoever asks for a text has to prove
-// that what it says is true of the subject that it quotes.
+// Words each answer. Nothing is decided here: whoever asks for a text has chosen its proof, and has
+// to prove that what it says is true of the subject that it quotes.
 import big { Integer }
 import ./classroom { max_lemmas }
 import ./classroom_proof
 import ./constant { Solution, are_constants }
 import ./divisibility { Divisor, Whole }
 import ./induction { Counterexample, Induction, always_divides, is_always_whole }
-import ./largest { Largest, is_gcd, is_largest }
+import ./largest { is_gcd, is_largest }
 import ./notation
+import ./proof_choice { Choice }
 import ./subject { Subject }
 import ./usual_proof
 import ./wording {
@@ -19,16 +20,42 @@ pub fn true_claim(
   subject: Subject,
   divisor: Divisor,
   induction: Induction,
-  is_classroom: Bool,
+  choice: Choice,
 ) -> Text {
   proved require subject.formula.ignores_k()
   proved require always_divides(divisor.value(), subject.formula, subject.range, 0)
   proved require induction.is_for(subject.formula, subject.range, 0)
+  proved require choice.is_for(subject, divisor)
 
   paragraphs([
     "True: {subject.text()} is divisible by {divisor} for {range_of(subject)}.",
-    proof_text(subject, divisor, induction, is_classroom).text,
+    proof_text(subject, divisor, induction, choice),
   ])
+}
+
+fn proof_text(subject: Subject, divisor: Divisor, induction: Induction, choice: Choice) -> Text {
+  proved require always_divides(divisor.value(), subject.formula, subject.range, 0)
+  proved require induction.is_for(subject.formula, subject.range, 0)
+  proved require choice.is_for(subject, divisor)
+  claim before classroom_proof.text(_, found) { found.divisor == divisor }
+  claim before usual_proof.of_claim(_, shown_divisor, _) { shown_divisor == divisor }
+
+  // Either way, the proof is given whole.
+  claim if choice is :classroom(_) {
+    any classroom_proof.text(_, _) returned words { words == result }
+  } else {
+    any usual_proof.of_claim(_, _, _) returned words { result.ends_with(words) }
+  }
+
+  match choice {
+    :usual => usual_proof.of_claim(subject, divisor, induction)
+    :classroom(found) => classroom_proof.text(subject, found)
+    :too_many_lemmas => """
+      A classroom proof would need more than {max_lemmas} lemmas, so here is the usual proof.
+
+      {usual_proof.of_claim(subject, divisor, induction)}
+      """
+  }
 }
 
 pub fn false_claim(subject: Subject, divisor: Divisor, example: Counterexample) -> Text {
@@ -51,29 +78,40 @@ pub fn false_claim(subject: Subject, divisor: Divisor, example: Counterexample) 
   ])
 }
 
-pub fn largest_divisor(subject: Subject, largest: Largest, is_classroom: Bool) -> Text {
+pub fn no_largest(subject: Subject, induction: Induction) -> Text {
   proved require subject.formula.ignores_k()
-  proved require is_largest(largest.divisor, subject.formula, subject.range, 0)
-  proved require largest.induction.is_for(subject.formula, subject.range, 0)
-  proved require if largest.divisor is some(gcd) { is_gcd(gcd.value(), largest.induction.values) }
+  proved require is_largest(none, subject.formula, subject.range, 0)
+  proved require induction.is_for(subject.formula, subject.range, 0)
 
-  divisor = largest.divisor else return paragraphs([
-    "No largest: {subject.text()} is 0 for {range_of(subject)}, so every number divides it.",
-    usual_proof.of_zero(subject, largest.induction),
-  ])
-
-  written = proof_text(subject, divisor, largest.induction, is_classroom)
   paragraphs([
-    "The largest number that divides {subject.text()} for {range_of(subject)} is {divisor}.",
-    written.text,
-    no_larger(subject, divisor, largest.induction.values, written.is_classroom),
+    "No largest: {subject.text()} is 0 for {range_of(subject)}, so every number divides it.",
+    usual_proof.of_zero(subject, induction),
   ])
 }
 
-fn no_larger(subject: Subject, divisor: Divisor, values: [Integer], is_classroom: Bool) -> Text {
+pub fn largest_divisor(
+  subject: Subject,
+  divisor: Divisor,
+  induction: Induction,
+  choice: Choice,
+) -> Text {
+  proved require subject.formula.ignores_k()
+  proved require is_largest(divisor, subject.formula, subject.range, 0)
+  proved require induction.is_for(subject.formula, subject.range, 0)
+  proved require is_gcd(divisor.value(), induction.values)
+  proved require choice.is_for(subject, divisor)
+
+  paragraphs([
+    "The largest number that divides {subject.text()} for {range_of(subject)} is {divisor}.",
+    proof_text(subject, divisor, induction, choice),
+    no_larger(subject, divisor, induction.values, choice),
+  ])
+}
+
+fn no_larger(subject: Subject, divisor: Divisor, values: [Integer], choice: Choice) -> Text {
   proved require is_gcd(divisor.value(), values)
 
-  if is_classroom {
+  if choice is :classroom(_) {
     lines = value_lines(subject.range, largest.deciding_values(values, divisor))
     return "No larger number does, since {divisor} is the greatest common divisor of\n{lines}"
   }
@@ -128,40 +166,4 @@ fn narrowing(subject: Subject, solution: Solution) -> Text {
   }
 
   indented(lines)
-}
-
-// `is_classroom` is false for the usual proof, even if a classroom one was asked for.
-data ProofText { text: Text, is_classroom: Bool = false }
-
-fn proof_text(
-  subject: Subject,
-  divisor: Divisor,
-  induction: Induction,
-  is_classroom: Bool,
-) -> ProofText {
-  proved require always_divides(divisor.value(), subject.formula, subject.range, 0)
-  proved require induction.is_for(subject.formula, subject.range, 0)
-  claim before classroom_proof.text(_, found) { found.divisor == divisor }
-  claim before usual_proof.of_claim(_, shown_divisor, _) { shown_divisor == divisor }
-  claim if is_classroom and not induction.sum.is_empty() {
-    result.is_classroom or classroom.find returned none
-  }
-
-  // Either way, the proof is given whole.
-  claim if result.is_classroom {
-    any classroom_proof.text(_, _) returned words { words == result.text }
-  } else {
-    any usual_proof.of_claim(_, _, _) returned words { result.text.ends_with(words) }
-  }
-
-  if not is_classroom or induction.sum.is_empty() {
-    return ProofText { text: usual_proof.of_claim(subject, divisor, induction) }
-  }
-
-  if classroom.find(induction.sum, subject.range, divisor) is some(found) {
-    return ProofText { text: classroom_proof.text(subject, found), is_classroom: true }
-  }
-
-  notice = "A classroom proof would need more than {max_lemmas} lemmas, so here is the usual proof."
-  ProofText { text: "{notice}\n\n{usual_proof.of_claim(subject, divisor, induction)}" }
 }
