@@ -140,7 +140,7 @@ fn proof_for(f: [Group], range: Range, divisor: Divisor, lemmas_left: Size) -> P
   sum = groups.to_terms(f)
   Proof {
     divisor,
-    first_value: terms.first_values(sum, range, 1)[0],
+    first_value: terms.nth_value(sum, range, 0),
     sum,
     next: groups.to_terms(next),
     multiplier: step.base.pow(stride),

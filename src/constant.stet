@@ -7,7 +7,7 @@ import ./divisibility { Divisor, Whole, divides }
 import ./expansion { is_expansion }
 import ./formula { Formula, Letters }
 import ./induction { always_divides, is_always_whole }
-import ./range { Range }
+import ./range { Position, Range }
 import ./recurrence { Recurrence, covers, order_for }
 import ./terms { Point, Term, total }
 
@@ -114,7 +114,7 @@ pub fn solve(formula: Formula, range: Range, divisor: Divisor) -> Solution {
 
   // "No k" waits for no recurrence, and for no value after the one that shows it.
   claim if succeeds and result.outcome is :impossible(_) {
-    Recurrence.for_terms never called and terms.value_after.calls.size <= 2 * result.candidates.size
+    Recurrence.for_terms never called and terms.nth_value.calls.size <= 2 * result.candidates.size
   }
 
   parts = split(formula, range.start)
@@ -126,9 +126,9 @@ pub fn solve(formula: Formula, range: Range, divisor: Divisor) -> Solution {
   var allowed = Progression.everything(), candidates: List<Progression> = [allowed]
   while values.size < order {
     decreases order - values.size
-    invariant values.size <= order and terms.value_after.calls.size == 2 * values.size
+    invariant values.size <= order and terms.nth_value.calls.size == 2 * values.size
 
-    value = parts.value_after(range.start, range.stride() * values.size)
+    value = parts.nth_value(range, values.size)
     values.push(copy value)
     allowed = allowed.narrowed(value, divisor) else {
       prove every k: Whole {
@@ -192,9 +192,9 @@ fn split(formula: Formula, start: Integer) -> Parts {
   Parts { fixed, per_k }
 }
 
-fn Parts.value_after(self, start: Integer, steps: Size) -> Linear {
+fn Parts.nth_value(self, range: Range, position: Position) -> Linear {
   Linear {
-    fixed: terms.value_after(@fixed, start, steps),
-    per_k: terms.value_after(@per_k, start, steps),
+    fixed: terms.nth_value(@fixed, range, position),
+    per_k: terms.nth_value(@per_k, range, position),
   }
 }

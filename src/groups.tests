@@ -45,11 +45,8 @@ test "a common factor counts each power from the first n" {
 test "a remainder has the model's values" (sample: Sample, start: Start, base: Small) {
   stride = each(1, 2)
   rest = remainder_for(base, grouped(model.text_of(sample, start), start), stride)
-  for i, value in terms.first_values(
-    to_terms(rest),
-    Range(Integer.from_int(start)),
-    model.horizon,
-  ) {
+  for i in 0..model.horizon {
+    value = terms.nth_value(to_terms(rest), Range(Integer.from_int(start)), i)
     multiple = model.value_of(sample, start, start + i).mul_int(base.pow(stride))
     expect value == model.value_of(sample, start, start + i + stride).sub(multiple)
   }

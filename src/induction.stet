@@ -81,7 +81,7 @@ pub fn decide(formula: Formula, range: Range, divisor: Divisor) -> Verdict {
   // A false claim waits for no recurrence, and for no value after its counterexample.
   claim if succeeds and result is :refuted(example) {
     Recurrence.for_terms never called
-      and terms.value_after.calls.size <= example.earlier_values.size + 1
+      and terms.nth_value.calls.size <= example.earlier_values.size + 1
   }
 
   sum = expansion.expand(formula, range.start, Integer.from_int(0))
@@ -91,7 +91,7 @@ pub fn decide(formula: Formula, range: Range, divisor: Divisor) -> Verdict {
     decreases order - values.size
 
     n = range.nth(values.size)
-    value = terms.value_after(sum, range.start, range.stride() * values.size)
+    value = terms.nth_value(sum, range, values.size)
     proof expansion.value_at(sum, formula, 0, Point { start: range.start.value(), n: n.value() })
     if not divisibility.is_multiple(value, divisor) {
       return :refuted(Counterexample { n, value, earlier_values: values })
@@ -114,7 +114,7 @@ pub fn set_up(formula: Formula, range: Range) -> Induction {
 
   sum = expansion.expand(formula, range.start, Integer.from_int(0))
   recurrence = Recurrence.for_terms(sum, range.stride())
-  values = terms.first_values(sum, range, recurrence.weights.size)
+  values = List.filled_by(recurrence.weights.size, i => terms.nth_value(sum, range, i))
   proof recurrence.is_obeyed_from(formula, range.start.value(), 0, sum)
   prove every i, value in values { value.value() == formula.at(range.at(i), 0) } by {
     expansion.value_at(sum, formula, 0, Point { start: range.start.value(), n: range.at(i) })

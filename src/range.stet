@@ -5,6 +5,10 @@ import ./divisibility { Whole }
 // How far it is from one n in a range to the next.
 pub type Stride = Int where 1 <= it <= 2
 
+// How many other n come before one in a range. No list of values is nearly long enough to reach the
+// limit, which lets the distance from the first n be an exponent.
+pub type Position = Int where 0 <= it <= 1 << 55
+
 pub table Parity | stride: Stride {
   either         | 1
   odd            | 2
@@ -48,8 +52,11 @@ pub spec fn Range.position_of(self, n: Int) -> Int {
   (n - @start.value()) / @stride()
 }
 
-pub fn Range.nth(self, position: Size) -> Integer {
+pub fn Range.nth(self, position: Position) -> Integer {
   claim result.value() == @at(position)
 
-  @start.add_int(@stride() * position)
+  @start.add_int(@distance_to(position))
 }
+
+// How far the n at this position is from the first one.
+pub fn Range.distance_to(self, position: Position) -> Size { @stride() * position }

@@ -1,6 +1,6 @@
 // Arithmetic on formulas that have been multiplied out, into a sum of terms.
 import big { Integer, power }
-import ./range { Range }
+import ./range { Position, Range }
 
 // Stands for `coefficient * n^degree * base^(n - start)`, where `start` is the first n in the
 // range. Counting the exponent from there keeps the coefficient whole in a term such as
@@ -125,24 +125,14 @@ pub fn raise(terms: [Term], exponent: Size) -> List<Term> {
   if exponent % 2 == 0 { square } else { multiply(square, terms) }
 }
 
-// Returns the sum's values at the first n in the range, the second and so on.
-pub fn first_values(terms: [Term], range: Range, count: Size) -> List<Integer> {
-  claim result.size == count
-  claim every i, value in result {
-    value.value() == total(terms, range.start.value(), range.at(i))
-  }
+// Returns the sum's value at `range.nth(position)`.
+pub fn nth_value(terms: [Term], range: Range, position: Position) -> Integer {
+  claim result.value() == total(terms, range.start.value(), range.at(position))
 
-  List.filled_by(count, i => value_after(terms, range.start, range.stride() * i))
-}
-
-// Returns the sum's value at `start + steps`.
-pub fn value_after(terms: [Term], start: Integer, steps: Size) -> Integer {
-  claim result.value() == total(terms, start.value(), start.value() + steps)
-
-  n = start.add_int(steps)
+  (n, steps) = (range.nth(position), range.distance_to(position))
   var sum = Integer.from_int(0)
   for i, term in terms {
-    invariant sum.value() == total(terms[..i], start.value(), n.value())
+    invariant sum.value() == total(terms[..i], range.start.value(), n.value())
 
     sum = sum.add(term.coefficient.mul(n.pow(term.degree).mul(term.base.pow(steps))))
   }
