@@ -52,7 +52,8 @@ pub spec fn Counterexample.is_smallest(self, formula: Formula, range: Range, div
 
 pub type Verdict = always(Induction) | refuted(Counterexample)
 
-// Decides whether `divisor` divides every value of a formula that has no k.
+// Decides whether `divisor` divides every value of a formula that has no k. It tries the starting
+// values first, since the recurrence can take far longer, and a false claim doesn't need it.
 pub fn decide(formula: Formula, range: Range, divisor: Divisor) -> Verdict {
   proved require formula.ignores_k()
   claim if succeeds { is_always_whole(formula, range.start.value(), 0) }
@@ -100,24 +101,45 @@ pub fn decide(formula: Formula, range: Range, divisor: Divisor) -> Verdict {
     values.push(value)
   }
 
-  recurrence = Recurrence.for_terms(sum, range.stride())
-  proof recurrence.is_obeyed_from(formula, range.start.value(), 0, sum)
-  induction = Induction { sum, recurrence, values }
+  induction = complete(formula, range, sum, values)
   proof induction.settles(formula, range, 0, divisor.value())
   :always(induction)
 }
 
-// Sets up the induction for a formula that has no k.
+// Sets up the induction for a formula that has no k. This is for `largest`, which has no divisor to
+// try the values on, and so can't stop early as `decide` does.
 pub fn set_up(formula: Formula, range: Range) -> Induction {
   proved require formula.ignores_k()
   claim if succeeds { result.is_for(formula, range, 0) }
 
-  sum = expansion.expand(formula, range.start, Integer.from_int(0))
+  complete(formula, range, expansion.expand(formula, range.start, Integer.from_int(0)), [])
+}
+
+// Builds the recurrence, and then any starting values that aren't known yet.
+fn complete(
+  formula: Formula,
+  range: Range,
+  take sum: List<Term>,
+  take known: List<Integer>,
+) -> Induction {
+  proved require is_expansion(sum, formula, range.start.value(), 0)
+  proved require are_first_values(known, formula, range, 0)
+  proved require known.size <= order_for(sum, range.stride())
+  claim result.is_for(formula, range, 0)
+  claim if known.size == order_for(sum, range.stride()) { result.values == known }
+
   recurrence = Recurrence.for_terms(sum, range.stride())
-  values = List.filled_by(recurrence.weights.size, i => terms.nth_value(sum, range, i))
   proof recurrence.is_obeyed_from(formula, range.start.value(), 0, sum)
-  prove every i, value in values { value.value() == formula.at(range.at(i), 0) } by {
-    expansion.value_at(sum, formula, 0, Point { start: range.start.value(), n: range.at(i) })
+  var values = known
+  while values.size < recurrence.weights.size {
+    decreases recurrence.weights.size - values.size
+
+    proof expansion.value_at(sum, formula, 0, Point {
+      start: range.start.value(),
+      n: range.at(values.size),
+    })
+
+    values.push(terms.nth_value(sum, range, values.size))
   }
 
   Induction { sum, recurrence, values }
