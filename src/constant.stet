@@ -13,30 +13,28 @@ import ./terms { Point, Term, total }
 
 pub data NotLinear {}
 
-// An induction that serves for every k at once. The formula is `fixed + per_k * k`.
-pub data Family {
-  fixed: List<Term>,
-  per_k: List<Term>,
-  recurrence: Recurrence,
-  values: List<Linear>,
+// A formula that has been multiplied out, into `fixed + per_k * k`.
+pub data Parts { fixed: List<Term>, per_k: List<Term> }
+
+pub spec fn Parts.expand_at(self, formula: Formula, k: Int, p: Point) -> Bool {
+  formula.is_whole_at(p.n, k)
+    and formula.at(p.n, k) == total(@fixed, p.start, p.n) + total(@per_k, p.start, p.n) * k
 }
+
+// An induction that serves for every k at once.
+pub data Family { parts: Parts, recurrence: Recurrence, values: List<Linear> }
 
 // Whether, for this k, the recurrence is exact, for the reason that the proof gives, and has all
 // the starting values that it needs.
 pub spec fn Family.is_for(self, formula: Formula, range: Range, k: Int) -> Bool {
   @recurrence.stride == range.stride()
-    and covers(@recurrence.roots, @recurrence.stride, @fixed + @per_k)
+    and covers(@recurrence.roots, @recurrence.stride, @parts.fixed + @parts.per_k)
     and @recurrence.holds_from(formula, range.start.value(), k)
     and @values.size == @recurrence.weights.size
     and (every i, value in @values { value.at(k) == formula.at(range.at(i), k) })
     and every p: Point {
-      if p.start == range.start.value() { @expands_at(formula, k, p) }
+      if p.start == range.start.value() { @parts.expand_at(formula, k, p) }
     }
-}
-
-pub spec fn Family.expands_at(self, formula: Formula, k: Int, p: Point) -> Bool {
-  formula.is_whole_at(p.n, k)
-    and formula.at(p.n, k) == total(@fixed, p.start, p.n) + total(@per_k, p.start, p.n) * k
 }
 
 // `candidates[i]` has the constants that the first i starting values allow. The list ends with the
@@ -131,44 +129,17 @@ pub fn solve(formula: Formula, range: Range, divisor: Divisor) -> Solution {
     value = parts.nth_value(range, values.size)
     values.push(copy value)
     allowed = allowed.narrowed(value, divisor) else {
-      prove every k: Whole {
-        is_always_whole(formula, range.start.value(), k.value)
-          and (every i, shown in values { shown.at(k.value) == formula.at(range.at(i), k.value) })
-          and not always_divides(divisor.value(), formula, range, k.value)
-      } by {
-        parts.rule_out(values, formula, range, k.value, divisor.value())
-      }
-
+      proof parts.rule_out(values, formula, range, divisor.value())
       return Solution { candidates, outcome: :impossible(values) }
     }
 
     candidates.push(copy allowed)
   }
 
-  // The recurrence holds for k = 0 and for k = 1, and so for every k.
-  recurrence = Recurrence.for_terms(both, range.stride())
-  proof {
-    recurrence.is_obeyed_from(formula, range.start.value(), 0, parts.fixed)
-    recurrence.is_obeyed_from(formula, range.start.value(), 1, both)
-  }
-
-  family = Family { fixed: parts.fixed, per_k: parts.per_k, recurrence, values }
-  prove every k: Whole { family.is_for(formula, range, k.value) } by {
-    family.serves(formula, range, k.value)
-  }
-
-  prove every k: Whole {
-    always_divides(divisor.value(), formula, range, k.value)
-      == allows(family.values, divisor.value(), k.value)
-  } by {
-    family.settles(formula, range, k.value, divisor.value())
-  }
-
+  family = Family { parts, recurrence: Recurrence.for_terms(both, range.stride()), values }
+  proof family.settles(formula, range, divisor.value())
   Solution { candidates, outcome: :solved(allowed, family) }
 }
-
-// Stands for `fixed + per_k * k`.
-data Parts { fixed: List<Term>, per_k: List<Term> }
 
 spec fn Parts.are_of(self, formula: Formula, start: Int) -> Bool {
   is_linear(formula)

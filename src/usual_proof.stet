@@ -54,7 +54,7 @@ pub fn of_family(subject: Subject, divisor: Divisor, family: Family, found: Prog
   lay_out(
     subject,
     :multiple_of(divisor),
-    notation.expansion_with_k(family.fixed, family.per_k, subject.range.start),
+    notation.expansion_with_k(family.parts.fixed, family.parts.per_k, subject.range.start),
     family.recurrence,
     "{heading}\n{indented(lines)}",
   )

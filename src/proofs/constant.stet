@@ -56,21 +56,25 @@ proof fn holds_for_every_k(recurrence: Recurrence, formula: Formula, k: Int, p: 
   )
 }
 
+// What `solve` knows of a family once it has built it.
+spec fn Family.is_built_from(self, formula: Formula, range: Range) -> Bool {
+  @parts.are_of(formula, range.start.value())
+    and @parts.begin_with(@values, range)
+    and @recurrence.stride == range.stride()
+    and covers(@recurrence.roots, @recurrence.stride, @parts.fixed + @parts.per_k)
+    and @values.size == @recurrence.weights.size
+}
+
 proof fn Family.serves(self, formula: Formula, range: Range, k: Int) {
   spec start = range.start.value()
 
-  require is_linear(formula), @recurrence.stride == range.stride()
-  require is_expansion(@fixed, formula, start, 0), is_expansion(@fixed + @per_k, formula, start, 1)
-  require @recurrence.holds_from(formula, start, 0), @recurrence.holds_from(formula, start, 1)
-  require covers(@recurrence.roots, @recurrence.stride, @fixed + @per_k)
-  require @values.size == @recurrence.weights.size
-  require every i, value in @values {
-    value.fixed.value() == total(@fixed, start, range.at(i))
-      and value.per_k.value() == total(@per_k, start, range.at(i))
-  }
+  require @is_built_from(formula, range)
 
   claim @is_for(formula, range, k)
 
+  // The recurrence holds for k = 0 and for k = 1, and so for every k.
+  @recurrence.is_obeyed_from(formula, start, 0, @parts.fixed)
+  @recurrence.is_obeyed_from(formula, start, 1, @parts.fixed + @parts.per_k)
   prove every p: Point {
     if p.start == start { @recurrence.holds_at(formula, p.n, k) }
   } by {
@@ -78,38 +82,51 @@ proof fn Family.serves(self, formula: Formula, range: Range, k: Int) {
   }
 
   prove every p: Point {
-    if p.start == start { @expands_at(formula, k, p) }
+    if p.start == start { @parts.expand_at(formula, k, p) }
+  }
+
+  @parts.give_values(@values, formula, range, k)
+}
+
+// A constant works for the whole range exactly when the starting values allow it.
+proof fn Family.settles(self, formula: Formula, range: Range, divisor: Int) {
+  require @is_built_from(formula, range)
+  claim every k: Whole { @is_for(formula, range, k.value) } by { @serves(formula, range, k.value) }
+
+  claim every k: Whole {
+    always_divides(divisor, formula, range, k.value) == allows(@values, divisor, k.value)
+  } by {
+    @serves(formula, range, k.value)
+    induction.first_cases_settle(@recurrence, formula, range, k.value, divisor)
   }
 }
 
-proof fn Family.settles(self, formula: Formula, range: Range, k: Int, divisor: Int) {
-  require @is_for(formula, range, k)
-  claim always_divides(divisor, formula, range, k) == allows(@values, divisor, k)
-
-  induction.first_cases_settle(@recurrence, formula, range, k, divisor)
-}
-
-// A constant that fails at one of the first values fails for the range.
-proof fn Parts.rule_out(
-  self,
-  values: [Linear],
-  formula: Formula,
-  range: Range,
-  k: Int,
-  divisor: Int,
-) {
+// The parts' first values give the formula's, whatever k is.
+proof fn Parts.give_values(self, values: [Linear], formula: Formula, range: Range, k: Int) {
   spec start = range.start.value()
 
-  require @are_of(formula, start), @begin_with(values, range), not allows(values, divisor, k)
+  require @are_of(formula, start), @begin_with(values, range)
 
   claim is_always_whole(formula, start, k)
   claim every i, value in values { value.at(k) == formula.at(range.at(i), k) }
-  claim not always_divides(divisor, formula, range, k)
 
   prove every i, value in values { value.at(k) == formula.at(range.at(i), k) } by {
     p = Point { start, n: range.at(i) }
     expansion.value_at(@fixed, formula, 0, p)
     expansion.value_at(@fixed + @per_k, formula, 1, p)
     linear_at(formula, Letters { n: p.n, k })
+  }
+}
+
+// If the first values allow no constant, then none works for the range.
+proof fn Parts.rule_out(self, values: [Linear], formula: Formula, range: Range, divisor: Int) {
+  require @are_of(formula, range.start.value()), @begin_with(values, range)
+  require every k: Whole { not allows(values, divisor, k.value) }
+  claim every k: Whole {
+    is_always_whole(formula, range.start.value(), k.value)
+      and (every i, value in values { value.at(k.value) == formula.at(range.at(i), k.value) })
+      and not always_divides(divisor, formula, range, k.value)
+  } by {
+    @give_values(values, formula, range, k.value)
   }
 }
