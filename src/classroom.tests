@@ -1,11 +1,10 @@
-import ./expansion
-import ./parser
+import ./expansion { terms_of }
 import ./range { Parity }
 
 // Writes the step as `divisor: multiplier f + rest`, and then those of its lemmas.
 fn outline(text: Str, divisor: Int, start: Int = 1, parity: Parity = :either) -> List<Text> {
   from = Integer.from_int(start)
-  sum = expansion.expand(parser.parse(text), from, Integer.from_int(0))
+  sum = terms_of(text, start)
   found = find(sum, Range(from, parity), Integer.from_int(divisor)) else panic("too many lemmas")
   steps_of(found, from)
 }

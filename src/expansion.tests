@@ -1,11 +1,14 @@
 import ./model { Sample, Start }
 import ./parser
 
+// Reads a formula and multiplies it out. The other modules' tests use this too.
+pub fn terms_of(text: Str, start: Int, k: Int = 0) -> List<Term> {
+  expand(parser.parse(text), Integer.from_int(start), Integer.from_int(k))
+}
+
 // Returns each term's coefficient, degree and base.
 fn expanded(text: Str, start: Int = 0) -> Text {
-  expand(parser.parse(text), Integer.from_int(start), Integer.from_int(7))
-    .map(term => "{term.coefficient} {term.degree} {term.base}")
-    .join(", ")
+  terms_of(text, start, k: 7).map(term => "{term.coefficient} {term.degree} {term.base}").join(", ")
 }
 
 test "a formula is multiplied out" {

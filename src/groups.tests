@@ -1,12 +1,9 @@
-import ./expansion
+import ./expansion { terms_of }
 import ./model { Sample, Small, Start }
 import ./notation
-import ./parser
 import ./range { Range }
 
-fn grouped(text: Str, start: Int = 1) -> List<Group> {
-  from_terms(expansion.expand(parser.parse(text), Integer.from_int(start), Integer.from_int(0)))
-}
+fn grouped(text: Str, start: Int = 1) -> List<Group> { from_terms(terms_of(text, start)) }
 
 fn written(groups: [Group]) -> Text { notation.expansion(to_terms(groups), Integer.from_int(1)) }
 

@@ -888,31 +888,25 @@ test "the help shows --classroom" with scenarios {
   with_tool(() => expect run_command("{command}--help").stdout.contains("--classroom"))
 }
 
-// Expects the model's answer to a true claim, and the usual one to any other.
-fn expect_classroom_check(text: Str, start: Int, parity: Parity, divisor: Int) {
-  arguments = "check '{text}' --by {divisor} {range_options(start, parity)}"
+// Runs `check` if there's a divisor, and otherwise `largest`. Expects --classroom to give the
+// model's answer if the usual one is a yes, and the usual one if it isn't.
+fn expect_model_answer(text: Str, start: Int, parity: Parity, divisor: Int? = none) {
+  command = if divisor is some(by) { "check '{text}' --by {by}" } else { "largest '{text}'" }
+  arguments = "{command} {range_options(start, parity)}"
   plain = run_command(arguments)
   var expected = copy plain
   if plain.exit_code == 0 {
-    by = Integer.from_int(divisor)
-    expected.stdout = classroom_model.answer(plain.stdout, text, start, parity, by)
+    shown = divisor.map(by => Integer.from_int(by)) else largest_in(plain.stdout)
+    expected.stdout = classroom_model.answer(plain.stdout, text, start, parity, shown)
   }
 
   expect run_command("{arguments} --classroom") == expected
 }
 
-fn expect_classroom_largest(text: Str, start: Int, parity: Parity) {
-  arguments = "largest '{text}' {range_options(start, parity)}"
-  plain = run_command(arguments)
-  var expected = copy plain
-  if plain.exit_code == 0 {
-    first_line = plain.stdout.lines()[0]
-    divisor = Integer.parse_decimal(first_line.trim_suffix(".").cut_last(' ').1 else "")
-      else panic("no divisor: {first_line}")
-    expected.stdout = classroom_model.answer(plain.stdout, text, start, parity, divisor)
-  }
-
-  expect run_command("{arguments} --classroom") == expected
+fn largest_in(answer: Str) -> Integer {
+  first_line = answer.lines()[0]
+  Integer.parse_decimal(first_line.trim_suffix(".").cut_last(' ').1 else "")
+    else panic("no divisor: {first_line}")
 }
 
 test "an exercise's classroom proof is the model's, for each small divisor" with scenarios {
@@ -920,8 +914,8 @@ test "an exercise's classroom proof is the model's, for each small divisor" with
   start = each(-2, 0, 1, 3)
   parity = each(Parity.all)
   with_tool(() => {
-    expect_classroom_largest(text, start, parity)
-    for divisor in 1..=12 { expect_classroom_check(text, start, parity, divisor) }
+    expect_model_answer(text, start, parity)
+    for divisor in 1..=12 { expect_model_answer(text, start, parity, divisor) }
   })
 }
 
@@ -939,8 +933,8 @@ test "a drawn formula's classroom proof is the model's" (
   text = "{lemma_factors[factor]}({model.text_of(sample, start)})"
   parity = each(Parity.all)
   with_tool(() => {
-    expect_classroom_largest(text, start, parity)
-    expect_classroom_check(text, start, parity, divisor)
+    expect_model_answer(text, start, parity)
+    expect_model_answer(text, start, parity, divisor)
   })
 }
 
@@ -979,7 +973,7 @@ test "a tenth lemma is numbered and lined up like the first" with scenarios {
   text = rising_product(12)
   with_tool(() => {
     expect run_command("largest '{text}' --classroom").stdout.contains("\nLemma 10. ")
-    expect_classroom_largest(text, 1, :either)
+    expect_model_answer(text, 1, :either)
     expect_true_classroom_lines(text, 1, :either)
   })
 }
@@ -989,7 +983,7 @@ test "a classroom proof can have 20 lemmas" with scenarios {
   with_tool(() => {
     run = run_command("check '{text}' --by 524288 --classroom")
     expect run.stdout.lines().count(line => line.starts_with("Lemma ")) == 20
-    expect_classroom_check(text, 1, :either, 524288)
+    expect_model_answer(text, 1, :either, 524288)
   })
 }
 
@@ -1013,8 +1007,8 @@ test "on either side of 20 lemmas, the answer is the model's, in any range" with
   start = each(-2, 1)
   parity = each(Parity.all)
   with_tool(() => {
-    expect_classroom_largest(text, start, parity)
-    for divisor in [1 << 19, 1 << 22] { expect_classroom_check(text, start, parity, divisor) }
+    expect_model_answer(text, start, parity)
+    for divisor in [1 << 19, 1 << 22] { expect_model_answer(text, start, parity, divisor) }
   })
 }
 

@@ -1,13 +1,8 @@
-import ./expansion as expanding
+import ./expansion as expanding { terms_of }
 import ./model { Sample, Start }
-import ./parser
-
-fn expand(text: Str, start: Int) -> List<Term> {
-  expanding.expand(parser.parse(text), Integer.from_int(start), Integer.from_int(0))
-}
 
 fn written(text: Str, start: Int = 1) -> Text {
-  expansion(expand(text, start), Integer.from_int(start))
+  expansion(terms_of(text, start), Integer.from_int(start))
 }
 
 test "a sum is written as a textbook would" {
@@ -37,30 +32,30 @@ test "a power that's far longer than its coefficient isn't worked out" {
 
 test "a written sum reads back as the same terms" (sample: Sample, start: Start) {
   text = model.text_of(sample, start)
-  original = expand(text, start)
-  read_back = expand(written(text, start), start)
+  original = terms_of(text, start)
+  read_back = terms_of(written(text, start), start)
   expect read_back.size == original.size and original.all(term => read_back.has(term))
 }
 
 test "a recurrence and its polynomial are written out" {
-  recurrence = Recurrence.for_terms(expand("15n + 4^n - 1", 1))
+  recurrence = Recurrence.for_terms(terms_of("15n + 4^n - 1", 1))
   expect equation(recurrence) == "f(n+3) = 6f(n+2) - 9f(n+1) + 4f(n)"
   expect characteristic_factors(recurrence) == "(x - 4)(x - 1)^2"
   expect characteristic_sum(recurrence) == "x^3 - 6x^2 + 9x - 4"
 
-  sparse = Recurrence.for_terms(expand("1 + (-1)^n + 0^n", 0))
+  sparse = Recurrence.for_terms(terms_of("1 + (-1)^n + 0^n", 0))
   expect equation(sparse) == "f(n+3) = f(n+1)"
   expect characteristic_factors(sparse) == "x(x + 1)(x - 1)"
   expect characteristic_sum(sparse) == "x^3 - x"
-  expect equation(Recurrence.for_terms(expand("0^n", 0))) == "f(n+1) = 0"
+  expect equation(Recurrence.for_terms(terms_of("0^n", 0))) == "f(n+1) = 0"
 }
 
 test "a recurrence in steps of 2 names every second value" {
-  recurrence = Recurrence.for_terms(expand("2^n + 1", 1), stride: 2)
+  recurrence = Recurrence.for_terms(terms_of("2^n + 1", 1), stride: 2)
   expect equation(recurrence) == "f(n+4) = 5f(n+2) - 4f(n)"
   expect characteristic_factors(recurrence) == "(x - 4)(x - 1)"
 }
 
 test "a bare x never follows an exponent, where it would read as part of it" {
-  expect characteristic_factors(Recurrence.for_terms(expand("n * 4^n + 0^n", 0))) == "x(x - 4)^2"
+  expect characteristic_factors(Recurrence.for_terms(terms_of("n * 4^n + 0^n", 0))) == "x(x - 4)^2"
 }

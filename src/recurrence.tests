@@ -1,12 +1,8 @@
-import ./expansion
+import ./expansion { terms_of }
 import ./model { Sample, Start }
-import ./parser
 
 fn recurrence_of(text: Str, start: Int = 1, stride: Stride = 1) -> Recurrence {
-  Recurrence.for_terms(
-    expansion.expand(parser.parse(text), Integer.from_int(start), Integer.from_int(0)),
-    stride,
-  )
+  Recurrence.for_terms(terms_of(text, start), stride)
 }
 
 fn weights_of(text: Str, stride: Stride = 1) -> Text {

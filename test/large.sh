@@ -1,6 +1,7 @@
 #!/bin/sh
 # Runs the built program, $PROGRAM, on questions far larger than any exercise.
 set -eu
+. "$(dirname "$0")/helpers.sh"
 
 # 1729 is a Carmichael number, and its proof needs 1,730 starting cases.
 "$PROGRAM" check 'n^1729 - n' --by 1729 > out
@@ -32,19 +33,13 @@ long_run=$(yes '⁰⁺' | head -n 21000 | tr -d '\n')
 "$PROGRAM" check "2${long_run}ⁿ" --by 2 > out
 grep -qF 'f(n) = 2^n' out
 
-code=0
-"$PROGRAM" solve "k + 2$long_run" --by 2 > out 2> err || code=$?
-test "$code" = 2
+expect_exit 2 "$PROGRAM" solve "k + 2$long_run" --by 2
 grep -qF 'column 42006 of the formula: the raised exponent is unfinished' err
 
-code=0
-"$PROGRAM" largest "$pasted_sum\\left" > out 2> err || code=$?
-test "$code" = 2
+expect_exit 2 "$PROGRAM" largest "$pasted_sum\\left"
 grep -qF "column 54000 of the formula: a formula can't have '\\left'" err
 
-code=0
-"$PROGRAM" check n --by "$(yes 9 | head -n 131000 | tr -d '\n')" > out 2> err || code=$?
-test "$code" = 2
+expect_exit 2 "$PROGRAM" check n --by "$(yes 9 | head -n 131000 | tr -d '\n')"
 grep -qF -- '--by can have up to 5,000 digits' err
 
 # Classroom proofs: one of high degree, and one whose values are very long.
@@ -87,9 +82,7 @@ expect_usual_proof largest 'n^2017 - n'
 expect_no() {
   words=$1
   shift
-  code=0
-  timeout 30 "$PROGRAM" "$@" > out || code=$?
-  test "$code" = 1
+  expect_exit 1 timeout 30 "$PROGRAM" "$@"
   grep -qF "$words" out
 }
 
@@ -103,7 +96,5 @@ expect_no 'which leaves no k' solve 'n^20000 - n + 7k' --by 7
 # first request for memory fails.
 expect_no 'counterexample is n = 1.' check 'n^(2^56)' --by 2
 
-code=0
-"$PROGRAM" largest 'n^(2^56)' > out 2> err || code=$?
-test "$code" = 102
+expect_exit 102 "$PROGRAM" largest 'n^(2^56)'
 test ! -s out

@@ -1,22 +1,7 @@
 #!/bin/sh
 # Tests the output and exit codes of the built program, $PROGRAM. It runs in an empty folder.
 set -eu
-
-# Runs a command, saves what it prints in the files out and err, and checks its exit code.
-expect_exit() {
-  expected_code=$1
-  shift
-  code=0
-  "$@" > out 2> err || code=$?
-  if [ "$code" != "$expected_code" ]; then
-    echo "$*: expected exit code $expected_code, but got $code: $(cat err)"
-    exit 1
-  fi
-}
-
-expect_text() {
-  grep -qF -- "$2" "$1" || { echo "expected '$2' in $1, but got: $(cat "$1")"; exit 1; }
-}
+. "$(dirname "$0")/helpers.sh"
 
 expect_exit 0 "$PROGRAM" check '4^n + 15n - 1' --by 9
 expect_text out 'f(n+3) = 6f(n+2) - 9f(n+1) + 4f(n)'
@@ -43,10 +28,10 @@ expect_exit 0 "$PROGRAM" --help
 expect_text out usage
 
 # An answer that can't be written is never passed off as given, whatever its verdict.
+with_output_closed() { "$@" >&-; }
+
 expect_lost() {
-  code=0
-  "$PROGRAM" "$@" >&- 2> err || code=$?
-  [ "$code" = 101 ] || { echo "$*: its answer was lost, but it exited with $code"; exit 1; }
+  expect_exit 101 with_output_closed "$PROGRAM" "$@"
   expect_text err "couldn't write"
 }
 
