@@ -1,316 +1,29 @@
-// These tests run the real main on a simulated machine.
+// What the tests in end_to_end/ share. They run the real main on a simulated machine, and each file
+// there has one subject.
 import big { Integer }
 import server/scenarios { CommandResult, run_command }
 import ./classroom_model
-import ./divisibility
 import ./model { Sample, SmallDivisor, Start }
 import ./proof_reader
 import ./range { Parity }
 
-fn with_tool(scene: fn()) { scenarios.run(main, autostart: false, scene) }
+pub fn with_tool(scene: fn()) { scenarios.run(main, autostart: false, scene) }
 
-fn expect_output(arguments: Str, exit_code: Int, output: Str) {
+pub fn expect_output(arguments: Str, exit_code: Int, output: Str) {
   expect run_command(arguments) == CommandResult { exit_code, stdout: "{output}\n" }
 }
 
-fn expect_refusal(arguments: Str, message: Str) {
+pub fn expect_refusal(arguments: Str, message: Str) {
   expect run_command(arguments) == CommandResult { exit_code: 2, stderr: "divisible: {message}\n" }
 }
 
-fn range_options(start: Int, parity: Parity) -> Text { "--from {start}{model.option_for(parity)}" }
-
-test "a true claim gets its proof" with scenarios {
-  with_tool(() => expect_output("check '4^n  +\n15n - 1' --by 9", 0, """
-    True: 4^n + 15n - 1 is divisible by 9 for every n >= 1.
-
-    Proof, by induction on n. Let f(n) = 4^n + 15n - 1. Multiplied out,
-        f(n) = 4^n + 15n - 1
-
-    Recurrence. A term n^d * b^n obeys any recurrence whose characteristic
-    polynomial has the factor (x - b)^(d+1), and a term with no power has b = 1.
-    So every term of f obeys the one whose polynomial is
-        (x - 4)(x - 1)^2 = x^3 - 6x^2 + 9x - 4
-    That is, for every n >= 1,
-        f(n+3) = 6f(n+2) - 9f(n+1) + 4f(n)
-
-    Starting cases.
-        f(1) = 18 = 9 * 2
-        f(2) = 45 = 9 * 5
-        f(3) = 108 = 9 * 12
-
-    Step. Suppose that f(n), f(n+1) and f(n+2) are multiples of 9.
-    By the recurrence, f(n+3) is a sum of whole multiples of them, so it is
-    a multiple of 9 too. Hence 9 divides f(n) for every n >= 1.
-    """))
-}
-
-test "a formula that's always 0 needs no starting cases" with scenarios {
-  with_tool(() => expect_output("check '4^n - 2^(2n)' --by 7", 0, """
-    True: 4^n - 2^(2n) is divisible by 7 for every n >= 1.
-
-    Proof. Let f(n) = 4^n - 2^(2n). Multiplied out, all its terms cancel, so
-        f(n) = 0
-    This recurrence needs no starting cases, and 0 is a multiple of every number.
-    """))
-}
-
-test "a false claim gets its smallest counterexample" with scenarios {
-  with_tool(() => {
-    expect_output("check -n^2 --by 4 --from -2", 1, """
-      False: -n^2 is not always divisible by 4 for n >= -2.
-
-      The smallest counterexample is n = -1. With f(n) = -n^2,
-          f(-1) = -1 = 4 * (-1) + 3
-
-      It holds for each n before that:
-          f(-2) = -4 = 4 * (-1)
-      """)
-    expect_output("check n --by 7 --from 100000000000000000000", 1, """
-      False: n is not always divisible by 7 for n >= 100000000000000000000.
-
-      The smallest counterexample is n = 100000000000000000000. With f(n) = n,
-          f(100000000000000000000) = 100000000000000000000 = 7 * 14285714285714285714 + 2
-
-      That is the first n in the range.
-      """)
-  })
-}
-
-test "a false claim of high degree doesn't wait for a recurrence" with scenarios {
-  value = Integer.from_int(2).pow(20000).sub_int(2)
-  with_tool(() => expect_output("check 'n^20000 - n' --by 7", 1, """
-    False: n^20000 - n is not always divisible by 7 for n >= 1.
-
-    The smallest counterexample is n = 2. With f(n) = n^20000 - n,
-        f(2) = {value} = 7 * {divisibility.divide(value, Integer.from_int(7)).quotient} + 2
-
-    It holds for each n before that:
-        f(1) = 0 = 7 * 0
-    """))
-}
-
-test "what check prints is right for the model" (
-  sample: Sample,
-  start: Start,
-  divisor: SmallDivisor,
-) with scenarios {
-  parity = each(Parity.all)
-  with_tool(() => {
-    text = model.text_of(sample, start)
-    run = run_command("check '{text}' --by {divisor} {range_options(start, parity)}")
-    expect run.exit_code == proof_reader.read_check(run.stdout, text, start, parity, divisor)
-    match model.first_failure(sample, start, parity, divisor) {
-      some(n) => expect run.exit_code == 1 and run.stdout.contains("counterexample is n = {n}. ")
-      none => expect run.exit_code == 0
-    }
-  })
-}
-
-test "the largest divisor comes with its proof" with scenarios {
-  with_tool(() => {
-    expect_output("largest '12 * 7^n' --from 0", 0, """
-      The largest number that divides 12 * 7^n for every n >= 0 is 12.
-
-      Proof, by induction on n. Let f(n) = 12 * 7^n. Multiplied out,
-          f(n) = 12 * 7^n
-
-      Recurrence. A term n^d * b^n obeys any recurrence whose characteristic
-      polynomial has the factor (x - b)^(d+1), and a term with no power has b = 1.
-      So every term of f obeys the one whose polynomial is
-          x - 7
-      That is, for every n >= 0,
-          f(n+1) = 7f(n)
-
-      Starting cases.
-          f(0) = 12 = 12 * 1
-
-      Step. Suppose that f(n) is a multiple of 12.
-      By the recurrence, f(n+1) is a whole multiple of it, so it is
-      a multiple of 12 too. Hence 12 divides f(n) for every n >= 0.
-
-      No larger number does. It would have to divide all the starting values, and
-      their greatest common divisor is 12.
-      """)
-    expect_output("largest 'n - n'", 1, """
-      No largest: n - n is 0 for every n >= 1, so every number divides it.
-
-      Proof. Let f(n) = n - n. Multiplied out, all its terms cancel, so
-          f(n) = 0
-      This recurrence needs no starting cases, and 0 is a multiple of every number.
-      """)
-  })
-}
-
-test "a formula that's 0 without canceling is proved to be 0" with scenarios {
-  with_tool(() => {
-    run = run_command("largest 'n * 0^n' --from 0")
-    expect run.exit_code == 1 and run.stdout.ends_with("""
-      Starting cases.
-          f(0) = 0
-          f(1) = 0
-
-      Step. Suppose that f(n) and f(n+1) are 0.
-      By the recurrence, f(n+2) is 0 too. Hence f(n) = 0 for every n >= 0.
-
-      """)
-  })
-}
-
-test "what largest prints is right for the model" (sample: Sample, start: Start) with scenarios {
-  parity = each(Parity.all)
-  with_tool(() => {
-    text = model.text_of(sample, start)
-    run = run_command("largest '{text}' {range_options(start, parity)}")
-    expect run.exit_code == proof_reader.read_largest(run.stdout, text, start, parity)
-    divisor = model.largest_divisor(sample, start, parity)
-    if divisor.is_zero() {
-      expect run.exit_code == 1 and run.stdout.starts_with("No largest")
-    } else {
-      expect run.exit_code == 0 and run.stdout.lines()[0].ends_with(" is {divisor}.")
-    }
-  })
-}
-
-test "the constants come with one proof for them all" with scenarios {
-  with_tool(() => expect_output("solve '5^n - kn - 1' --by 16 --from 0", 0, """
-    k = 4 makes 5^n - kn - 1 divisible by 16 for every n >= 0.
-    The constants that do are exactly k = 16j + 4, for any whole number j.
-
-    Proof, by induction on n. Let f(n) = 5^n - kn - 1. Multiplied out,
-        f(n) = 5^n - 1 + k(-n)
-
-    Recurrence. A term n^d * b^n obeys any recurrence whose characteristic
-    polynomial has the factor (x - b)^(d+1), and a term with no power has b = 1.
-    So every term of f obeys the one whose polynomial is
-        (x - 5)(x - 1)^2 = x^3 - 7x^2 + 11x - 5
-    That is, for every n >= 0,
-        f(n+3) = 7f(n+2) - 11f(n+1) + 5f(n)
-
-    Starting cases, with k = 16j + 4.
-        f(0) = 0 = 16 * 0
-        f(1) = -k + 4 = -16j = 16 * (-j)
-        f(2) = -2k + 24 = -32j + 16 = 16 * (-2j + 1)
-
-    Step. Suppose that f(n), f(n+1) and f(n+2) are multiples of 16.
-    By the recurrence, f(n+3) is a sum of whole multiples of them, so it is
-    a multiple of 16 too. Hence 16 divides f(n) for every n >= 0.
-
-    No other k works, since these values have to be multiples of 16:
-        f(1) = -k + 4, which leaves k = 16j + 4
-    """))
-}
-
-test "there may be no constant, or every one may do" with scenarios {
-  with_tool(() => {
-    expect_output("solve '2^n + k' --by 3", 1, """
-      No k makes 2^n + k divisible by 3 for every n >= 1.
-
-      With f(n) = 2^n + k, these values have to be multiples of 3:
-          f(1) = k + 2, which leaves k = 3j + 1
-          f(2) = k + 4, which leaves no k
-      """)
-
-    every_k = run_command("solve 'k(n^2 + n)' --by 2").stdout
-    expect every_k.starts_with("Every whole number k makes k(n^2 + n) divisible by 2")
-    expect every_k.contains("Starting cases.\n    f(1) = 2k = 2 * k\n    f(2) = 6k = 2 * 3k\n")
-    expect run_command("solve 'k - k' --by 2").stdout.contains("needs no starting cases")
-  })
-}
-
-test "no k is left once two values disagree" with scenarios {
-  with_tool(() => expect_output("solve '2^n + k' --by 7", 1, """
-    No k makes 2^n + k divisible by 7 for every n >= 1.
-
-    With f(n) = 2^n + k, these values have to be multiples of 7:
-        f(1) = k + 2, which leaves k = 7j + 5
-        f(2) = k + 4, which leaves no k
-    """))
-}
-
-test "it may take several values to narrow the constants down" with scenarios {
-  with_tool(() => expect_output("solve 'k(n+1) + n^3 + 1' --by 6", 0, """
-    k = 5 makes k(n+1) + n^3 + 1 divisible by 6 for every n >= 1.
-    The constants that do are exactly k = 6j + 5, for any whole number j.
-
-    Proof, by induction on n. Let f(n) = k(n+1) + n^3 + 1. Multiplied out,
-        f(n) = n^3 + 1 + k(n + 1)
-
-    Recurrence. A term n^d * b^n obeys any recurrence whose characteristic
-    polynomial has the factor (x - b)^(d+1), and a term with no power has b = 1.
-    So every term of f obeys the one whose polynomial is
-        (x - 1)^4 = x^4 - 4x^3 + 6x^2 - 4x + 1
-    That is, for every n >= 1,
-        f(n+4) = 4f(n+3) - 6f(n+2) + 4f(n+1) - f(n)
-
-    Starting cases, with k = 6j + 5.
-        f(1) = 2k + 2 = 12j + 12 = 6 * (2j + 2)
-        f(2) = 3k + 9 = 18j + 24 = 6 * (3j + 4)
-        f(3) = 4k + 28 = 24j + 48 = 6 * (4j + 8)
-        f(4) = 5k + 65 = 30j + 90 = 6 * (5j + 15)
-
-    Step. Suppose that f(n), f(n+1), ..., f(n+3) are multiples of 6.
-    By the recurrence, f(n+4) is a sum of whole multiples of them, so it is
-    a multiple of 6 too. Hence 6 divides f(n) for every n >= 1.
-
-    No other k works, since these values have to be multiples of 6:
-        f(1) = 2k + 2, which leaves k = 3j + 2
-        f(2) = 3k + 9, which leaves k = 6j + 5
-    """))
-}
-
-test "if every k works, the starting cases are written in k" with scenarios {
-  with_tool(() => expect_output("solve 'k(7^n - 1)' --by 3 --from 0", 0, """
-    Every whole number k makes k(7^n - 1) divisible by 3 for every n >= 0.
-
-    Proof, by induction on n. Let f(n) = k(7^n - 1). Multiplied out,
-        f(n) = k(7^n - 1)
-
-    Recurrence. A term n^d * b^n obeys any recurrence whose characteristic
-    polynomial has the factor (x - b)^(d+1), and a term with no power has b = 1.
-    So every term of f obeys the one whose polynomial is
-        (x - 7)(x - 1) = x^2 - 8x + 7
-    That is, for every n >= 0,
-        f(n+2) = 8f(n+1) - 7f(n)
-
-    Starting cases.
-        f(0) = 0 = 3 * 0
-        f(1) = 6k = 3 * 2k
-
-    Step. Suppose that f(n) and f(n+1) are multiples of 3.
-    By the recurrence, f(n+2) is a sum of whole multiples of them, so it is
-    a multiple of 3 too. Hence 3 divides f(n) for every n >= 0.
-    """))
-}
-
-test "what solve prints is right for the model" (
-  fixed: Sample,
-  per_k: Sample,
-  start: Start,
-  divisor: SmallDivisor,
-) with scenarios {
-  parity = each(Parity.all)
-  with_tool(() => {
-    text = "{model.text_of(fixed, start)} + k({model.text_of(per_k, start)})"
-    run = run_command("solve '{text}' --by {divisor} {range_options(start, parity)}")
-    expect run.exit_code == proof_reader.read_solve(run.stdout, text, start, parity, divisor)
-    constants = model.constants(fixed, per_k, start, parity, divisor)
-    least = constants.first() else {
-      expect run.exit_code == 1 and run.stdout.starts_with("No k makes")
-      return
-    }
-
-    step = divisor / constants.size
-    members = if least == 0 { "{step}j" } else { "{step}j + {least}" }
-    expect run.exit_code == 0
-    expect run.stdout.contains(
-      if step == 1 { "Every whole number k" } else { "exactly k = {members}, " }
-    )
-  })
+pub fn range_options(start: Int, parity: Parity) -> Text {
+  "--from {start}{model.option_for(parity)}"
 }
 
 // Drawn formulas mostly fail at their first n, or have no constant. These have large divisors, late
 // counterexamples, and constants that take several values to narrow down.
-const exercises = [
+pub const exercises = [
   "n^5 - n",
   "-n(n+1)(n+2)(n+3)",
   "(n-1)(n-2)(n-3)(n-4)",
@@ -326,46 +39,6 @@ const exercises = [
   "n(-3)^(n+2) + 3^(n+2) + 2^(n+4)",
   "(n-1)(n-3)(n-5)",
 ]
-
-const exercises_with_k = [
-  "n(n+1)(2n+k)",
-  "4^(n+2) + kn - 1",
-  "k * 2^(n+3) - 3^(n+2) * (k + 4)",
-  "(k+5)(n-1)(n-2)(n+2) + 12k",
-  "(k-1)(n-1)(n-2)",
-  "6k + (n+2)(2k+2) + (n+2)(n+1)(n-k)",
-  "k(n^3 - n)",
-  "-k(-1)^(n+2) + n^2",
-  "k - k + n^2 + n",
-  "k",
-]
-
-test "each line is right in an exercise, for each small divisor" with scenarios {
-  text = each(exercises)
-  start = each(-2, 0, 1, 3)
-  parity = each(Parity.all)
-  with_tool(() => {
-    largest_run = run_command("largest '{text}' {range_options(start, parity)}")
-    expect largest_run.exit_code
-      == proof_reader.read_largest(largest_run.stdout, text, start, parity)
-    for divisor in 1..=12 {
-      run = run_command("check '{text}' --by {divisor} {range_options(start, parity)}")
-      expect run.exit_code == proof_reader.read_check(run.stdout, text, start, parity, divisor)
-    }
-  })
-}
-
-test "each line is right in an exercise with k, for each small divisor" with scenarios {
-  text = each(exercises_with_k)
-  start = each(-2, 0, 1, 3)
-  parity = each(Parity.all)
-  with_tool(
-    () => for divisor in [1, 2, 3, 4, 6, 8, 9, 12, 24] {
-      run = run_command("solve '{text}' --by {divisor} {range_options(start, parity)}")
-      expect run.exit_code == proof_reader.read_solve(run.stdout, text, start, parity, divisor)
-    }
-  )
-}
 
 test "a question that can't be answered is refused, with the reason" with scenarios {
   with_tool(() => {
