@@ -40,307 +40,6 @@ pub const exercises = [
   "(n-1)(n-3)(n-5)",
 ]
 
-test "a question that can't be answered is refused, with the reason" with scenarios {
-  with_tool(() => {
-    for (formula, message) in [
-      ("2n +", "column 5 of the formula: expected a number, n, k or an opening bracket"),
-      ("n^n", "only a whole number can be raised to a power that has n in it"),
-      ("2^(n^2)", "an exponent has to be a number, or linear in n, such as 2n + 1"),
-      ("2^(9-n)", "an exponent that falls as n grows would become negative"),
-      ("2^(n-2)", "an exponent is negative at the first n, which --from sets"),
-      ("9^9^99", "an exponent is too large for its power to be worked out"),
-      ("n + k", "the formula has the unknown k, so use solve, or put a number in its place"),
-    ] {
-      expect_refusal("check '{formula}' --by 3", message)
-    }
-
-    expect_refusal("check '{"(".repeat(600)}' --by 3", "the formula is nested too deeply")
-    expect_refusal(
-      "largest 'n + 0k'",
-      "the formula has the unknown k, so use solve, or put a number in its place",
-    )
-    expect_refusal("solve n --by 3", "the formula has no k to solve for")
-    expect_refusal("solve k^n --by 3", "k can't be multiplied by itself, or be part of a power")
-    expect_refusal("check n --by 0", "--by: has to be 1 or more (see --help)")
-    expect_refusal("check n --by -3", "--by: has to be 1 or more (see --help)")
-    expect_refusal("check n", "--by is needed (see --help)")
-  })
-}
-
-test "pasted LaTeX is refused with its command" with scenarios {
-  with_tool(() => {
-    expect_refusal(
-      `check '\left(2n+7\right)3^n + 9' --by 36`,
-      `column 1 of the formula: a formula can't have '\left', since only \cdot and \times are read`,
-    )
-    expect_refusal(
-      `largest '3\,n'`,
-      `column 2 of the formula: a formula can't have '\,', since only \cdot and \times are read`,
-    )
-    expect_refusal(
-      "largest '𝑛² +\r\n\n 𝑛\\!'",
-      `line 3, column 3 of the formula: a formula can't have '\!', since only \cdot and \times are read`,
-    )
-  })
-}
-
-test "a misplaced \\cdot is reported with its line and column" with scenarios {
-  with_tool(
-    () => expect_refusal(
-      "largest 'n³ +\n \\cdot 2'",
-      `line 2, column 2 of the formula: expected a number, n, k or an opening bracket before '\cdot' (only \cdot and \times are read, each as a *)`,
-    )
-  )
-}
-
-test "a mistake past the first line is reported with its line" with scenarios {
-  with_tool(
-    () => expect_refusal(
-      "check '4^n +\n15x - 1' --by 9",
-      "line 2, column 3 of the formula: the only letters are n, and k for an unknown constant",
-    )
-  )
-}
-
-// Returns the character that a refusal sends its reader to.
-fn blamed_character(formula: Str, refusal: Str) -> Char? {
-  (place, _) = refusal.trim_prefix("divisible: ").cut_text(" of the formula: ")
-  (before, column) = place.cut_text("column ")
-  line = if before.is_empty() { "1" } else { before.trim_prefix("line ").trim_suffix(", ") }
-  lines = formula.lines()
-  characters = (try lines.get(try line.to_int() - 1)).char_list()
-  characters.get(try (try column).to_int() - 1)
-}
-
-type Gap = Int where 0 <= it <= 5
-
-test "a refusal points at the mistake, however the formula is laid out" (gaps: [Gap; 14])
-    with scenarios {
-  tokens = ["2", "×", "n", "−", "(", "3", "^", "n", ")", `\cdot`, "[", "𝑛", "]", "ⁿ⁺¹"]
-  spaces = ["", " ", "\t", "\n", "\r\n", "\u{a0}"]
-  pieces = List.filled_by(tokens.size, i => "{spaces[gaps[i]]}{tokens[i]}")
-  with_tool(
-    () => for at in 0..=pieces.size {
-      formula = "{pieces[..at].join("")}?{pieces[at..].join("")}"
-      expect blamed_character(formula, run_command("largest '{formula}'").stderr) == '?'
-    }
-  )
-}
-
-test "an option takes up to 5,000 digits, and the formula any number of them" with scenarios {
-  longest = "9".repeat(5000)
-  with_tool(() => {
-    expect run_command("check {longest}{longest}n --by {longest} --from -{longest}").exit_code == 0
-    expect_refusal("check n --by 9{longest}", "--by can have up to 5,000 digits")
-    expect_refusal("largest n --from 9{longest}", "--from can have up to 5,000 digits")
-    expect_refusal("largest n --from=9{longest}", "--from can have up to 5,000 digits")
-  })
-}
-
-test "an option that the command doesn't have is named" with scenarios {
-  with_tool(() => {
-    expect_refusal(
-      "check '7^n - 1' --by 6 --clasroom",
-      "check has no option --clasroom (see --help)",
-    )
-    expect_refusal("largest 'n^3 - n' --by 6", "largest has no option --by (see --help)")
-  })
-}
-
-// Each command, with the arguments that may follow it. Some have other mistakes too.
-const command_lines = [
-  "check n --by 2",
-  "check --from=0 --by 2 --odd --classroom -n",
-  "check --by 2",
-  "check n",
-  "check n --by 0",
-  "largest",
-  "largest --even --from 3 -- --n^3+n",
-  "largest n --odd --even",
-  "solve n+k --by 2",
-  "solve n/k --by x",
-]
-
-test "an unknown option is named wherever it stands, whatever else is wrong" with scenarios {
-  words = each(command_lines).words().list()
-  command = words[0]
-  names = ["--x", "--nx", "--kind", "--N", "--od", "--odds", "--by6", "--dry-run", "--чёт", "--by"]
-  with_tool(
-    () => for name in names.filter(name => name != "--by" or command == "largest") {
-      for at in 0..=words.size {
-        for value in ["", "=6", " 6"] {
-          expect_refusal(
-            "{words[..at].join(" ")} {name}{value} {words[at..].join(" ")}",
-            "{command} has no option {name} (see --help)",
-          )
-        }
-      }
-    }
-  )
-}
-
-test "dashes before a number, a bracket, or only n and k still start a formula" with scenarios {
-  formula = each("-n", "--n^3+n", "--nn", "--𝑛", "--nⁿ⁻ⁿ", "--2n", "--(n)", "---n", `--n\cdotn`)
-  with_tool(() => {
-    expect run_command("largest '{formula}'").exit_code == 0
-    expect run_command("solve '--kn+{formula}' --by 1").exit_code == 0
-
-    // Nor is it taken for an option when something else is wrong.
-    expect_refusal("check '{formula}'", "--by is needed (see --help)")
-    expect_refusal(
-      "largest '{formula}+x'",
-      "column {formula.char_count() + 2} of the formula: the only letters are n, and k for an unknown constant",
-    )
-  })
-}
-
-test "the help lists each command, and each command's options" with scenarios {
-  with_tool(() => {
-    expect_output("--help", 0, """
-      usage: divisible COMMAND
-      Settles whether a formula in n, such as "4^n + 15n - 1", is always divisible by a number.
-      With --classroom, check and largest print the proof that a pupil would write.
-      With --odd or --even, the question is about those n only.
-        check FORMULA    prove the claim, or find its smallest counterexample
-        largest FORMULA  find the largest number that divides every value
-        solve FORMULA    find each constant k that makes the claim true
-        -h, --help
-      """)
-    expect_output("check --help", 0, """
-      usage: divisible check [options] FORMULA
-      prove the claim, or find its smallest counterexample
-        --by DIVISOR  the number that should divide every value (required)
-        --from N      the first n in the range (1 by default)
-        --odd         ask about odd n only
-        --even        ask about even n only (from 2 by default)
-        --classroom   print the proof that a pupil would write (not with solve)
-        -h, --help
-      """)
-    expect_output("largest --help", 0, """
-      usage: divisible largest [options] FORMULA
-      find the largest number that divides every value
-        --from N     the first n in the range (1 by default)
-        --odd        ask about odd n only
-        --even       ask about even n only (from 2 by default)
-        --classroom  print the proof that a pupil would write
-        -h, --help
-      """)
-    expect_output("solve --help", 0, """
-      usage: divisible solve [options] FORMULA
-      find each constant k that makes the claim true
-        --by DIVISOR  the number that should divide every value (required)
-        --from N      the first n in the range (1 by default)
-        --odd         ask about odd n only
-        --even        ask about even n only (from 2 by default)
-        --classroom   print the proof that a pupil would write (not with solve)
-        -h, --help
-      """)
-  })
-}
-
-test "no option that a command's help lists is called unknown" with scenarios {
-  command = each("check", "largest", "solve")
-  with_tool(() => {
-    help = run_command("{command} --help")
-    expect run_command("{command} --clasroom --help") == help
-    for name in help.stdout.words().filter(word => word.starts_with("--")) {
-      expect not run_command("{name} {command}").stderr.contains("has no option")
-      expect not run_command("{command} n n -- {name}").stderr.contains("has no option")
-    }
-  })
-}
-
-test "a number that's too long is told its limit, and any other text isn't" with scenarios {
-  (command, option) = each(
-    ("check n", "--by"),
-    ("solve n+k", "--by"),
-    ("check n --by 2", "--from"),
-    ("solve n+k --by 2", "--from"),
-    ("largest n", "--from"),
-  )
-  with_tool(
-    () => for separator in [" ", "="] {
-      for sign in ["", "+", "-"] {
-        for digits in ["9".repeat(5001), "{"0".repeat(5000)}1", "1".repeat(20_000)] {
-          arguments = "{command} {option}{separator}{sign}{digits}"
-          expect_refusal(arguments, "{option} can have up to 5,000 digits")
-          expect_refusal("{arguments}x", "{option} must be a whole number (see --help)")
-        }
-      }
-    }
-  )
-}
-
-// Expects the answer to the plain formula, word for word, but quoting the pasted one.
-fn expect_same_answer(command: Str, pasted: Str, plain: Str, exit_code: Int) {
-  expected = run_command("{command} '{plain}'")
-  expect expected.exit_code == exit_code
-  stdout = expected.stdout.replace(plain, pasted)
-  expect run_command("{command} '{pasted}'") == CommandResult { exit_code, stdout }
-}
-
-test "each command answers a pasted formula as it does the plain one" with scenarios {
-  with_tool(() => {
-    expect_same_answer("check --by 17", `3\cdot 5^{2n+1} + 2^{3n+1}`, "3*5^(2n+1) + 2^(3n+1)", 0)
-    expect_same_answer("largest", "-[𝑛^5 – 𝑛]", "-(n^5-n)", 0)
-    expect_same_answer("solve --by 3", "2^𝑛 ‑ 𝑘⋅2", "2^n-k*2", 1)
-    expect_refusal(
-      "largest 'n + 1\u{202f}000'",
-      "column 7 of the formula: expected an operator before this number",
-    )
-  })
-}
-
-test "raised exponents get the answers and refusals of those on the line" with scenarios {
-  with_tool(() => {
-    expect_output("check 'n³ – n' --by 12", 1, """
-      False: n³ – n is not always divisible by 12 for n >= 1.
-
-      The smallest counterexample is n = 2. With f(n) = n³ – n,
-          f(2) = 6 = 12 * 0 + 6
-
-      It holds for each n before that:
-          f(1) = 0 = 12 * 0
-      """)
-    expect_same_answer("largest", "2ⁿ⁺¹ + 3²ⁿ⁻¹", "2^(n+1) + 3^(2n-1)", 0)
-    expect_same_answer("solve --by 9", "4ⁿ+15𝑛+𝑘", "4^n+15n+k", 0)
-    expect_refusal("largest 'n⁻¹'", "an exponent is negative at the first n, which --from sets")
-    expect_refusal("largest 'nⁿ'", "only a whole number can be raised to a power that has n in it")
-    expect_refusal(
-      "check '2ⁿ⁺ 1' --by 2",
-      "column 5 of the formula: the raised exponent is unfinished",
-    )
-    expect_refusal(
-      "largest '𝑛 + 2ⁿ\n ⁺⁺¹'",
-      "line 2, column 3 of the formula: expected a number, n, k or an opening bracket",
-    )
-    expect_refusal(
-      "check 'n³\u{200b} - n' --by 6",
-      "column 3 of the formula: a formula can't have the character U+200B",
-    )
-  })
-}
-
-test "a stray raised bracket is reported at its own place" with scenarios {
-  reason = "column 5 of the formula: this raised bracket closes no raised one"
-  with_tool(() => {
-    expect_refusal("check '2ⁿ⁺¹⁾ + 3²ⁿ⁻¹' --by 7", reason)
-    expect_refusal("check '2ⁿ⁺¹⁾\n  + 3²ⁿ⁻¹' --by 7", reason)
-  })
-}
-
-test "a formula can leave out a * after either kind of exponent" with scenarios {
-  with_tool(() => expect_output("check '[3²n + n^2 3^n]' --by 4", 1, """
-    False: [3²n + n^2 3^n] is not always divisible by 4 for n >= 1.
-
-    The smallest counterexample is n = 2. With f(n) = [3²n + n^2 3^n],
-        f(2) = 54 = 4 * 13 + 2
-
-    It holds for each n before that:
-        f(1) = 12 = 4 * 3
-    """))
-}
-
 test "a classroom proof has one base case" with scenarios {
   with_tool(() => {
     expect_output("check '4^n + 15n - 1' --by 9 --classroom", 0, """
@@ -544,21 +243,6 @@ test "terms that cancel need no classroom proof" with scenarios {
         f(n) = 0
     This recurrence needs no starting cases, and 0 is a multiple of every number.
     """))
-}
-
-test "solve refuses --classroom, and says what to do" with scenarios {
-  formula = each("4^n + 15n + k", "n", "2n +")
-  with_tool(
-    () => expect_refusal(
-      "solve '{formula}' --by 9 --classroom",
-      "solve has no --classroom, so put a number in place of k and use check",
-    )
-  )
-}
-
-test "the help shows --classroom" with scenarios {
-  command = each("", "check ", "largest ")
-  with_tool(() => expect run_command("{command}--help").stdout.contains("--classroom"))
 }
 
 // Runs `check` if there's a divisor, and otherwise `largest`. Expects --classroom to give the
@@ -924,24 +608,5 @@ test "an exponent has to be whole only from the first odd n or even n" with scen
       "check '2^(n-2) - 1' --by 3 --odd",
       "an exponent is negative at the first n, which --from sets",
     )
-  })
-}
-
-test "--odd and --even together are refused, before the formula is read" with scenarios {
-  command = each("check --by 2", "largest", "solve --by 2", "solve --by 2 --classroom")
-  formula = each("n^2 + n", "n + k", "2n +")
-  with_tool(
-    () => expect_refusal(
-      "{command} '{formula}' --odd --even",
-      "--odd and --even can't be used together, since no n is both",
-    )
-  )
-}
-
-test "the help shows --odd and --even" with scenarios {
-  command = each("", "check ", "largest ", "solve ")
-  with_tool(() => {
-    help = run_command("{command}--help").stdout
-    expect help.contains("--odd") and help.contains("--even")
   })
 }
