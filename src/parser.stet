@@ -3,43 +3,16 @@ import big { Integer }
 import scan { Scanner }
 import system
 import ./formula { Formula }
+import ./latex
+import ./mistake { Mistake, unexpected, unknown_character }
 import ./signs
 
 const digits = ascii_set("0123456789")
-const lowercase_letters = ascii_set("abcdefghijklmnopqrstuvwxyz")
-const ascii_letters = ascii_set_where(c => c.is_letter())
 
-// Fails with a `scan.ParseError`, or with TooDeep if the nesting would overflow the stack.
+// Fails with a `scan.ParseError`, or with TooDeep if the nesting would overflow the stack. The
+// functions below see only the plain text, and fail with a Mistake.
 pub fn parse(text: Str) -> Formula {
-  parse_plain(signs.plain_text(text)) catch scan.ParseError(error) {
-    command = latex_command_at(text, error.line, error.column) else fail error
-    fail scan.ParseError { ..error, message: latex_reason(command, error.message) }
-  }
-}
-
-// If a backslash was typed at this place, returns it with the letters or else the character after
-// it.
-fn latex_command_at(text: Str, line: Int, column: Int) -> Str? {
-  var input = scan.new(text)
-  for _ in 1..line {
-    _ = input.eat_until('\n')
-    _ = input.next()
-  }
-
-  for _ in 1..column { _ = input.next() }
-  start = input.offset()
-  if not input.eat(`\`) { return none }
-  if input.eat_while(ascii_letters).is_empty() { _ = input.next() }
-  input.text_since(start)
-}
-
-fn latex_reason(command: Str, usual_reason: Str) -> Text {
-  only = `only \cdot and \times are read`
-  if command is `\cdot` | `\times` {
-    "{usual_reason} before '{command}' ({only}, each as a *)"
-  } else {
-    "a formula can't have '{command}', since {only}"
-  }
+  parse_plain(signs.plain_text(text)) catch Mistake(mistake) { fail mistake.as_typed(text) }
 }
 
 fn parse_plain(plain_text: Str) -> Formula {
@@ -73,7 +46,7 @@ fn parse_product(edit input: Scanner) -> Formula {
   loop {
     decreases input.remaining()
 
-    if input.eat_token("*") or input.eat_token(`\cdot`) or input.eat_token(`\times`) {
+    if input.eat_token("*") or latex.eat_times(edit input) {
       product = :product(product, parse_factor(edit input))
     } else if is_at_operand(edit input) {
       product = :product(product, parse_adjacent_factor(edit input, product))
@@ -98,8 +71,8 @@ fn parse_adjacent_factor(edit input: Scanner, previous: Formula) -> Formula {
   if not starts_with_digit or (factor is :power(_, _) and not follows_number) { return factor }
 
   // An unknown character may have come between a base and its exponent.
-  if not follows_number and unknown_character(input) is some(error) { fail error }
-  fail input.error_at(start, "expected an operator before this number")
+  if not follows_number and unknown_character(input) is some(unknown) { fail unknown }
+  fail Mistake.at(input, start, "expected an operator before this number")
 }
 
 fn ends_in_power(product: Formula) -> Bool {
@@ -126,7 +99,10 @@ fn parse_factor(edit input: Scanner) -> Formula {
   // `n^2(n+1)` is common, and is always a product.
   may_go_on = is_at_operand(edit input) and (input.peek() == 'n' or not base.mentions(:n))
   if is_bare_number and may_go_on {
-    fail input.error("it's unclear where the exponent ends, so write it as 3^(2n) or as 3^2*n")
+    fail Mistake.here(
+      input,
+      "it's unclear where the exponent ends, so write it as 3^(2n) or as 3^2*n",
+    )
   }
 
   :power(base, exponent)
@@ -144,27 +120,37 @@ fn parse_raised_exponent(edit input: Scanner) -> Formula {
   }
 
   run = input.text_since(start)
-  in_brackets = "({signs.lowered_text(run)})"
-  var lowered = scan.new(in_brackets)
+  exponent = parse_in_brackets(signs.lowered_text(run)) catch Mistake(inside) {
+    before = run.first_chars(inside.position)
+    if before.size < run.size { fail Mistake.at(input, start + before.size, inside.reason) }
 
-  // A lowered run is all ASCII, so its offsets count the run's characters, after the added bracket.
-  exponent = parse_factor(edit lowered) catch scan.ParseError(error) {
-    before = run.first_chars(error.offset - 1)
-    if before.size < run.size { fail input.error_at(start + before.size, error.message) }
-    fail unknown_character(input) else input.error("the raised exponent is unfinished")
-  }
-
-  if not lowered.is_at_end() {
-    // The bracket is the last sign that was read, but any spaces after it have been skipped too.
-    before = run.first_chars(lowered.text_since(0).trim_end().size - 2)
-    fail input.error_at(start + before.size, "this raised bracket closes no raised one")
+    // The run ended too soon, unless an unknown character has cut it short.
+    fail unknown_character(input) else Mistake.here(input, "the raised exponent is unfinished")
   }
 
   if input.peek() == '^' {
-    fail input.error("it's unclear what this ^ raises, so add brackets")
+    fail Mistake.here(input, "it's unclear what this ^ raises, so add brackets")
   }
 
   exponent
+}
+
+// Reads a lowered run with brackets around it, so that it nests as deeply as `^( )` would. The
+// position of a mistake doesn't count the opening one.
+fn parse_in_brackets(lowered: Str) -> Formula {
+  (opening, closing) = ("(", ")")
+  text = "{opening}{lowered}{closing}"
+  var input = scan.new(text)
+  exponent = parse_factor(edit input) catch Mistake(found) {
+    before = text.first_chars(found.position).trim_prefix(opening)
+    fail Mistake { ..found, position: before.char_count() }
+  }
+
+  if input.is_at_end() { return exponent }
+
+  // A bracket in the run has closed the added one. Only spaces have been read since.
+  before = input.text_since(opening.size).trim_end().trim_suffix(closing)
+  fail Mistake { position: before.char_count(), reason: "this raised bracket closes no raised one" }
 }
 
 fn parse_operand(edit input: Scanner) -> Formula {
@@ -175,7 +161,9 @@ fn parse_operand(edit input: Scanner) -> Formula {
   if input.eat_token("(") { return parse_until(edit input, ")") }
   if input.eat_token("[") { return parse_until(edit input, "]") }
   if input.eat_token("\{") { return parse_until(edit input, "}") }
-  if is_at_raised(edit input) { fail input.error("a raised exponent needs a base before it") }
+  if is_at_raised(edit input) {
+    fail Mistake.here(input, "a raised exponent needs a base before it")
+  }
 
   number = Integer.parse_decimal(input.eat_word(digits), system.no_limit)
     else fail unexpected(input, "a number, n, k or an opening bracket")
@@ -203,31 +191,6 @@ fn is_at_operand(edit input: Scanner) -> Bool {
 fn is_at_raised(edit input: Scanner) -> Bool {
   _ = input.skip_to_token()
   input.peek() is some(character) and signs.lowered(character) is not none
-}
-
-fn unexpected(input: Scanner, wanted: Str) -> scan.ParseError {
-  unknown_character(input) else input.error(match input.peek() {
-    some('/') => "a formula can't divide, so multiply it and the divisor by the denominator"
-    some('!') => "a formula can't have a factorial"
-    some('.') => "a formula can only have whole numbers"
-    some('a'..='z' | 'A'..='Z') => "the only letters are n, and k for an unknown constant"
-    else => "expected {wanted}"
-  })
-}
-
-// Returns a refusal if an unknown character outside ASCII comes next. It may be invisible, so the
-// reason gives its code.
-fn unknown_character(input: Scanner) -> scan.ParseError? {
-  var ahead = copy input
-  if ahead.eat_token(`\`) { ahead.skip_while(lowercase_letters) }  // It may have split a `\times`.
-  character = try ahead.peek()
-  if Int(character) < 128 or signs.lowered(character) is not none { return none }
-
-  // In an argument, a byte that isn't UTF-8 arrives as a stand-in, whose code would mislead.
-  ahead.error(match system.raw_name_bytes("{character}") {
-    [byte] => "the byte 0x{Int(byte).hex(2).upper_ascii()} isn't UTF-8"
-    else => "a formula can't have the character U+{Int(character).hex(4).upper_ascii()}"
-  })
 }
 
 // A formula is read the same with its pasted signs as with the plain ones in their place.
