@@ -4,7 +4,7 @@ part proofs/classroom
 
 import big { Integer, power }
 import ./divisibility { Divisor, Whole, cofactor, divide, divides }
-import ./groups { Group, advance_to, divides_coefficients, length }
+import ./groups { Group, advance_to, divides_coefficients, number_count }
 import ./notation
 import ./range { Range, Stride }
 import ./terms { Point, Term, total }
@@ -100,7 +100,7 @@ pub fn find(sum: [Term], range: Range, divisor: Divisor) -> Proof? {
   }
 
   // Each lemma is shorter than the proof that needs it, so a short sum always gets its proof.
-  claim if result is none { length(groups.from_terms(sum)) > max_lemmas }
+  claim if result is none { number_count(groups.from_terms(sum)) > max_lemmas }
 
   proof_for(groups.from_terms(sum), range, divisor, max_lemmas)
 }
@@ -113,11 +113,11 @@ spec fn is_always_multiple(f: [Group], range: Range, divisor: Int) -> Bool {
 
 fn proof_for(f: [Group], range: Range, divisor: Divisor, lemmas_left: Size) -> Proof? {
   proved require not f.is_empty(), is_always_multiple(f, range, divisor.value())
-  decreases (length(f), 0)
+  decreases (number_count(f), 0)
   claim match result {
     some(found) =>
       found.is_sound(range) and found.divisor == divisor and found.lemma_count() <= lemmas_left
-    none => length(f) > lemmas_left
+    none => number_count(f) > lemmas_left
   }
 
   claim every p: Point {
@@ -154,7 +154,7 @@ fn proof_for(f: [Group], range: Range, divisor: Divisor, lemmas_left: Size) -> P
 data Step { base: Integer, rest: List<Group>, common: Divisor }
 
 spec fn Step.is_for(self, f: [Group], next: [Group], stride: Stride, divisor: Int) -> Bool {
-  length(@rest) < length(f)
+  number_count(@rest) < number_count(f)
     and (every p: Point {
       groups.total(next, p.start, p.n)
         == power(@base.value(), stride) * groups.total(f, p.start, p.n)
@@ -183,7 +183,7 @@ fn step_with(base: Integer, f: [Group], next: [Group], stride: Stride, divisor: 
   proved require f.any(group => group.base == base), advance_to(f, next, stride)
   claim result.is_for(f, next, stride, divisor.value())
 
-  rest = groups.remainder(next, base, stride, f)
+  rest = groups.rest_of(next, base, stride, f)
   common = groups.gcd_with(divisor, rest)
   Step { base, rest, common }
 }
@@ -199,12 +199,12 @@ fn Step.is_better_than(self, other: Step) -> Bool {
 fn lemma_for(rest: [Group], range: Range, divisor: Divisor, lemmas_left: Size) -> Ending? {
   proved require not divides_coefficients(0, rest)
   proved require is_always_multiple(rest, range, divisor.value())
-  decreases (length(rest), 1)
+  decreases (number_count(rest), 1)
   claim match result {
     some(ending) => ending is :by_lemma(lemma, _, _)
       and lemma.is_sound(range)
       and lemma.lemma_count() < lemmas_left
-    none => length(rest) >= lemmas_left
+    none => number_count(rest) >= lemmas_left
   }
 
   claim every p: Point {
@@ -248,7 +248,7 @@ data Factored { factor: Integer, g: List<Group> }
 // Takes out the coefficients' greatest common divisor, signed so that g doesn't start with a minus.
 fn factored(rest: [Group], start: Integer) -> Factored {
   proved require not divides_coefficients(0, rest)
-  claim not result.g.is_empty() and length(result.g) == length(rest)
+  claim not result.g.is_empty() and number_count(result.g) == number_count(rest)
   claim every p: Point {
     groups.total(rest, p.start, p.n) == result.factor.value() * groups.total(result.g, p.start, p.n)
   }

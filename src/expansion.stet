@@ -35,7 +35,7 @@ pub fn expand(formula: Formula, start: Integer, k: Integer) -> List<Term> {
     :power(base, exponent) => {
       base_sum = expand(base, start, k)
       exponent_sum = expand(exponent, start, k)
-      proof value_at(exponent_sum, exponent, k.value(), Point {
+      proof agrees_at(exponent_sum, exponent, k.value(), Point {
         start: start.value(),
         n: start.value(),
       })
@@ -116,7 +116,8 @@ fn as_number(sum: [Term]) -> Integer? {
   if line.slope.is_zero() { line.intercept } else { none }
 }
 
-pub proof fn value_at(sum: [Term], formula: Formula, k: Int, p: Point) {
+// An expansion agrees with its formula at any one point.
+pub proof fn agrees_at(sum: [Term], formula: Formula, k: Int, p: Point) {
   require is_expansion(sum, formula, p.start, k)
   claim total(sum, p.start, p.n) == formula.at(p.n, k)
 }

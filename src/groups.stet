@@ -1,4 +1,5 @@
-// A sum whose terms are grouped by their base, which is the form in which n + 1 is quick to put in.
+// A sum whose terms are grouped by their base. In this form it's quick to take a step, by putting
+// n + 1 or n + 2 in place of n.
 import big { Integer, power }
 import ./divisibility { Divisor, Whole, divides }
 import ./polynomial { value_at }
@@ -17,7 +18,7 @@ pub spec fn total(groups: [Group], start: Int, n: Int) -> Int {
 }
 
 // How many bases and coefficients there are. Each lemma has fewer than the proof that needs it.
-pub spec fn length(groups: [Group]) -> Int {
+pub spec fn number_count(groups: [Group]) -> Int {
   claim result >= 0
 
   groups.sum(group => 1 + group.coefficients.size)
@@ -118,10 +119,11 @@ fn Group.advanced(self, stride: Stride) -> Group {
   Group { base: @base, coefficients: polynomial.scaled(shifted, @base.pow(stride)) }
 }
 
-// Returns `next - base^stride * groups`. A group that cancels is dropped.
-pub fn remainder(next: [Group], base: Integer, stride: Stride, groups: [Group]) -> List<Group> {
+// Returns the rest of a classroom step, `next - base^stride * groups`. A group that cancels is
+// dropped.
+pub fn rest_of(next: [Group], base: Integer, stride: Stride, groups: [Group]) -> List<Group> {
   proved require advance_to(groups, next, stride)
-  claim if groups.any(group => group.base == base) { length(result) < length(groups) }
+  claim if groups.any(group => group.base == base) { number_count(result) < number_count(groups) }
   claim every p: Point {
     total(result, p.start, p.n)
       == total(next, p.start, p.n) - power(base.value(), stride) * total(groups, p.start, p.n)
@@ -130,24 +132,26 @@ pub fn remainder(next: [Group], base: Integer, stride: Stride, groups: [Group]) 
   multiplier = base.pow(stride)
   var rest = List<Group>()
   for i, group in groups {
-    invariant length(rest) <= length(groups[..i])
+    invariant number_count(rest) <= number_count(groups[..i])
 
     // The base's own group loses its top term, which is why the lemmas come to an end.
-    invariant if groups[..i].any(done => done.base == base) { length(rest) < length(groups[..i]) }
+    invariant if groups[..i].any(done => done.base == base) {
+      number_count(rest) < number_count(groups[..i])
+    }
 
     invariant every p: Point {
       total(rest, p.start, p.n)
         == total(next[..i], p.start, p.n) - multiplier.value() * total(groups[..i], p.start, p.n)
     }
 
-    left = group.remainder(next[i], multiplier)
+    left = group.rest_of(next[i], multiplier)
     if not left.coefficients.is_empty() { rest.push(left) }
   }
 
   rest
 }
 
-fn Group.remainder(self, next: Group, multiplier: Integer) -> Group {
+fn Group.rest_of(self, next: Group, multiplier: Integer) -> Group {
   proved require next.base == @base and next.coefficients.size == @coefficients.size
   claim result.coefficients.size <= @coefficients.size
 
@@ -168,7 +172,7 @@ fn Group.remainder(self, next: Group, multiplier: Integer) -> Group {
 }
 
 pub fn negated(groups: [Group]) -> List<Group> {
-  claim result.size == groups.size and length(result) == length(groups)
+  claim result.size == groups.size and number_count(result) == number_count(groups)
   claim every p: Point { total(result, p.start, p.n) == -total(groups, p.start, p.n) }
 
   minus_one = Integer.from_int(-1)
@@ -180,7 +184,7 @@ pub fn negated(groups: [Group]) -> List<Group> {
 
 pub fn divided(groups: [Group], divisor: Divisor) -> List<Group> {
   proved require divides_coefficients(divisor.value(), groups)
-  claim result.size == groups.size and length(result) == length(groups)
+  claim result.size == groups.size and number_count(result) == number_count(groups)
   claim every p: Point {
     total(groups, p.start, p.n) == divisor.value() * total(result, p.start, p.n)
   }

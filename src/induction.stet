@@ -93,7 +93,7 @@ pub fn decide(formula: Formula, range: Range, divisor: Divisor) -> Verdict {
 
     n = range.nth(values.size)
     value = terms.nth_value(sum, range, values.size)
-    proof expansion.value_at(sum, formula, 0, Point { start: range.start.value(), n: n.value() })
+    proof expansion.agrees_at(sum, formula, 0, Point { start: range.start.value(), n: n.value() })
     if not divisibility.is_multiple(value, divisor) {
       return :refuted(Counterexample { n, value, earlier_values: values })
     }
@@ -134,7 +134,7 @@ fn complete(
   while values.size < recurrence.weights.size {
     decreases recurrence.weights.size - values.size
 
-    proof expansion.value_at(sum, formula, 0, Point {
+    proof expansion.agrees_at(sum, formula, 0, Point {
       start: range.start.value(),
       n: range.at(values.size),
     })

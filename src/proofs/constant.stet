@@ -112,8 +112,8 @@ proof fn Parts.give_values(self, values: [Linear], formula: Formula, range: Rang
 
   prove every i, value in values { value.at(k) == formula.at(range.at(i), k) } by {
     p = Point { start, n: range.at(i) }
-    expansion.value_at(@fixed, formula, 0, p)
-    expansion.value_at(@fixed + @per_k, formula, 1, p)
+    expansion.agrees_at(@fixed, formula, 0, p)
+    expansion.agrees_at(@fixed + @per_k, formula, 1, p)
     linear_at(formula, Letters { n: p.n, k })
   }
 }
