@@ -63,11 +63,12 @@ pub data UnknownOption { command: Text, name: Text }
 // an argument for a formula, since a formula may start with dashes too.
 pub fn unknown_option(arguments: [Text]) -> UnknownOption? {
   command = try arguments.first_where(is_command)
-  names = arguments.filter(is_option).map(option => "{option.cut('=').0}")
+  names = Set.of(arguments.filter(is_option).map(option => "{option.cut('=').0}")).keys()
   UnknownOption { command, name: try names.first_where(name => lacks(command, name)) }
 }
 
 fn is_command(argument: Str) -> Bool {
+  if argument.starts_with("-") { return false }
   rejection_of([argument]) is some(error) and not error.command.is_empty()
 }
 
@@ -84,7 +85,8 @@ fn lacks(command: Str, option: Str) -> Bool {
   rejection_of([command, "n", option]) is some(error) and error.reason is :too_many
 }
 
-// Tries some arguments on the library, so that only `Command` has to list the names.
+// Tries some arguments on the library, so that only `Command` has to list the names. That's slow
+// enough to notice on thousands of arguments, so the callers skip those that they can.
 fn rejection_of(arguments: [Str]) -> cli.Error? {
   _ = cli.parse<Command>("divisible", arguments) catch error { return error }
   none
