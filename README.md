@@ -1,16 +1,15 @@
 # Always Divisible or Not
 
-`divisible` settles claims such as "4^n + 15n - 1 is always a multiple of 9", for teachers who set
-induction exercises. It constructs an integer recurrence that the formula obeys, so that a few
-starting values decide every case, and prints the proof or the smallest counterexample.
+`divisible` is a command for teachers who set induction exercises. You give it a claim such as
+"4^n + 15n - 1 is always a multiple of 9", and it prints either a proof or the smallest
+counterexample. It can also find the largest number that always divides a formula, and the constants
+that make a claim true.
 
-Build it with `stet release -o out/divisible`.
+## Check a claim
+Build the command once. Then give `check` a formula in quotes, and the divisor after `--by`.
 
-    out/divisible check "4^n + 15n - 1" --by 9     # true, with the proof below
-    out/divisible check "4^n + 15n - 1" --by 18    # false, first at n = 2
-    out/divisible check "2^n" --by 8 --from 3      # true for n >= 3
-    out/divisible largest "n^5 - n"                # 30
-    out/divisible solve "4^n + 15n + k" --by 9     # k = 9j + 8, such as 8 or -1
+    stet release -o out/divisible
+    out/divisible check "4^n + 15n - 1" --by 9
 
 ```text
 True: 4^n + 15n - 1 is divisible by 9 for every n >= 1.
@@ -35,49 +34,48 @@ By the recurrence, f(n+3) is a sum of whole multiples of them, so it is
 a multiple of 9 too. Hence 9 divides f(n) for every n >= 1.
 ```
 
-The range is every n from 1 upward, or from the number after `--from`, which may be 0 or negative.
+This is the usual proof. Its recurrence is an equation that gives each value from the few before it,
+so those first few values settle every case.
 
-The exit code is 0 if the claim is true or the number was found. It's 1 if the claim is false, no
-constant works, or there's no largest divisor because every value is 0. It's 2 if the question is
-refused, and 101 if the answer couldn't be written, as on a full disk.
+A false claim gets the first n at which it fails.
 
-## Odd n or even n
-Add `--odd` or `--even` to `check`, `largest` or `solve` to ask about those n only. The two together
-are refused.
-
-    out/divisible check "n^2 - 1" --by 8 --odd     # true for n = 1, 3, 5 and so on
-    out/divisible largest "2^n - 1" --even         # 3
-    out/divisible solve "3^n + k" --by 4 --odd     # k = 4j + 1
-    out/divisible check "2^n + 1" --by 3 --odd     # true, with the proof below
+    out/divisible check "4^n + 15n - 1" --by 18
 
 ```text
-True: 2^n + 1 is divisible by 3 for every odd n >= 1.
+False: 4^n + 15n - 1 is not always divisible by 18 for n >= 1.
 
-Proof, by induction on n. Let f(n) = 2^n + 1. Multiplied out,
-    f(n) = 2^n + 1
+The smallest counterexample is n = 2. With f(n) = 4^n + 15n - 1,
+    f(2) = 45 = 18 * 2 + 9
 
-Recurrence, in steps of 2. A term n^d * b^n obeys any recurrence whose
-characteristic polynomial has the factor (x - b^2)^(d+1), and a term with no
-power has b = 1. So every term of f obeys the one whose polynomial is
-    (x - 4)(x - 1) = x^2 - 5x + 4
-That is, for every odd n >= 1,
-    f(n+4) = 5f(n+2) - 4f(n)
-
-Starting cases.
-    f(1) = 3 = 3 * 1
-    f(3) = 9 = 3 * 3
-
-Step. Suppose that f(n) and f(n+2) are multiples of 3.
-By the recurrence, f(n+4) is a sum of whole multiples of them, so it is
-a multiple of 3 too. Hence 3 divides f(n) for every odd n >= 1.
+It holds for each n before that:
+    f(1) = 18 = 18 * 1
 ```
 
-The first n is 1 for `--odd` and 2 for `--even`, unless `--from` sets it. If `--from` gives a number
-of the other kind, the range starts at the next one, so `--odd --from 0` is about every odd n >= 1.
+## Find a divisor or a constant
+`largest` finds the largest number that divides every value. Here it answers 30, with a proof.
 
-## Classroom proofs
+    out/divisible largest "n^5 - n"
+
+`solve` finds every whole number k that makes a claim true. Here it answers k = 9j + 8, for any whole
+number j, so 8 and -1 both work.
+
+    out/divisible solve "4^n + 15n + k" --by 9
+
+## Choose the range of n
+A question is about every whole number n from 1 upward, with no last one. `--from` gives another
+first n, which may be 0 or negative. `--odd` or `--even` asks about those n only, and the two
+together are refused. All three commands take these options.
+
+    out/divisible check "2^n" --by 8 --from 3      # true for n = 3, 4, 5 and so on
+    out/divisible check "n^2 - 1" --by 8 --odd     # true for n = 1, 3, 5 and so on
+    out/divisible largest "2^n - 1" --even         # 3, for n = 2, 4, 6 and so on
+
+If `--from` gives a number of the other kind, the range starts at the next one. So `--odd --from 0`
+is about every odd n >= 1, and the answer says so.
+
+## Get a classroom proof
 Add `--classroom` to `check` or `largest` to get the proof that a pupil would write, by induction
-from one base case.
+from one base case at the first n.
 
     out/divisible check "7^n - 1" --by 6 --classroom
 
@@ -99,102 +97,97 @@ So 6 divides f(n+1) too. Hence 6 divides f(n) for every n >= 1.
 
 The step writes f(n+1) as a multiple of f(n), and a rest. If the divisor doesn't divide each of the
 rest's coefficients, a lemma is proved first in the same way, and it may need a lemma of its own.
-`largest "n^5 - n" --classroom` has two, and ends with just enough values to show that no larger
-number works. NOTES.md has the rules that choose the multiple and the lemmas. With `--odd` or
-`--even`, the step and its lemmas go from n to n+2.
-
-A false claim, a formula whose terms all cancel and "No largest" are answered as they are without
-the option. `solve` refuses it: put a number in place of k, and use `check`.
+NOTES.md has the rules that choose the multiple and the lemmas.
 
 A classroom proof has 20 lemmas at most. A claim that needs more, such as `largest "n^2017 - n"`, gets
-the answer that it would without the option, with this after its first line:
+the usual answer, with a paragraph after its first line that says why.
 
-    A classroom proof would need more than 20 lemmas, so here is the usual proof.
+The option leaves the answer's first line as it is. It makes no difference at all to a false claim,
+a formula whose terms all cancel, "No largest" or a refusal. `solve` refuses the option, and tells
+you to put a number in place of k and use `check`.
 
-Within that limit, a classroom proof can still be far longer than the usual one.
-`check "n^1729 - n" --by 1729` has 18 lemmas, and prints 113 MB in a few seconds.
-
-## Formulas
-Put the formula in quotes. It can have whole numbers, `n`, brackets, `+`, `-`, `*` and `^`, and a
-`*` can be left out as in a textbook: `(2n+7)3^n + 9`, `11^(n+1) + 12^(2n-1)`, `2^n - (-1)^n`.
+## Write a formula
+A formula can have whole numbers, `n`, brackets, `+`, `-`, `*` and `^`. You can leave out a `*` as a
+textbook does, so `(2n+7)3^n + 9`, `11^(n+1) + 12^(2n-1)` and `2^n - (-1)^n` are all formulas.
 
 - An exponent is a number, or is linear in n. It can't be negative anywhere in the range.
-- `3^2n` is refused as unclear. Write `3^(2n)`.
-- For `solve`, write the unknown constant as `k`. It can be added, or multiply any part, as in
-  `5^n - kn - 1`. It can't be multiplied by itself or be part of a power.
+- `3^2n` is refused as unclear, so write `3^(2n)`.
 - There's no division. To ask whether `n(n+1)/2` is divisible by 3, ask about `n(n+1)` and 6.
+- For `solve`, the unknown `k` can be added, or multiply any part, as in `5^n - kn - 1`. It can't be
+  multiplied by itself or be part of a power.
 
-A formula can be pasted from a worksheet, a web page or LaTeX: `n³ – n`, `2ⁿ⁺¹ + 3²ⁿ⁻¹`,
-`3\cdot 5^{2n+1}`, `[4ⁿ + 15𝑛 − 1]`, `n^2 3^n`. The answer quotes it as you typed it. A raised
-exponent ends where the raised characters do, so `3²ⁿ` is `3^(2n)` and `3²n` is `9n`. NOTES.md lists
-the signs that are read. Any other character is refused with its column, and if it's outside ASCII,
-with its code, such as `U+200B`, since it may be invisible. Of LaTeX's commands only `\cdot` and
-`\times` are read, so one such as `\left` or `\,` is refused, and the reason quotes it.
+You can also paste a formula from a worksheet, a web page or LaTeX, such as `n³ – n`,
+`2ⁿ⁺¹ + 3²ⁿ⁻¹` or `3\cdot 5^{2n+1}`. A raised exponent ends where the raised characters do, so `3²ⁿ`
+is `3^(2n)` and `3²n` is `9n`. NOTES.md lists the signs that are read.
 
-Arithmetic is exact, at any size that fits in memory, and there's no limit on the work.
-`n^1729 - n` takes under a second, and `(n+1)^1729 - n^1729 - 1`, which has far more terms, about
-20. A false claim, or "No k", waits only for the formula to be multiplied out, and for its values up
-to the one that fails. A formula such as `9^9^9` or `n^100000000` can run until you stop it or memory
-runs out.
+Any other character is refused with its column. One that's outside ASCII may be invisible, so the
+reason gives its code, such as `U+200B`. Of LaTeX's commands, only `\cdot` and `\times` are read.
+
+## Exit codes
+| Code | Meaning |
+|-|-|
+| 0 | The claim is true, or the number was found. |
+| 1 | The claim is false, no k works, or there's no largest divisor because every value is 0. |
+| 2 | The question was refused, and the reason is on standard error. |
+| 101 | The answer couldn't be written, as on a full disk. |
+
+## Large questions
+Arithmetic is exact at any size that fits in memory, and there's no limit on the work. A formula such
+as `9^9^9` or `n^100000000` can run until you stop it or memory runs out.
+
+- Checking `n^1729 - n` takes under a second. `(n+1)^1729 - n^1729 - 1` has far more terms, and takes
+  about 20 seconds. A formula with thousands of different bases can take many minutes.
+- A false claim, or "No k", waits only for the formula to be multiplied out, and for its values up to
+  the one that fails.
+- A classroom proof can be far longer than the usual one. That of `check "n^1729 - n" --by 1729` has
+  18 lemmas, and prints 113 MB in a few seconds.
 
 ## What's proved
-The proofs start once the formula and the options have been read, and end at the numbers that are
-handed over to be worded. Reading and wording are only tested, as the last list below says.
+The program is written in Stet, whose compiler proves claims about the code. In short, the
+mathematics is proved, while reading your question and wording the answer are only tested. The proofs
+start from the formula and the options as they were read, and end at the numbers that are handed over
+to be worded. They cover every question that's answered, and every n in its range, however large.
 
-These are proved for every formula that the command answers and every n in the range, however large,
-with or without `--odd` or `--even`:
-- A claim is called true exactly when the divisor divides every value.
-- A counterexample is in the range and isn't divisible, and every value before it in the range is.
-- Finding that a claim is false, or that no k works, builds no recurrence, and works out no value
-  after the one that shows it.
-- The multiplied-out form equals the formula. The recurrence is exact, and comes with the right
-  value for each starting case that it needs. Its polynomial has the factors that each term needs.
-- The largest divisor divides every value, and no larger number does. There's none exactly when
-  every value is 0.
-- The constants that `solve` finds are exactly those that make the claim true. Each starting value
-  rules out just the constants that fail there, and if no k works, one of them rules out the last.
-- No exponent is negative in the range, and `check` and `largest` answer only where k makes no
-  difference.
+**The answer is right.** A claim is called true exactly when the divisor divides every value, and a
+counterexample is the smallest in the range. The largest divisor divides every value, no larger
+number does, and there's none exactly when every value is 0. The constants from `solve` are exactly
+those that work. None of this depends on `--classroom`.
 
-And these are proved of `--classroom`:
-- Every true claim gets a whole proof: a classroom one with 20 lemmas at most, or else the usual one.
-  It's about the same formula, range and divisor as the claim. That it's the classroom one whenever
-  20 lemmas will do is only tested.
-- In a classroom proof and each lemma, the base case is a true multiple, and each line of the step is
-  true for every n in the range, with a whole number in the bracket. Together they show the claim.
-- The values that `largest` lists are the first ones, and their greatest common divisor is the answer.
-- All that's proved above of verdicts, counterexamples and largest divisors holds with the option too.
+**The usual proof is right.** The multiplied-out form equals the formula, and no exponent is negative
+in the range. The recurrence is exact, and comes with the right value for each starting case that it
+needs. In `solve`, each starting value rules out just the constants that fail there.
 
-And these are proved of the command:
-- The answer is about the formula, the range and the divisor that were read.
-- A range of odd n or even n has exactly those numbers, from its lower limit on. That `--odd`,
-  `--even` and `--from` pick the right range is only tested.
-- It prints the answer and nothing else. It exits with 0 or 1, as described above, only once the
-  answer has been written, and with 101 if writing it failed. If it refuses the question, it prints
-  nothing on standard output and exits with 2.
-- Working out the answer comes to an end, though that may take any time, or use up the memory.
-- No index or arithmetic in the command's own code goes out of range, and each starting case that
-  `solve` writes as a multiple of the divisor divides exactly.
+**A classroom proof is right.** In the proof and each lemma, the base case is a true multiple and each
+line of the step is true, and together they show the claim. The values that `largest` lists are the
+first ones, and their greatest common divisor is the answer. Every true claim gets a whole proof,
+which is either a classroom one of 20 lemmas at most or the usual one.
 
-One part of reading a formula is proved too. It's the first step, which puts plain signs in place of
-pasted dashes, dots, spaces and italic letters:
-- It turns each character into exactly one, and leaves ASCII as it is.
-- Typing those plain signs yourself gives the same formula, or a refusal in both cases.
+**The command prints the answer and nothing else.** It exits with 0 or 1 only once the answer has
+been written, and with 101 if writing it failed. If it refuses a question whose options it has read,
+it prints nothing on standard output and exits with 2.
 
-The proofs don't rule out running out of memory or stack, or a crash inside a library, and they'd
-still hold if a valid formula were refused. These are only tested:
-- **Reading the formula and the options.** That includes which plain sign each pasted one stands
-  for, raised exponents, square brackets, `\cdot` and `\times`. The parser is compared with a second
-  reader, on every text of up to six of the plain symbols, on every mix of up to five raised and
-  plain ones, and on drawn formulas with few brackets, left-out and pasted signs, and any spacing.
-- **Wording the answer.** That includes saying "odd" or "even", the n that each listed value is
-  labeled with, and the arithmetic that tidies a printed term, such as `4 * 4^(n - 1)` into `4^n`.
-  The tests read answers back, and check the verdict and every displayed line against values that
-  they work out from the typed formula.
-- **Choosing and laying out a classroom proof.** That includes which base is the multiplier, a lemma's
-  factor and its sign, printing each lemma before it's used, and listing no more values than are
-  needed. Answers are compared word for word with a slow model of the rules, and read back as above.
-- **Accepting the formulas described above,** and giving the right reason and place for a refusal.
-  That includes naming an unknown option, and quoting a LaTeX command.
-- **Having enough stack,** for formulas of up to 128 KB, which is the longest argument that Linux
-  usually allows. One of twice that length can run out.
+**The work comes to an end,** though that may take any time. A false claim, or "No k", builds no
+recurrence, and works out no value after the one that shows it. No index or arithmetic in the
+command's own code goes out of range.
+
+**A pasted sign is read as its plain one.** Typing the plain signs in place of pasted dashes, dots,
+spaces and italic letters gives the same formula, or a refusal in both cases. Which plain sign each
+one stands for is only tested.
+
+## What's only tested
+The proofs don't rule out running out of memory or stack, or a crash inside a library. They would
+also still hold if a valid formula were refused. Tests cover these jobs:
+
+- **Reading the formula and the options** is tested, including that `--from`, `--odd` and `--even`
+  pick the right range. The parser is compared with a second reader, on every short text of the main
+  symbols and on random formulas.
+- **Wording the answer** is tested, including the n that labels each value, and the arithmetic that
+  tidies `4 * 4^(n - 1)` into `4^n`. The tests read answers back, and check each displayed line.
+- **Choosing and laying out a classroom proof** is tested, including that you get one whenever 20
+  lemmas will do, and that each lemma comes before its use. Answers are compared word for word with a
+  slow model of the rules.
+- **Refusing just the right questions** is tested, along with each refusal's reason and place.
+- **Having enough stack** is tested for formulas of up to 128 KB, which is the longest argument that
+  Linux usually allows. One of twice that length can run out.
+
+To check all of this yourself, run `stet prove --thorough` and `stet test --thorough --scripts`.
