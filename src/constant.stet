@@ -126,6 +126,11 @@ pub fn solve(formula: Formula, range: Range, divisor: Divisor) -> Solution {
     decreases order - values.size
     invariant values.size <= order and terms.nth_value.calls.size == 2 * values.size
 
+    // Just the constants that the values so far allow are left.
+    invariant every k: Whole {
+      allowed.has(k.value) == allows(values, divisor.value(), k.value)
+    }
+
     value = parts.nth_value(range, values.size)
     values.push(copy value)
     allowed = allowed.narrowed(value, divisor) else {

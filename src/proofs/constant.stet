@@ -84,8 +84,6 @@ proof fn Family.serves(self, formula: Formula, range: Range, k: Int) {
   prove every p: Point {
     if p.start == start { @parts.expand_at(formula, k, p) }
   }
-
-  @parts.give_values(@values, formula, range, k)
 }
 
 // A constant works for the whole range exactly when the starting values allow it.
@@ -96,7 +94,6 @@ proof fn Family.settles(self, formula: Formula, range: Range, divisor: Int) {
   claim every k: Whole {
     always_divides(divisor, formula, range, k.value) == allows(@values, divisor, k.value)
   } by {
-    @serves(formula, range, k.value)
     induction.first_cases_settle(@recurrence, formula, range, k.value, divisor)
   }
 }
